@@ -1,0 +1,24 @@
+# Notes
+
+## Open questions
+1. **What is the byte format?** SPEC.md gives none, so this program defines one, which README.md
+   describes. Blobs in another format will be reported as faulty.
+2. **Does the layout version choose a format?** Here it's only a label, since the same blob must
+   always give the same tree.
+3. **Does a group's checksum cover its children?** Here it does, as they lie inside the record. So
+   a damaged child is reported along with each group around it. For "exactly one record", a byte
+   belongs to the innermost one.
+4. **Who shares builds?** Here a server is for one team. Every engineer sees every build, nobody
+   signs up by themselves, and a build machine's key can only upload.
+
+## Rules that must always hold
+1. A child whose length runs past the end of its parent is rejected, and none of its bytes are read
+   as records.
+2. A checksum covers exactly the bytes of its own record, and every mismatch is reported with its
+   offset.
+3. Every byte of a blob belongs to exactly one record, gap or trailing region.
+4. The same blob always gives the same tree and the same faults.
+5. I'm never told that a blob is fine when it has a bad length, a stale checksum or no records.
+6. A comparison never hides a record that was added, removed or changed.
+7. A build that was accepted is kept, with its blob and its report, just as it was, and only my
+   team can read it.
