@@ -1,0 +1,29 @@
+// These tests break each rule in `State.rules` on purpose. The routes never do, so nothing else
+// would notice if a rule were weakened or removed.
+import server/attachments { fake_file }
+
+fn add_build(edit state: State, id: Str, contents: Str) {
+  state.builds.put(id, Build {
+    board: "falcon",
+    layout_version: "1",
+    uploaded_at: Moment.epoch(),
+    uploaded_by: "ann",
+    blob: fake_file(contents),
+  })
+}
+
+// Returns whether the rules allow this edit to a State that has one build, "first".
+fn is_allowed(make_edit: fn(edit State)) -> Bool {
+  var before = State {}
+  add_build(edit before, "first", "a")
+  var after = copy before, tx = saved_state.fake_tx("ann", Moment.epoch())
+  make_edit(edit after)
+  saved_state.run_rules(before, after, edit tx)
+  tx.broken_rule is none
+}
+
+test "a build is never changed or removed" {
+  expect is_allowed(state => add_build(edit state, "second", "b"))
+  expect not is_allowed(state => add_build(edit state, "first", "b"))
+  expect not is_allowed(state => state.builds.remove("first"))
+}
