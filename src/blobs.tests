@@ -15,13 +15,13 @@ fn plain_crc32(bytes: [u8]) -> u32 {
 
 expect plain_crc32("123456789") == 0xcbf4_3926
 
-pub fn header(type_byte: u8, tag: u16, length: Int) -> List<u8> {
-  concat([[type_byte], tag.le_bytes(), u32(length).le_bytes()])
+pub fn header(type_byte: u8, tag: u16, length: Int, checksum: u32 = 0) -> List<u8> {
+  concat([[type_byte], tag.le_bytes(), u32(length).le_bytes(), checksum.le_bytes()])
 }
 
 fn record(type_byte: u8, tag: u16, payload: [u8]) -> List<u8> {
-  covered = concat([header(type_byte, tag, payload.size), payload])
-  concat([covered, plain_crc32(covered).le_bytes()])
+  checksum = plain_crc32(concat([header(type_byte, tag, payload.size), payload]))
+  concat([header(type_byte, tag, payload.size, checksum), payload])
 }
 
 pub fn value(tag: u16, payload: [u8]) -> List<u8> { record('V', tag, payload) }

@@ -1,14 +1,18 @@
 // Walks a blob, and returns its tree of records. A record's numbers are little-endian:
 //
-//     type (1) | tag (2) | length (4) | payload (length) | CRC-32 of all the bytes before it (4)
+//     type (1) | tag (2) | length (4) | checksum (4) | payload (length)
 //
 // The type is 'V' for a value, whose payload is opaque, or 'G' for a group, whose payload is more
 // records. Bytes of 0x00 or 0xff between records are padding.
+//
+// The checksum is the CRC-32 of the whole record, with zeros in its own place. It mustn't move to
+// the record's end: bytes that are followed by their own CRC cancel out, so a group's checksum
+// wouldn't notice a child being swapped for another of the same size.
 import crc
 import sha256
 
-const header_size = 7
-const checksum_size = 4
+const checksum_at = 7
+const header_size = 11
 
 // The format's limit on nesting. A byte is summed once for each group around it, so this also
 // bounds the work.
@@ -19,7 +23,8 @@ pub type Kind = value | group
 // A run of the blob's bytes. Its offset is from the start of the blob.
 pub data Node { offset: Size, size: Size, content: Content }
 
-pub type Content = record(Record) | gap(Gap)
+// Padding and rejected bytes are the two kinds of gap.
+pub type Content = record(Record) | padding | rejected(Defect)
 
 pub data Record {
   kind: Kind,
@@ -30,9 +35,9 @@ pub data Record {
   children: List<Node>,
 }
 
-// Why some bytes aren't a record. After any but padding, nothing says where the next record starts,
-// so the gap takes the rest of its parent's payload.
-pub type Gap = padding | unknown_type | short_header | overrun(declared_length: u32) | too_deep
+// Why a record was rejected. Nothing then says where the next one starts, so the rest of its
+// parent's payload is rejected with it.
+pub type Defect = unknown_type | short_header | overrun(declared_length: u32) | too_deep
 
 pub fn walk(blob: [u8]) -> List<Node> { read_nodes(blob, 0, blob.size, max_levels) }
 
@@ -54,32 +59,45 @@ fn read_nodes(blob: [u8], start: Size, end: Size, levels: Size) -> List<Node> {
 fn read_node(blob: [u8], offset: Size, end: Size, levels: Size) -> Node {
   require offset < end <= blob.size
 
-  if is_padding(blob[offset]) { return gap(offset, padding_end(blob, offset, end), :padding) }
-
-  kind = kind_of(blob[offset]) else return gap(offset, end, :unknown_type)
-  rest = blob[offset..end]
-  (some(tag), some(length)) =
-    (rest.le16(1), rest.le32(3)) else return gap(offset, end, :short_header)
-  checksum_at = header_size + Int(length)
-  stored_checksum = rest.le32(checksum_at) else return gap(offset, end, :overrun(length))
-  if levels == 0 { return gap(offset, end, :too_deep) }
-
-  size = checksum_at + checksum_size
-  children: List<Node> = match kind {
-    :value => []
-    :group => read_nodes(blob, offset + header_size, offset + checksum_at, levels - 1)
+  if is_padding(blob[offset]) {
+    return Node { offset, size: padding_end(blob, offset, end) - offset, content: :padding }
   }
 
+  kind = kind_of(blob[offset]) else return rejected(offset, end, :unknown_type)
+  rest = blob[offset..end]
+  (some(tag), some(length), some(stored_checksum)) = (
+    rest.le16(1),
+    rest.le32(3),
+    rest.le32(checksum_at),
+  ) else return rejected(offset, end, :short_header)
+  if length > rest.size - header_size { return rejected(offset, end, :overrun(length)) }
+  if levels == 0 { return rejected(offset, end, :too_deep) }
+
+  size = header_size + Int(length)
+  children: List<Node> = match kind {
+    :value => []
+    :group => read_nodes(blob, offset + header_size, offset + size, levels - 1)
+  }
+
+  bytes = blob[offset..offset + size]
   record = Record {
     kind,
     tag,
     stored_checksum,
-    computed_checksum: crc.crc32(0, blob[offset..offset + checksum_at]),
-    sha256: sha256.sha256(blob[offset..offset + size]),
+    computed_checksum: checksum_of(bytes),
+    sha256: sha256.sha256(bytes),
     children,
   }
 
   Node { offset, size, content: :record(record) }
+}
+
+fn checksum_of(record: [u8]) -> u32 {
+  require record.size >= header_size
+
+  var summed = copy record
+  for at in checksum_at..header_size { summed[at] = 0 }
+  crc.crc32(0, summed)
 }
 
 table kind_of(type_byte: u8) -> Kind? {
@@ -98,8 +116,8 @@ fn padding_end(blob: [u8], start: Size, end: Size) -> Size {
   at
 }
 
-fn gap(start: Size, end: Size, reason: Gap) -> Node {
+fn rejected(start: Size, end: Size, defect: Defect) -> Node {
   require start <= end
 
-  Node { offset: start, size: end - start, content: :gap(reason) }
+  Node { offset: start, size: end - start, content: :rejected(defect) }
 }
