@@ -1,12 +1,13 @@
 // The routes for uploading builds and reading them back.
 import error
-import json { Json }
 import multipart
 import server/attachments
-import server/http { Created, SignedIn }
+import server/http { Request, Response, SignedIn }
 import server/rules
 import server/verbs { Verbs }
+import ./inspection
 import ./state { Build, Label, database }
+import ./views
 
 const max_blob_bytes = 1 << 20
 
@@ -15,28 +16,7 @@ const upload_options = http.Options { max_body: max_blob_bytes + 65_536 }
 
 pub fn add_routes(edit router: http.Router<Text>) {
   router.with(upload_options, group => group.write("POST /builds", upload))
-}
-
-data Summary is Json {
-  id: Text,
-  board: Text,
-  layout_version: Text,
-  uploaded_at: Moment,
-  uploaded_by: Text,
-  size: Size,
-  sha256: Text,
-}
-
-fn summary_of(id: Str, build: Build) -> Summary {
-  Summary {
-    id,
-    board: build.board,
-    layout_version: build.layout_version,
-    uploaded_at: build.uploaded_at,
-    uploaded_by: build.uploaded_by,
-    size: build.blob.blob.size,
-    sha256: build.blob.sha256,
-  }
+  router.read("GET /builds/:id", show)
 }
 
 fn label_in(form: multipart.Form, name: Str) -> Label {
@@ -44,13 +24,15 @@ fn label_in(form: multipart.Form, name: Str) -> Label {
   error.check_field(name, Label.of(text), "must be 1 to 100 letters, digits or any of . _ - +")
 }
 
-fn upload(caller: SignedIn<Text>, form: multipart.Form) -> Created<Summary> {
+// A faulty blob is saved too, since its report is what the caller asked for.
+fn upload(caller: SignedIn<Text>, request: Request, form: multipart.Form) -> Response {
   (board, layout_version) = (label_in(form, "board"), label_in(form, "layout_version"))
   blob = error.check_field("blob", form.file("blob"), "must be a file").content
   if blob.size > max_blob_bytes { fail error.new(413, "A blob may have at most 1 MiB.") }
 
+  report = request.compute(() => inspection.inspect(blob))
   (by, folder) = (rules.caller(caller), database.upload_folder())
-  Created(attachments.create_many(by, caller.id, folder, [blob], database, (state, tx, files) => {
+  summary = attachments.create_many(by, caller.id, folder, [blob], database, (state, tx, files) => {
     id = tx.new_id()
     build = Build {
       board,
@@ -58,9 +40,20 @@ fn upload(caller: SignedIn<Text>, form: multipart.Form) -> Created<Summary> {
       uploaded_at: tx.now,
       uploaded_by: tx.user_id,
       blob: files[0],
+      fault_count: report.faults.size,
     }
 
     state.builds.insert(id, build)
-    summary_of(id, build)
-  }))
+    state.reports.insert(id, report)
+    views.summary_of(id, build)
+  })
+
+  http.json(201, views.report_json(summary, report))
+}
+
+fn show(_: SignedIn<Text>, request: Request, id: Str) -> Response {
+  database.read(request, state => {
+    summary = views.summary_of(id, error.found(state.builds.get(id)))
+    http.json(200, views.report_json(summary, state.report_of(id)))
+  })
 }

@@ -16,7 +16,7 @@ const header_size = 11
 
 // The format's limit on nesting. A byte is summed once for each group around it, so this also
 // bounds the work.
-const max_levels = 32
+pub const max_levels = 32
 
 pub type Kind = value | group
 

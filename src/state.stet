@@ -2,6 +2,7 @@
 import server/attachments
 import server/saved_state { Tx }
 import server/store
+import ./inspection { Report }
 
 // A board's name or a layout version.
 pub type Label = Text where 1 <= it.size <= 100 and it.bytes.all(is_label_byte)
@@ -16,10 +17,20 @@ pub data Build {
   uploaded_at: Moment,
   uploaded_by: Text,  // an engineer's id, or "key:" and a key's id
   blob: attachments.File,
+  fault_count: Size,
 }
 
-pub type State { pub builds: store.Table<Text, Build> = store.Table() }
+// A report has its build's id. It can be several times the size of its blob, so it's kept on disk.
+pub type State {
+  pub builds: store.Table<Text, Build> = store.Table(),
+  pub reports: store.Table<Text, Report, store.OnDisk> = store.Table(),
+}
+
 pub State is store.Tables
+
+pub fn State.report_of(self, build_id: Str) -> Report {
+  @reports.get(build_id) else panic("a build is saved with its report")
+}
 
 pub const database = saved_state.Database<State>.new()
 
@@ -29,9 +40,15 @@ pub State is saved_state.Stored {
 
   // This runs after every change. If a rule is broken, nothing is saved.
   fn rules(before: State, after: State, edit tx: Tx) {
-    State { builds } = after  // A new table won't compile until it's listed here.
+    State { builds, reports } = after  // A new table won't compile until it's listed here.
 
     builds_are_kept = builds.all_old_rows(before.builds, _ => false)
     tx.guard_rule("a build is never changed or removed", builds_are_kept)
+
+    reports_are_kept = reports.all_old_rows(before.reports, _ => false)
+    tx.guard_rule("a report is never changed or removed", reports_are_kept)
+
+    has_report = builds.all_changes(before.builds, (id, _, _) => reports.has(id))
+    tx.guard_rule("a build is saved with its report", has_report)
   }
 }

@@ -9,13 +9,23 @@ fn add_build(edit state: State, id: Str, contents: Str) {
     uploaded_at: Moment.epoch(),
     uploaded_by: "ann",
     blob: fake_file(contents),
+    fault_count: 0,
   })
+}
+
+fn add_report(edit state: State, id: Str, contents: Str) {
+  state.reports.put(id, inspection.inspect(contents))
+}
+
+fn add_both(edit state: State, id: Str, contents: Str) {
+  add_build(edit state, id, contents)
+  add_report(edit state, id, contents)
 }
 
 // Returns whether the rules allow this edit to a State that has one build, "first".
 fn is_allowed(make_edit: fn(edit State)) -> Bool {
   var before = State {}
-  add_build(edit before, "first", "a")
+  add_both(edit before, "first", "a")
   var after = copy before, tx = saved_state.fake_tx("ann", Moment.epoch())
   make_edit(edit after)
   saved_state.run_rules(before, after, edit tx)
@@ -23,7 +33,16 @@ fn is_allowed(make_edit: fn(edit State)) -> Bool {
 }
 
 test "a build is never changed or removed" {
-  expect is_allowed(state => add_build(edit state, "second", "b"))
+  expect is_allowed(state => add_both(edit state, "second", "b"))
   expect not is_allowed(state => add_build(edit state, "first", "b"))
   expect not is_allowed(state => state.builds.remove("first"))
+}
+
+test "a report is never changed or removed" {
+  expect not is_allowed(state => add_report(edit state, "first", "bb"))
+  expect not is_allowed(state => state.reports.remove("first"))
+}
+
+test "a build is saved with its report" {
+  expect not is_allowed(state => add_build(edit state, "second", "b"))
 }

@@ -1,0 +1,112 @@
+// What clients are sent. These types are apart from the stored ones, so that a change to how a
+// build is saved doesn't change the API.
+import json { Json }
+import ./inspection { Fault, Report }
+import ./records { Defect, Node }
+import ./state { Build }
+
+pub data Summary {
+  id: Text,
+  board: Text,
+  layout_version: Text,
+  uploaded_at: Moment,
+  uploaded_by: Text,
+  size: Size,
+  sha256: Text,
+  ok: Bool,
+  fault_count: Size,
+}
+
+pub Summary is Json
+
+pub fn summary_of(id: Str, build: Build) -> Summary {
+  Summary {
+    id,
+    board: build.board,
+    layout_version: build.layout_version,
+    uploaded_at: build.uploaded_at,
+    uploaded_by: build.uploaded_by,
+    size: build.blob.blob.size,
+    sha256: build.blob.sha256,
+    ok: build.fault_count == 0,
+    fault_count: build.fault_count,
+  }
+}
+
+data ReportView is Json { build: Summary, faults: List<FaultView>, tree: List<NodeView> }
+
+pub fn report_json(take build: Summary, report: Report) -> Text {
+  // The gaps that follow the blob's last record are its trailing regions.
+  last_record = report.tree.find_last_where(node => node.content is :record(_))
+  trailing_from = if last_record is some(at) { at + 1 } else { 0 }
+  tree = report.tree[..trailing_from].map(node => node_view(node, :gap))
+    + report.tree[trailing_from..].map(node => node_view(node, :trailing))
+
+  encode_tree(ReportView { build, faults: report.faults.map(fault_view), tree })
+}
+
+fn encode_tree<T: Json>(view: T) -> Text {
+  json.encode_deep(view) catch _ { panic("records don't nest as deep as JSON may") }
+}
+
+data FaultView { offset: Size, fault: Text, message: Text }
+
+fn fault_view(fault: Fault) -> FaultView {
+  message = match fault.problem {
+    :checksum_mismatch(stored, computed) =>
+      "The record's checksum is {stored.hex(8)}, but its bytes give {computed.hex(8)}."
+    :rejected(defect) => describe(defect)
+    :no_records => "The blob has no records."
+  }
+
+  code = if fault.problem is :rejected(defect) { defect.name } else { fault.problem.name }
+  FaultView { offset: fault.offset, fault: code, message }
+}
+
+fn describe(defect: Defect) -> Text {
+  match defect {
+    :unknown_type => "This byte is neither a record's type nor padding."
+    :short_header => "The record's header runs past the end of its parent."
+    :overrun(length) => "The record's length of {length} runs past the end of its parent."
+    :too_deep => "The record is nested more than {records.max_levels} deep."
+  }
+}
+
+type NodeType = value | group | gap | trailing
+
+// A gap or a trailing region has a reason, and a record has the fields after that.
+data NodeView {
+  type: NodeType,
+  offset: Size,
+  size: Size,
+  reason: Text? = none,
+  tag: u16? = none,
+  checksum: Text? = none,
+  checksum_ok: Bool? = none,
+  children: List<NodeView>? = none,
+}
+
+// `gap_type` is what to call the node if it isn't a record.
+fn node_view(node: Node, gap_type: NodeType) -> NodeView {
+  Node { offset, size, content } = node
+  match content {
+    :padding => NodeView { type: gap_type, offset, size, reason: "padding" }
+    :rejected(defect) => NodeView { type: gap_type, offset, size, reason: defect.name }
+    :record(record) => NodeView {
+      type: match record.kind {
+        :value => :value
+        :group => :group
+      },
+      offset,
+      size,
+      tag: record.tag,
+      checksum: record.stored_checksum.hex(8),
+      checksum_ok: record.stored_checksum == record.computed_checksum,
+      children: if record.kind is :group {
+        record.children.map(child => node_view(child, :gap))
+      } else {
+        none
+      },
+    }
+  }
+}
