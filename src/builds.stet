@@ -1,5 +1,6 @@
 // The routes for uploading builds and reading them back.
 import error
+import json { Json }
 import multipart
 import server/attachments
 import server/http { Request, Response, SignedIn }
@@ -7,7 +8,7 @@ import server/rules
 import server/verbs { Verbs }
 import ./inspection
 import ./state { Build, Label, database }
-import ./views
+import ./views { Summary }
 
 const max_blob_bytes = 1 << 20
 
@@ -16,7 +17,9 @@ const upload_options = http.Options { max_body: max_blob_bytes + 65_536 }
 
 pub fn add_routes(edit router: http.Router<Text>) {
   router.with(upload_options, group => group.write("POST /builds", upload))
+  router.read("GET /builds", list)
   router.read("GET /builds/:id", show)
+  router.stream("GET /builds/:id/blob", download)
 }
 
 fn label_in(form: multipart.Form, name: Str) -> Label {
@@ -51,9 +54,46 @@ fn upload(caller: SignedIn<Text>, request: Request, form: multipart.Form) -> Res
   http.json(201, views.report_json(summary, report))
 }
 
+type PageSize = Int where 1 <= it <= 200
+data Wanted is http.Query { board: Label?, from: Text = "", limit: PageSize = 50 }
+
+data BuildList { builds: List<Summary>, next: Text? }
+BuildList is Json { writes_null = true }
+
+// Ids increase with time, so this is newest first.
+fn list(_: SignedIn<Text>, request: Request, wanted: Wanted) -> BuildList {
+  database.read(request, state => {
+    page = if wanted.board is some(board) {
+      state.builds
+        .all_with_key(it => it.board, board)
+        .reversed()
+        .page(wanted.from, wanted.limit, (id, build) => views.summary_of(id, build))
+    } else {
+      state.builds.all()
+        .reversed()
+        .page(wanted.from, wanted.limit, (id, build) => views.summary_of(id, build))
+    }
+
+    BuildList { builds: page.items, next: page.next }
+  })
+}
+
 fn show(_: SignedIn<Text>, request: Request, id: Str) -> Response {
   database.read(request, state => {
     summary = views.summary_of(id, error.found(state.builds.get(id)))
     http.json(200, views.report_json(summary, state.report_of(id)))
   })
+}
+
+fn download(_: SignedIn<Text>, edit out: http.Stream, request: Request, id: Str) {
+  build = database.read(request, state => error.found(state.builds.get(id)))
+  name = "{build.board}-{id}.bin"
+  attachments.send(
+    request,
+    database.upload_folder(),
+    build.blob,
+    "application/octet-stream",
+    name,
+    edit out,
+  )
 }

@@ -128,3 +128,34 @@ test "a blob gets the same tree and faults whatever its board and version" {
     for part in ["tree", "faults"] { expect first.json_at(part) == second.json_at(part) }
   })
 }
+
+fn listed_ids(reply: Reply) -> List<Text> {
+  List.filled_by(reply.int_at("builds.size"), i => reply.text_at("builds.{i}.id"))
+}
+
+test "builds are listed newest first, by board and in pages" {
+  with_server(() => {
+    admin = log_in("admin")
+    boards = ["falcon", "falcon-2", "falcon", "falcon"]
+    ids = List.filled_by(4, i => upload(admin, value(u16(i), ""), boards[i]).text_at("build.id"))
+    expect listed_ids(admin.get("/builds")) == ids.reversed()
+    expect listed_ids(admin.get("/builds?board=heron")).is_empty()
+
+    first = admin.get("/builds?board=falcon&limit=2")
+    second = admin.get("/builds?board=falcon&limit=2&from={first.text_at("next")}")
+    expect listed_ids(first) == [ids[3], ids[2]] and listed_ids(second) == [ids[0]]
+    expect second.json_at("next") == "null"
+  })
+}
+
+test "a blob downloads just as it was sent" {
+  with_server(() => {
+    admin = log_in("admin")
+    blob = concat([List.filled_by(256, i => u8(i)), "\r\n--\r\n"])
+    id = upload(admin, blob).text_at("build.id")
+    power_loss()
+    start([])
+    expect admin.get("/builds/{id}/blob").bytes() == blob
+    expect admin.get("/builds/nothing/blob").status() == 404
+  })
+}

@@ -20,9 +20,15 @@ pub data Build {
   fault_count: Size,
 }
 
+pub data BuildIndexes { board: store.Index<Text> }
+
+pub BuildIndexes is store.Indexes<Text, Build> {
+  fn add_keys(edit self, _id: Text, build: Build) { @board.add(build.board) }
+}
+
 // A report has its build's id. It can be several times the size of its blob, so it's kept on disk.
 pub type State {
-  pub builds: store.Table<Text, Build> = store.Table(),
+  pub builds: store.Table<Text, Build, store.InMemory, BuildIndexes> = store.Table(),
   pub reports: store.Table<Text, Report, store.OnDisk> = store.Table(),
 }
 
