@@ -35,23 +35,35 @@ fn upload(caller: SignedIn<Text>, request: Request, form: multipart.Form) -> Res
 
   report = request.compute(() => inspection.inspect(blob))
   (by, folder) = (rules.caller(caller), database.upload_folder())
-  summary = attachments.create_many(by, caller.id, folder, [blob], database, (state, tx, files) => {
-    id = tx.new_id()
-    build = Build {
-      board,
-      layout_version,
-      uploaded_at: tx.now,
-      uploaded_by: tx.user_id,
-      blob: files[0],
-      fault_count: report.faults.size,
-    }
+  (status, summary) = attachments.create_many(
+    by,
+    caller.id,
+    folder,
+    [blob],
+    database,
+    (state, tx, files) => {
+      build = Build {
+        board,
+        layout_version,
+        uploaded_at: tx.now,
+        uploaded_by: tx.user_id,
+        blob: files[0],
+        fault_count: report.faults.size,
+      }
 
-    state.builds.insert(id, build)
-    state.reports.insert(id, report)
-    views.summary_of(id, build)
-  })
+      // A machine that got no reply sends its blob again, and shouldn't end up with two builds.
+      if state.builds.find(it => it.identity, build.identity()) is some((id, earlier)) {
+        return (u16(200), views.summary_of(id, earlier))
+      }
 
-  http.json(201, views.report_json(summary, report))
+      id = tx.new_id()
+      state.builds.insert(id, build)
+      state.reports.insert(id, report)
+      (u16(201), views.summary_of(id, build))
+    },
+  )
+
+  http.json(status, views.report_json(summary, report))
 }
 
 type PageSize = Int where 1 <= it <= 200

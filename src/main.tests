@@ -1,4 +1,5 @@
 // These tests run the real server on a simulated network, disk and clock.
+import tasks
 import server/scenarios { Reply, TestClient, anonymous, as_user, power_loss, start }
 import ./blobs { flipped, group, header, nested, value }
 
@@ -157,5 +158,46 @@ test "a blob downloads just as it was sent" {
     start([])
     expect admin.get("/builds/{id}/blob").bytes() == blob
     expect admin.get("/builds/nothing/blob").status() == 404
+  })
+}
+
+test "an upload that's sent again returns the first build" {
+  with_server(() => {
+    admin = log_in("admin")
+    (first, again) = (upload(admin, value(1, "a")), upload(admin, value(1, "a")))
+    expect first.status() == 201 and again.status() == 200 and again.body == first.body
+    expect admin.get("/builds/{first.text_at("build.id")}/blob").bytes() == value(1, "a")
+
+    expect upload(admin, value(1, "b")).status() == 201
+    expect upload(admin, value(1, "a"), board: "heron").status() == 201
+    expect upload(admin, value(1, "a"), version: "2").status() == 201
+  })
+}
+
+test "the same upload sent twice at once makes one build" {
+  with_server(() => {
+    admin = log_in("admin")
+    replies = simulate(only: [], () => tasks.map_index(2, _ => upload(admin, value(1, "a"))))
+    expect replies.map(reply => reply.status()).sorted() == [200, 201]
+    expect replies[0].body == replies[1].body and listed_ids(admin.get("/builds")).size == 1
+  })
+}
+
+// This runs many times, with a crash, a power loss, a full disk or a failed sync at each write.
+test "whatever fails, an acknowledged build is kept whole and a retry doesn't save it twice" {
+  set_time_limit(5m)
+  with_server(() => {
+    admin = log_in("admin")
+    sent = [value(1, "a"), flipped(nested(2), 12)]
+    replies = simulate(() => tasks.map_index(2, i => upload(admin, sent[i])))
+
+    for i, reply in replies {
+      retry = upload(admin, sent[i])
+      if reply.end is :status(201) { expect retry.status() == 200 and retry.body == reply.body }
+      path = "/builds/{retry.text_at("build.id")}"
+      expect admin.get(path).body == retry.body and admin.get("{path}/blob").bytes() == sent[i]
+    }
+
+    expect listed_ids(admin.get("/builds")).size == 2
   })
 }

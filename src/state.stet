@@ -20,10 +20,16 @@ pub data Build {
   fault_count: Size,
 }
 
-pub data BuildIndexes { board: store.Index<Text> }
+// The board, the layout version and the blob's SHA-256. Uploads that share one are the same build.
+pub fn Build.identity(self) -> (Text, Text, Text) { (@board, @layout_version, @blob.sha256) }
+
+pub data BuildIndexes { board: store.Index<Text>, identity: store.Index<(Text, Text, Text)> }
 
 pub BuildIndexes is store.Indexes<Text, Build> {
-  fn add_keys(edit self, _id: Text, build: Build) { @board.add(build.board) }
+  fn add_keys(edit self, _id: Text, build: Build) {
+    @board.add(build.board)
+    @identity.add_unique(build.identity())
+  }
 }
 
 // A report has its build's id. It can be several times the size of its blob, so it's kept on disk.
