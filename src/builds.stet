@@ -6,6 +6,7 @@ import server/attachments
 import server/http { Request, Response, SignedIn }
 import server/rules
 import server/verbs { Verbs }
+import ./comparison
 import ./inspection
 import ./state { Build, Label, database }
 import ./views { Summary }
@@ -20,6 +21,7 @@ pub fn add_routes(edit router: http.Router<Text>) {
   router.read("GET /builds", list)
   router.read("GET /builds/:id", show)
   router.stream("GET /builds/:id/blob", download)
+  router.read("GET /builds/:id/compare/:later_id", compare)
 }
 
 fn label_in(form: multipart.Form, name: Str) -> Label {
@@ -108,4 +110,17 @@ fn download(_: SignedIn<Text>, edit out: http.Stream, request: Request, id: Str)
     name,
     edit out,
   )
+}
+
+fn compare(_: SignedIn<Text>, request: Request, id: Str, later_id: Str) -> Response {
+  database.read(request, state => {
+    before = views.summary_of(id, error.found(state.builds.get(id)))
+    after = views.summary_of(later_id, error.found(state.builds.get(later_id)))
+    if before.board != after.board {
+      fail error.conflict("These builds are for different boards.", code: "different_boards")
+    }
+
+    entries = comparison.compare(state.report_of(id).tree, state.report_of(later_id).tree)
+    http.json(200, views.comparison_json(before, after, entries))
+  })
 }

@@ -201,3 +201,47 @@ test "whatever fails, an acknowledged build is kept whole and a retry doesn't sa
     expect listed_ids(admin.get("/builds")).size == 2
   })
 }
+
+fn compare(client: TestClient, before: Reply, after: Reply) -> Reply {
+  client.get("/builds/{before.text_at("build.id")}/compare/{after.text_at("build.id")}")
+}
+
+test "two builds of a board are compared, even across layout versions" {
+  with_server(() => {
+    admin = log_in("admin")
+    before = upload(admin, group(1, [value(2, "a"), value(3, "b")]), version: "1")
+    after = upload(admin, group(1, [value(3, "b"), value(4, "cc")]), version: "2")
+    reply = compare(admin, before, after)
+    expect reply.json_at("before") == before.json_at("build")
+    expect reply.json_at("after") == after.json_at("build")
+    expect reply.json_at("identical") == "false"
+    expect reply.json_at("totals") == `{"added":1,"removed":1,"changed":1,"moved":1,"same":0}`
+    expect reply.json_at("records")
+      == `[{"tag":1,"change":"changed",`
+        + `"before":{"offset":0,"size":35},"after":{"offset":0,"size":36},"children":[`
+        + `{"tag":3,"change":"moved","before":{"offset":23,"size":12},"after":{"offset":11,"size":12}},`
+        + `{"tag":4,"change":"added","after":{"offset":23,"size":13}},`
+        + `{"tag":2,"change":"removed","before":{"offset":11,"size":12}}]}]`
+  })
+}
+
+test "builds that differ only outside their records aren't identical" {
+  with_server(() => {
+    admin = log_in("admin")
+    (plain, padded) = (upload(admin, nested(32)), upload(admin, concat([nested(32), [0xff]])))
+    reply = compare(admin, plain, padded)
+    expect reply.int_at("totals.same") == 32 and reply.json_at("identical") == "false"
+    expect compare(admin, plain, plain).json_at("identical") == "true"
+  })
+}
+
+test "only builds of the same board are compared" {
+  with_server(() => {
+    admin = log_in("admin")
+    (falcon, heron) = (upload(admin, value(1, "")), upload(admin, value(1, ""), board: "heron"))
+    refusal = compare(admin, falcon, heron)
+    expect refusal.status() == 409 and refusal.text_at("error") == "different_boards"
+    expect admin.get("/builds/{falcon.text_at("build.id")}/compare/nothing").status() == 404
+    expect admin.get("/builds/nothing/compare/{falcon.text_at("build.id")}").status() == 404
+  })
+}

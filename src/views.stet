@@ -1,6 +1,7 @@
 // What clients are sent. These types are apart from the stored ones, so that a change to how a
 // build is saved doesn't change the API.
 import json { Json }
+import ./comparison { Change, Entry, Span }
 import ./inspection { Fault, Report }
 import ./records { Defect, Node }
 import ./state { Build }
@@ -108,5 +109,41 @@ fn node_view(node: Node, gap_type: NodeType) -> NodeView {
         none
       },
     }
+  }
+}
+
+data ComparisonView is Json {
+  before: Summary,
+  after: Summary,
+  identical: Bool,  // This covers the bytes between records too.
+  totals: Map<Text, Int>,
+  records: List<EntryView>,
+}
+
+pub fn comparison_json(take before: Summary, take after: Summary, entries: [Entry]) -> Text {
+  identical = before.sha256 == after.sha256
+  totals = Map.of(Change.all, change => ("{change}", comparison.count(entries, change)))
+  encode_tree(ComparisonView { before, after, identical, totals, records: entries.map(entry_view) })
+}
+
+data SpanView { offset: Size, size: Size }
+
+data EntryView {
+  tag: u16,
+  change: Text,
+  before: SpanView?,
+  after: SpanView?,
+  children: List<EntryView>?,
+}
+
+fn span_view(span: Span) -> SpanView { SpanView { offset: span.offset, size: span.size } }
+
+fn entry_view(entry: Entry) -> EntryView {
+  EntryView {
+    tag: entry.tag,
+    change: entry.change.name,
+    before: entry.before.map(span_view),
+    after: entry.after.map(span_view),
+    children: if entry.children.is_empty() { none } else { entry.children.map(entry_view) },
   }
 }
