@@ -1,14 +1,22 @@
-// Logging in and out.
-import server/http { Anyone, NoLimit, Request, Response, SignedIn }
+// Engineers' accounts. Nobody signs up by themselves: the admin adds and removes them.
+import json { Json }
+import server/account
+import server/http { Anyone, NoLimit, Request, Response, SignedIn, Staff }
 import server/members
 import server/verbs { Verbs }
 import ./state { database }
 
 pub fn add_routes(edit router: http.Router<Text>) {
   router.write("POST /logout", log_out)
+  router.read("GET /engineers", list_engineers)
+  router.write("DELETE /engineers/:id", remove_engineer)
 
   // These hash a password, so they get a longer time limit.
-  router.with(members.slow, group => { group.write("POST /login", log_in) })
+  router.with(members.slow, group => {
+    group.write("POST /login", log_in)
+    group.write("POST /password", change_password)
+    group.write("POST /engineers", add_engineer)
+  })
 }
 
 // server/members limits the rate of logins itself.
@@ -18,4 +26,46 @@ fn log_in(_: Anyone<NoLimit>, request: Request) -> Response {
 
 fn log_out(caller: SignedIn<Text>, request: Request) -> Response {
   members.log_out(request, caller, database)
+}
+
+data Passwords is Json { old_password: account.Password, new_password: account.Password }
+
+// This ends the caller's sessions, and the reply has a new token.
+fn change_password(caller: SignedIn<Text>, request: Request, sent: Passwords) -> Response {
+  members.new_password(
+    request,
+    caller,
+    sent.old_password,
+    sent.new_password,
+    database,
+    (_, member) => {
+      http.json_of(200, Engineer { id: member.id, name: member.name })
+    },
+  )
+}
+
+data Engineer is Json { id: Text, name: Text }
+data Engineers is Json { engineers: List<Engineer> }
+
+fn list_engineers(_: SignedIn<Text>) -> Engineers {
+  everyone = database.members().list().items
+  Engineers { engineers: everyone.map(member => Engineer { id: member.id, name: member.name }) }
+}
+
+data NewEngineer is Json { name: Text, password: Text }
+
+fn add_engineer(admin: Staff<Text>, request: Request, new: NewEngineer) -> Response {
+  password = members.hash_password(new.password, database)
+  database.write(request, admin, (_, tx) => {
+    member = members.add_account(edit tx, new.name, password, database)
+    http.json_of(201, Engineer { id: member.id, name: member.name })
+  })
+}
+
+// Their builds stay, since those are the team's.
+fn remove_engineer(admin: Staff<Text>, request: Request, id: Str) -> Response {
+  database.write(request, admin, (_, tx) => {
+    members.remove_account(edit tx, id, members.as_staff(admin), database)
+    http.empty(204)
+  })
 }

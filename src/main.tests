@@ -1,4 +1,5 @@
 // These tests run the real server on a simulated network, disk and clock.
+import json
 import tasks
 import server/scenarios { Reply, TestClient, anonymous, as_user, power_loss, start }
 import ./blobs { flipped, group, header, nested, value }
@@ -243,5 +244,57 @@ test "only builds of the same board are compared" {
     expect refusal.status() == 409 and refusal.text_at("error") == "different_boards"
     expect admin.get("/builds/{falcon.text_at("build.id")}/compare/nothing").status() == 404
     expect admin.get("/builds/nothing/compare/{falcon.text_at("build.id")}").status() == 404
+  })
+}
+
+fn add_engineer(admin: TestClient, name: Str) -> Reply {
+  admin.post(
+    "/engineers",
+    json.object().put("name", name).put("password", "{name} password").finish(),
+  )
+}
+
+test "engineers share their builds, which stay when one of them is removed" {
+  with_server(() => {
+    admin = log_in("admin")
+    ann_id = add_engineer(admin, "ann").text_at("id")
+    expect add_engineer(admin, "bo").status() == 201 and add_engineer(admin, "bo").status() == 409
+    (ann, bo) = (log_in("ann"), log_in("bo"))
+    expect bo.get("/engineers").int_at("engineers.size") == 3
+    path = "/builds/{upload(ann, value(1, "")).text_at("build.id")}"
+
+    expect admin.delete("/engineers/{ann_id}").status() == 204
+    expect ann.get(path).status() == 401 and upload(ann, value(2, "")).status() == 401
+    expect bo.get(path).text_at("build.uploaded_by") == ann_id
+    expect bo.get("{path}/blob").bytes() == value(1, "")
+  })
+}
+
+test "only the admin adds and removes engineers, and can't remove themselves" {
+  with_server(() => {
+    admin = log_in("admin")
+    admin_id = admin.get("/engineers").text_at("engineers.0.id")
+    _ = add_engineer(admin, "ann")
+    bo_id = add_engineer(admin, "bo").text_at("id")
+    ann = log_in("ann")
+    expect add_engineer(ann, "cy").status() == 403
+    expect add_engineer(anonymous(), "cy").status() == 401
+    expect ann.delete("/engineers/{bo_id}").status() == 403
+    expect admin.delete("/engineers/{admin_id}").status() == 403
+  })
+}
+
+test "an engineer can replace the password that the admin gave them" {
+  with_server(() => {
+    _ = add_engineer(log_in("admin"), "ann")
+    ann = log_in("ann")
+    wrong =
+      ann.post("/password", `{"old_password":"a wrong guess","new_password":"only ann knows"}`)
+    expect wrong.status() == 403
+
+    right = ann.post("/password", `{"old_password":"ann password","new_password":"only ann knows"}`)
+    expect ann.get("/builds").status() == 401
+    expect as_user("ann").with_login(right).get("/builds").status() == 200
+    expect anonymous().post("/login", "name=ann&password=ann+password", :form).status() == 401
   })
 }
