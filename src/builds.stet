@@ -13,8 +13,10 @@ import ./views { Summary }
 
 const max_blob_bytes = 1 << 20
 
-// This leaves room for the form's fields and boundaries.
-const upload_options = http.Options { max_body: max_blob_bytes + 65_536 }
+const upload_options = http.Options {
+  max_body: max_blob_bytes + 65_536,  // This leaves room for the form's fields and boundaries.
+  caller_kinds: ["_", "team_key"],    // No other route accepts a build machine's key.
+}
 
 pub fn add_routes(edit router: http.Router<Text>) {
   router.with(upload_options, group => group.write("POST /builds", upload))

@@ -13,7 +13,10 @@ import server/saved_state
 import server/saved_state_disk
 import ./accounts
 import ./builds
+import ./machine_keys
 import ./state { database }
+
+const admin_role = 1
 
 // Each engineer and each key has this quota, so that one runaway machine can't fill the disk.
 const quota = attachments.Options { max_bytes_per_owner: 16 << 30, max_files_per_owner: 1_000_000 }
@@ -21,6 +24,7 @@ const quota = attachments.Options { max_bytes_per_owner: 16 << 30, max_files_per
 fn add_routes(edit router: http.Router<Text>) {
   accounts.add_routes(edit router)
   builds.add_routes(edit router)
+  machine_keys.add_routes(edit router)
   router.health("/healthz", () => true)
 }
 
@@ -32,12 +36,12 @@ fn main() {
   system.private_file_modes()  // so that this machine's other users can't read what it saves
   host = settings.host("HOST") else "127.0.0.1"
   port = settings.port("PORT") else 8080
-  http_config = http.Config { max_body: 65_536, staff_role: 1, logged_params: ["id"] }
+  http_config = http.Config { max_body: 65_536, staff_role: admin_role, logged_params: ["id"] }
 
   // Check the settings first, since opening the data may upgrade it, and that can't be undone.
   http_config.validate(host)
   with saved_state.Store = saved_state_disk.open(database, saved_state.Options { files: quota }) {
-    members.add_admin_from_env("ADMIN_NAME", "ADMIN_PASSWORD", database)
+    members.add_admin_from_env("ADMIN_NAME", "ADMIN_PASSWORD", database, admin_role)
     cores.each(config.core_count(port), _ => {
       http.serve(
         host,

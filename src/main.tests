@@ -1,6 +1,8 @@
 // These tests run the real server on a simulated network, disk and clock.
 import json
 import tasks
+import server/access_test { Customer }
+import server/request_search
 import server/scenarios { Reply, TestClient, anonymous, as_user, power_loss, start }
 import ./blobs { flipped, group, header, nested, value }
 
@@ -297,4 +299,86 @@ test "an engineer can replace the password that the admin gave them" {
     expect as_user("ann").with_login(right).get("/builds").status() == 200
     expect anonymous().post("/login", "name=ann&password=ann+password", :form).status() == 401
   })
+}
+
+fn create_key(client: TestClient, password: Str = "admin password") -> Reply {
+  client.post("/keys", json.object().put("label", "ci").put("password", password).finish())
+}
+
+fn machine_with(key: Reply) -> TestClient {
+  as_user("machine").with_header("authorization", "Bearer {key.text_at("key")}")
+}
+
+test "a build machine's key uploads, and does nothing else" {
+  with_server(() => {
+    admin = log_in("admin")
+    key = create_key(admin)
+    machine = machine_with(key)
+    uploaded = upload(machine, value(1, ""))
+    expect uploaded.status() == 201
+    expect uploaded.text_at("build.uploaded_by") == "key:{key.text_at("id")}"
+
+    id = uploaded.text_at("build.id")
+    reads = ["", "/{id}", "/{id}/blob", "/{id}/compare/{id}"].map(path => "/builds{path}")
+    for path in reads + ["/keys", "/engineers"] {
+      expect machine.get(path).status() == 401 and anonymous().get(path).status() == 401
+      expect admin.get(path).status() == 200
+    }
+
+    expect create_key(machine).status() == 401 and add_engineer(machine, "ann").status() == 401
+  })
+}
+
+test "a key works until it's revoked, and is shown only once" {
+  with_server(() => {
+    admin = log_in("admin")
+    (key, other_key) = (create_key(admin), create_key(admin))
+    expect admin.delete("/keys/{key.text_at("id")}").status() == 204
+    power_loss()
+    start([])
+    expect upload(machine_with(key), value(1, "")).status() == 401
+    expect upload(machine_with(other_key), value(1, "")).status() == 201
+
+    listed = admin.get("/keys")
+    expect listed.int_at("keys.size") == 2 and not listed.contains(other_key.text_at("key"))
+  })
+}
+
+test "only the admin manages keys, and needs their password to make one" {
+  with_server(() => {
+    admin = log_in("admin")
+    _ = add_engineer(admin, "ann")
+    (ann, key) = (log_in("ann"), create_key(admin))
+    expect create_key(ann, "ann password").status() == 403 and ann.get("/keys").status() == 403
+    expect ann.delete("/keys/{key.text_at("id")}").status() == 403
+    expect create_key(admin, "a wrong guess").status() == 403
+  })
+}
+
+// The next two tests find each route by themselves, and start from the requests that this sends.
+fn set_up_customer(name: Str) -> Customer {
+  admin = log_in("admin")
+  _ = add_engineer(admin, name)
+  (engineer, machine) = (log_in(name), machine_with(create_key(admin)))
+  _ = compare(
+    engineer,
+    upload(engineer, value(1, name), name),
+    upload(machine, value(2, name), name),
+  )
+  Customer {
+    people: [engineer, machine],
+    staff: [admin],
+    staff_only: ["/keys/*", "POST DELETE /engineers/*"],
+    refused: [(machine, "GET DELETE /* except /healthz")],
+  }
+}
+
+test "guests see nothing, and each role keeps to its routes" {
+  set_time_limit(5m)
+  access_test.run(with_server, set_up_customer, [:shared("/*")])
+}
+
+test "no sequence of requests breaks a rule" (seed: request_search.Seed) {
+  set_time_limit(5m)
+  request_search.run(with_server, seed, set_up_customer)
 }
