@@ -14,8 +14,13 @@ import ./views { Summary }
 const max_blob_bytes = 1 << 20
 
 const upload_options = http.Options {
-  max_body: max_blob_bytes + 65_536,  // This leaves room for the form's fields and boundaries.
-  caller_kinds: ["_", "team_key"],    // No other route accepts a build machine's key.
+  // This leaves room for the form's fields and boundaries.
+  max_body: max_blob_bytes + 65_536,
+  // No other route accepts a build machine's key.
+  caller_kinds: ["_", "team_key"],
+  // The largest report is 35 MB of JSON, and a slow machine needs more than the default to write
+  // it.
+  cpu: 5s,
 }
 
 pub fn add_routes(edit router: http.Router<Text>) {
