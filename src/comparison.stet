@@ -22,6 +22,8 @@ pub fn compare(before: [Node], after: [Node]) -> List<Entry> {
   for placed in records_in(after) {
     if waiting.get_or_insert(placed.record.tag, []).pop() is some(at) {
       is_paired[at] = true
+
+      // allow(may-not-terminate): each call goes one level down a tree, which has at most 32.
       entries.push(paired(old_records[at], placed))
     } else {
       entries.push(added(placed))

@@ -10,6 +10,9 @@
 // wouldn't notice a child being swapped for another of the same size.
 import crc
 import sha256
+import ./record_rules { is_node_of, is_padding_byte, is_tree_of, owner_count, tiles }
+
+must not panic
 
 const checksum_at = 7
 const header_size = 11
@@ -17,6 +20,8 @@ const header_size = 11
 // The format's limit on nesting. A byte is summed once for each group around it, so this also
 // bounds the work.
 pub const max_levels = 32
+
+type Levels = Int where 0 <= it <= max_levels
 
 pub type Kind = value | group
 
@@ -39,14 +44,31 @@ pub data Record {
 // parent's payload is rejected with it.
 pub type Defect = unknown_type | short_header | overrun(declared_length: u32) | too_deep
 
-pub fn walk(blob: [u8]) -> List<Node> { read_nodes(blob, 0, blob.size, max_levels) }
+pub fn walk(blob: [u8]) -> List<Node> {
+  claim is_tree_of(blob, result, 0, blob.size, 32)
+  claim every at in 0..blob.size { owner_count(result, at) == 1 }
+  claim terminates
+
+  tree = read_nodes(blob, 0, blob.size, max_levels)
+  prove every at in 0..blob.size { owner_count(tree, at) == 1 } by {
+    record_rules.each_byte_has_one_owner(blob, tree, 0, blob.size, 32, at)
+  }
+
+  tree
+}
 
 // Reads the bytes from `start` to `end`, in which records may nest `levels` deep.
-fn read_nodes(blob: [u8], start: Size, end: Size, levels: Size) -> List<Node> {
+fn read_nodes(blob: [u8], start: Size, end: Size, levels: Levels) -> List<Node> {
   require start <= end <= blob.size
+  claim is_tree_of(blob, result, start, end, levels)
+  decreases 2 * levels + 1
 
   var nodes = List<Node>(), at = start
   while at < end {
+    invariant start <= at <= end and tiles(nodes, start, at)
+    invariant every done in nodes { is_node_of(blob, done, end, levels) }
+    decreases end - at
+
     node = read_node(blob, at, end, levels)
     at += node.size
     nodes.push(node)
@@ -56,8 +78,11 @@ fn read_nodes(blob: [u8], start: Size, end: Size, levels: Size) -> List<Node> {
 }
 
 // Reads the record or the gap that starts at `offset`, in a parent whose payload stops at `end`.
-fn read_node(blob: [u8], offset: Size, end: Size, levels: Size) -> Node {
+fn read_node(blob: [u8], offset: Size, end: Size, levels: Levels) -> Node {
   require offset < end <= blob.size
+  claim result.offset == offset and 0 < result.size <= end - offset
+  claim is_node_of(blob, result, end, levels)
+  decreases 2 * levels
 
   if is_padding(blob[offset]) {
     return Node { offset, size: padding_end(blob, offset, end) - offset, content: :padding }
@@ -94,6 +119,7 @@ fn read_node(blob: [u8], offset: Size, end: Size, levels: Size) -> Node {
 
 fn checksum_of(record: [u8]) -> u32 {
   require record.size >= header_size
+  claim result == crc.crc32_of(0, record[..7] + [0, 0, 0, 0] + record[11..])
 
   var summed = copy record
   for at in checksum_at..header_size { summed[at] = 0 }
@@ -110,6 +136,8 @@ fn is_padding(byte: u8) -> Bool { byte is 0x00 | 0xff }
 
 fn padding_end(blob: [u8], start: Size, end: Size) -> Size {
   require start <= end <= blob.size
+  claim start <= result <= end and every i in start..result { is_padding_byte(blob[i]) }
+  claim result == end or not is_padding_byte(blob[result])
 
   var at = start
   while at < end and is_padding(blob[at]) { at += 1 }
