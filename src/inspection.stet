@@ -1,4 +1,6 @@
 // A blob's report, which is its tree and every fault in it.
+import ./fault_rules { has_fault, is_faultless, is_well_formed }
+import ./record_rules { is_padding_byte, is_tree_of }
 import ./records { Defect, Node }
 
 // The faults are in the order of their offsets.
@@ -10,7 +12,25 @@ pub data Fault { offset: Size, problem: Problem }
 pub type Problem = checksum_mismatch(stored: u32, computed: u32) | rejected(Defect) | no_records
 
 pub fn inspect(blob: [u8]) -> Report uses nothing {
+  claim is_tree_of(blob, result.tree, 0, blob.size, 32)
+
+  // Every fault in the tree is reported, and none is made up.
+  claim every fault: Fault {
+    result.faults.has(fault)
+      == if fault.problem is :no_records {
+        fault.offset == 0 and every node in result.tree { node.content is not :record(_) }
+      } else {
+        any node in result.tree { has_fault(node, fault) }
+      }
+  }
+
+  // A blob that would stop a board from booting never passes, and any other does.
+  claim result.faults.is_empty()
+    == (is_well_formed(blob, 0, blob.size, 32) and any byte in blob { not is_padding_byte(byte) })
+
   tree = records.walk(blob)
+  proof fault_rules.faultless_means_well_formed(blob, tree, 0, blob.size, blob.size, 32)
+  proof fault_rules.only_padding(blob, tree, 0, blob.size, blob.size, 32)
   var faults = List<Fault>()
 
   // An empty or erased image has nothing else wrong with it, but no board could boot from it.
@@ -23,8 +43,22 @@ pub fn inspect(blob: [u8]) -> Report uses nothing {
 }
 
 fn faults_in(nodes: [Node]) -> List<Fault> {
+  claim every fault: Fault {
+    result.has(fault) == any node in nodes { has_fault(node, fault) }
+  }
+
+  claim every fault in result { fault.problem is not :no_records }
+  claim result.is_empty() == every node in nodes { is_faultless(node) }
+
   var faults = List<Fault>()
-  for node in nodes {
+  for at, node in nodes {
+    invariant every fault: Fault {
+      faults.has(fault) == any done in nodes[..at] { has_fault(done, fault) }
+    }
+
+    invariant every fault in faults { fault.problem is not :no_records }
+    invariant faults.is_empty() == every done in nodes[..at] { is_faultless(done) }
+
     if problem_of(node) is some(problem) { faults.push(Fault { offset: node.offset, problem }) }
     if node.content is :record(record) { faults.append(faults_in(record.children)) }
   }

@@ -1,0 +1,94 @@
+// What it means for a report's faults to be right. Only claims use this.
+import ./inspection { Fault }
+import ./record_rules {
+  declared_end, fits, is_node_of, is_padding_byte, is_tree_of, right_checksum, tiles, word_at,
+}
+import ./records { Node }
+
+// Whether the node, or any node inside it, has this fault.
+pub spec fn has_fault(node: Node, fault: Fault) -> Bool {
+  is_here = fault.offset == node.offset
+  match node.content {
+    :padding => false
+    :rejected(defect) => is_here and fault.problem == :rejected(defect)
+    :record(record) => (is_here
+        and fault.problem == :checksum_mismatch(record.stored_checksum, record.computed_checksum)
+        and record.stored_checksum != record.computed_checksum)
+      or any child in record.children { has_fault(child, fault) }
+  }
+}
+
+// Whether a boot loader would meet only whole records with right checksums, and padding, from `at`
+// to `end`. This is about the bytes alone, and knows nothing of trees or faults.
+pub spec fn is_well_formed(blob: [u8], at: Int, end: Int, levels: Int) -> Bool {
+  decreases max(end - at, 0)
+
+  if not (0 <= at < end <= blob.size) { return at == end }
+  if is_padding_byte(blob[at]) { return is_well_formed(blob, at + 1, end, levels) }
+
+  next = declared_end(blob, at)
+  fits(blob, at, end)
+    and levels > 0
+    and word_at(blob, at + 7) == right_checksum(blob, at)
+    and (blob[at] == 'V' or is_well_formed(blob, at + 11, next, levels - 1))
+    and is_well_formed(blob, next, end, levels)
+}
+
+pub spec fn is_faultless(node: Node) -> Bool {
+  match node.content {
+    :padding => true
+    :rejected(_) => false
+    :record(record) => record.stored_checksum == record.computed_checksum
+      and every child in record.children { is_faultless(child) }
+  }
+}
+
+// The nodes may be just the first few of a parent whose payload stops at `end`.
+pub proof fn faultless_means_well_formed(
+  blob: [u8],
+  nodes: [Node],
+  start: Int,
+  stop: Int,
+  end: Int,
+  levels: Int,
+) {
+  require tiles(nodes, start, stop), every node in nodes { is_node_of(blob, node, end, levels) }
+  claim is_well_formed(blob, start, end, levels)
+    == (is_well_formed(blob, stop, end, levels) and every node in nodes { is_faultless(node) })
+  decreases (max(levels, 0), nodes.size)
+
+  if nodes.last() is some(last) {
+    faultless_means_well_formed(blob, nodes[..nodes.size - 1], start, last.offset, end, levels)
+    if last.content is :padding { padding_is_skipped(blob, last.offset, stop, end, levels) }
+    if last.content is :record(record) and record.kind is :group {
+      faultless_means_well_formed(blob, record.children, last.offset + 11, stop, stop, levels - 1)
+    }
+
+    prove is_well_formed(blob, last.offset, end, levels)
+      == (is_faultless(last) and is_well_formed(blob, stop, end, levels))
+  }
+}
+
+proof fn padding_is_skipped(blob: [u8], start: Int, stop: Int, end: Int, levels: Int) {
+  require 0 <= start <= stop <= end <= blob.size,
+    every i in start..stop { is_padding_byte(blob[i]) }
+  claim is_well_formed(blob, start, end, levels) == is_well_formed(blob, stop, end, levels)
+  decreases stop - start
+
+  if start < stop { padding_is_skipped(blob, start + 1, stop, end, levels) }
+}
+
+// A tree with no faults has a record unless the blob is all padding.
+pub proof fn only_padding(blob: [u8], nodes: [Node], start: Int, stop: Int, end: Int, levels: Int) {
+  require 0 <= start,
+    tiles(nodes, start, stop),
+    every node in nodes { is_node_of(blob, node, end, levels) }
+  claim start <= stop and (nodes.is_empty() or stop <= blob.size)
+  claim (every node in nodes { node.content is :padding })
+    == every i in start..stop { is_padding_byte(blob[i]) }
+
+  if nodes.last() is some(last) {
+    only_padding(blob, nodes[..nodes.size - 1], start, last.offset, end, levels)
+    prove (last.content is :padding) == is_padding_byte(blob[last.offset])
+  }
+}
