@@ -18,8 +18,7 @@ const upload_options = http.Options {
   max_body: max_blob_bytes + 65_536,
   // No other route accepts a build machine's key.
   caller_kinds: ["_", "team_key"],
-  // The largest report is 35 MB of JSON, and a slow machine needs more than the default to write
-  // it.
+  // A slow machine needs more than the default to write the largest report, 35 MB of JSON.
   cpu: 5s,
 }
 

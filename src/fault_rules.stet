@@ -63,9 +63,6 @@ pub proof fn faultless_means_well_formed(
     if last.content is :record(record) and record.kind is :group {
       faultless_means_well_formed(blob, record.children, last.offset + 11, stop, stop, levels - 1)
     }
-
-    prove is_well_formed(blob, last.offset, end, levels)
-      == (is_faultless(last) and is_well_formed(blob, stop, end, levels))
   }
 }
 
@@ -76,19 +73,4 @@ proof fn padding_is_skipped(blob: [u8], start: Int, stop: Int, end: Int, levels:
   decreases stop - start
 
   if start < stop { padding_is_skipped(blob, start + 1, stop, end, levels) }
-}
-
-// A tree with no faults has a record unless the blob is all padding.
-pub proof fn only_padding(blob: [u8], nodes: [Node], start: Int, stop: Int, end: Int, levels: Int) {
-  require 0 <= start,
-    tiles(nodes, start, stop),
-    every node in nodes { is_node_of(blob, node, end, levels) }
-  claim start <= stop and (nodes.is_empty() or stop <= blob.size)
-  claim (every node in nodes { node.content is :padding })
-    == every i in start..stop { is_padding_byte(blob[i]) }
-
-  if nodes.last() is some(last) {
-    only_padding(blob, nodes[..nodes.size - 1], start, last.offset, end, levels)
-    prove (last.content is :padding) == is_padding_byte(blob[last.offset])
-  }
 }

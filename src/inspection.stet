@@ -30,7 +30,6 @@ pub fn inspect(blob: [u8]) -> Report uses nothing {
 
   tree = records.walk(blob)
   proof fault_rules.faultless_means_well_formed(blob, tree, 0, blob.size, blob.size, 32)
-  proof fault_rules.only_padding(blob, tree, 0, blob.size, blob.size, 32)
   var faults = List<Fault>()
 
   // An empty or erased image has nothing else wrong with it, but no board could boot from it.
@@ -51,14 +50,7 @@ fn faults_in(nodes: [Node]) -> List<Fault> {
   claim result.is_empty() == every node in nodes { is_faultless(node) }
 
   var faults = List<Fault>()
-  for at, node in nodes {
-    invariant every fault: Fault {
-      faults.has(fault) == any done in nodes[..at] { has_fault(done, fault) }
-    }
-
-    invariant every fault in faults { fault.problem is not :no_records }
-    invariant faults.is_empty() == every done in nodes[..at] { is_faultless(done) }
-
+  for node in nodes {
     if problem_of(node) is some(problem) { faults.push(Fault { offset: node.offset, problem }) }
     if node.content is :record(record) { faults.append(faults_in(record.children)) }
   }

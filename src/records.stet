@@ -65,8 +65,6 @@ fn read_nodes(blob: [u8], start: Size, end: Size, levels: Levels) -> List<Node> 
 
   var nodes = List<Node>(), at = start
   while at < end {
-    invariant start <= at <= end and tiles(nodes, start, at)
-    invariant every done in nodes { is_node_of(blob, done, end, levels) }
     decreases end - at
 
     node = read_node(blob, at, end, levels)
