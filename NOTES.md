@@ -22,3 +22,22 @@
 6. A comparison never hides a record that was added, removed or changed.
 7. A build that was accepted is kept, with its blob and its report, just as it was, and only my
    team can read it.
+
+## Other rules
+- A board name or a layout version is 1 to 100 ASCII letters, digits or any of `. _ - +`. Case
+  matters, so `Falcon` and `falcon` are two boards.
+- An upload with the same board, layout version and bytes as an earlier one gets 200 and that
+  earlier build, which keeps its time, its uploader and its place in the list.
+- A rejected child's length may reach over records that follow its parent. Those are still read,
+  since the parent's own length says where they start.
+- Faults are listed by offset. Padding isn't a fault, but any other bytes outside a record are.
+- Builds of different boards can't be compared (409). Different layout versions can, and so can
+  faulty builds, in which a rejected record counts as absent.
+- A comparison lists siblings in the later build's order, and then those that were removed. A group
+  has changed if any byte in it has.
+- Builds can't be deleted, and they stay when their uploader is removed or their key is revoked.
+  `uploaded_by` is an engineer's id, or `key:` and a key's id.
+- Each engineer and each key may store 16 GiB of blobs (then 403), in at most a million builds
+  (then 507). There may be 1,000 keys.
+- A key works until it's revoked, even if the admin changes their password.
+- The admin can't be removed. An engineer who forgets their password is removed and added again.

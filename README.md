@@ -1,3 +1,124 @@
 # Firmware Table Inspector
 
-An HTTP service that checks boot configuration blobs before they're flashed. See SPEC.md.
+An HTTP service that checks boot configuration blobs before they're flashed. Upload a blob with its
+board name and layout version, and you get its tree of records, each with its offset, and every
+fault. The service keeps each blob and its report, and compares two builds of a board record by
+record.
+
+## Running it
+
+    stet build
+    ADMIN_NAME=admin ADMIN_PASSWORD='a long password' tmp/main
+
+It listens on `HOST` (127.0.0.1) and `PORT` (8080), and keeps its data in the folder `DATA` (data).
+The admin is added at the first start. If you deploy it, set `HOSTS` to the names that it's called by.
+
+In another shell, make two blobs, the second with a stale checksum. Then log in, upload them and
+compare them:
+
+    python3 - <<'END'
+    import struct, zlib
+    def record(kind, tag, payload):
+        head = struct.pack("<cHI", kind, tag, len(payload))
+        return head + struct.pack("<I", zlib.crc32(head + bytes(4) + payload)) + payload
+    blob = record(b"G", 1, record(b"V", 2, b"console=ttyS0") + record(b"V", 3, b"quiet"))
+    open("good.bin", "wb").write(blob)
+    open("stale.bin", "wb").write(blob.replace(b"ttyS0", b"ttyS1"))
+    END
+
+    URL=http://127.0.0.1:8080
+    get() { python3 -c "import json, sys; print(json.load(open('$1'))$2)"; }
+    curl -s $URL/login --json '{"name": "admin", "password": "a long password"}' > login.json
+    AUTH="Authorization: Bearer $(get login.json '["token"]')"
+
+    for name in good stale; do
+      curl -s $URL/builds -H "$AUTH" -F board=falcon -F layout_version=1 -F blob=@$name.bin > $name.json
+    done
+    cat stale.json
+    curl -s -H "$AUTH" \
+      $URL/builds/$(get good.json '["build"]["id"]')/compare/$(get stale.json '["build"]["id"]')
+
+**A faulty blob is saved too, and gets 201.** So flash only if `build.ok` is true in the reply.
+
+## The blob format
+
+A blob is a run of records. Bytes of 0x00 or 0xff before, between or after them are padding. A
+record's numbers are little-endian.
+
+| Offset | Bytes | Field |
+|-|-|-|
+| 0 | 1 | Type: `V` for a value, whose payload is opaque, or `G` for a group, whose payload is more records and padding |
+| 1 | 2 | Tag |
+| 3 | 4 | The payload's length |
+| 7 | 4 | CRC-32 (as in zlib) of the whole record, with zeros in these four bytes |
+| 11 | length | Payload |
+
+No checksum covers the top level itself, so a whole record that's erased or cut off there goes
+unnoticed. To have that caught, put everything in one group.
+
+| Fault | Meaning |
+|-|-|
+| `checksum_mismatch` | The checksum isn't that of the record's bytes. Its children are still read |
+| `overrun` | The length runs past the end of the parent, which at the top level is the blob |
+| `short_header` | The header itself runs past that end |
+| `unknown_type` | A byte is neither a record's type nor padding |
+| `too_deep` | The record is nested more than 32 deep |
+| `no_records` | The blob has no record that could be read |
+
+The middle four reject the record. The rest of its parent is then a gap, and the walk goes on after
+the parent.
+
+## Routes
+
+Send a session's token or a machine's key as `Authorization: Bearer …`. Other bodies than the
+upload are JSON. The admin is also an engineer.
+
+| Route | Who | What |
+|-|-|-|
+| `POST /builds` | engineer, key | Takes a multipart form with `board`, `layout_version` and the file `blob`, of at most 1 MiB. Returns the report |
+| `GET /builds` | engineer | Lists builds, newest first. It takes `board`, `limit` (50, up to 200) and `from`, which is the last page's `next` |
+| `GET /builds/:id` | engineer | The report: `build`, `faults` and `tree` |
+| `GET /builds/:id/blob` | engineer | The blob, as it was sent |
+| `GET /builds/:id/compare/:later_id` | engineer | `before`, `after`, `identical`, `totals` and `records` |
+| `POST /login` | anyone | Takes `name` and `password`, and returns a `token` |
+| `POST /logout` | engineer | Ends the session |
+| `POST /password` | engineer | Takes `old_password` and `new_password`, and returns a new `token` |
+| `GET /engineers` | engineer | Lists ids and names |
+| `POST /engineers`, `DELETE /engineers/:id` | admin | Adds one, from `name` and `password`, or removes one |
+| `POST /keys` | admin | Takes a `label` and the admin's `password`, and shows the new `key` once |
+| `GET /keys`, `DELETE /keys/:id` | admin | Lists the keys, or revokes one |
+| `GET /healthz` | anyone | Whether the server is up |
+
+Each node of a `tree` has an `offset` from the start of the blob, a `size` that includes its header,
+and a `type`: `value`, `group`, `gap`, or `trailing` for a gap after the blob's last record. A gap's
+`reason` is `padding` or a fault.
+
+In a comparison, each record is `added`, `removed`, `changed`, `moved` (the same bytes at another
+offset) or `same`. Among siblings, the nth record with a tag is paired with the nth with that tag in
+the other build. `identical` says whether the whole blobs are equal, gaps and all.
+
+## What's proved, and what's tested
+
+These are proved for every blob, of the report that the inspection returns:
+- A child whose length runs past its parent's end is rejected, and nothing from there to that end is
+  read as a record. A record is rejected only for a defect that it really has.
+- Each record's checksum is worked out from exactly its own bytes. Every mismatch and every rejected
+  record is reported with its offset, and no fault is made up.
+- Every byte belongs to exactly one record or gap. A group's payload counts as its children's.
+- A blob has no faults if, and only if, it's well formed and has a record.
+- The walk always ends, and never panics.
+
+The compiler checks that the inspection can read nothing but the blob, so the same blob always gives
+the same tree and faults.
+
+Checked on every write: a saved build or report is never changed or removed, and no build is saved
+without its report.
+
+Only tested:
+- Turning a report into JSON, which includes `ok` and calling a gap `trailing`, and the order of the
+  faults.
+- Comparisons, against examples and a plain model.
+- Who may use each route.
+- That an accepted build survives crashes, power losses and a full disk, and that a retry doesn't
+  save it twice.
+- The largest blobs, which test/largest.py sends through the built server.
