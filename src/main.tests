@@ -301,6 +301,14 @@ test "an engineer can replace the password that the admin gave them" {
   })
 }
 
+test "logging out ends that session and no other" {
+  with_server(() => {
+    (desk, laptop) = (log_in("admin"), log_in("admin"))
+    expect desk.post("/logout", "").status() == 204
+    expect desk.get("/builds").status() == 401 and laptop.get("/builds").status() == 200
+  })
+}
+
 fn create_key(client: TestClient, password: Str = "admin password") -> Reply {
   client.post("/keys", json.object().put("label", "ci").put("password", password).finish())
 }
