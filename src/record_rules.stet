@@ -1,6 +1,7 @@
 // What it means for a tree to be right about a blob. Only claims use this. It's written from
 // README.md, and shares no code or constants with the walk that it judges.
 import crc
+import sha256
 import ./records { Defect, Node, Record }
 
 pub spec fn is_padding_byte(byte: u8) -> Bool { byte == 0x00 or byte == 0xff }
@@ -57,6 +58,7 @@ pub spec fn is_node_of(blob: [u8], node: Node, end: Int, levels: Int) -> Bool {
       and record.tag == Int(blob[at + 1]) + 0x100 * Int(blob[at + 2])
       and record.stored_checksum == word_at(blob, at + 7)
       and record.computed_checksum == right_checksum(blob, at)
+      and record.sha256 == sha256.sha256_of(blob[at..node_end])
       and match record.kind {
         :value => record.children.is_empty()
         :group => is_tree_of(blob, record.children, at + 11, node_end, levels - 1)

@@ -29,6 +29,13 @@ test "a record that Python's struct and zlib wrote is read" {
   expect walked(codec.from_hex("560201020000001f0711166869") else panic("not hex")) == "V258 0..13"
 }
 
+test "a record's SHA-256 is what Python's hashlib gives for its header and payload" {
+  tree = walk(concat([[0xff], value(258, "hi"), value(1, "")]))
+  :record(record) = tree[1].content else panic("not a record")
+  expect codec.hex(record.sha256)
+    == "7192d156057031adf889e443c1989f5015db02783cd46ae958cb1daf32d1fd7c"
+}
+
 test "records nest, and each has its offset in the blob" {
   blob = concat([group(1, [value(2, "abc"), group(3, []), value(4, "")]), value(65_535, "z")])
   expect walked(blob) == "G1 0..47 [V2 11..25, G3 25..36 [], V4 36..47], V65535 47..59"
