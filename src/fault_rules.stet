@@ -74,3 +74,66 @@ proof fn padding_is_skipped(blob: [u8], start: Int, stop: Int, end: Int, levels:
 
   if start < stop { padding_is_skipped(blob, start + 1, stop, end, levels) }
 }
+
+// Whether each fault's offset is greater than those before it.
+pub spec fn is_in_order(faults: [Fault]) -> Bool {
+  every j in 0..faults.size {
+    every i in 0..j { faults[i].offset < faults[j].offset }
+  }
+}
+
+// Whether each node ends where the next one starts, and has its children inside it.
+pub spec fn is_nested(nodes: [Node]) -> Bool {
+  (every i in 1..nodes.size { nodes[i - 1].offset + nodes[i - 1].size == nodes[i].offset })
+    and every node in nodes { holds_its_children(node) }
+}
+
+pub spec fn holds_its_children(node: Node) -> Bool {
+  node.size > 0
+    and if node.content is :record(record) {
+      is_nested(record.children) and every child in record.children {
+        node.offset < child.offset and child.offset + child.size <= node.offset + node.size
+      }
+    }
+}
+
+pub proof fn tree_is_nested(blob: [u8], nodes: [Node], start: Int, end: Int, levels: Int) {
+  require is_tree_of(blob, nodes, start, end, levels)
+  claim is_nested(nodes)
+  decreases max(levels, 0)
+
+  tiles_are_adjacent(nodes, start, end)
+  prove every node in nodes { holds_its_children(node) } by {
+    if node.content is :record(record) and record.kind is :group {
+      tiles_are_adjacent(record.children, node.offset + 11, node.offset + node.size)
+      tree_is_nested(blob, record.children, node.offset + 11, node.offset + node.size, levels - 1)
+    }
+  }
+}
+
+proof fn tiles_are_adjacent(nodes: [Node], start: Int, end: Int) {
+  require tiles(nodes, start, end)
+  claim every i in 1..nodes.size { nodes[i - 1].offset + nodes[i - 1].size == nodes[i].offset }
+  claim start <= end and every node in nodes { start <= node.offset }
+
+  if nodes.last() is some(last) {
+    tiles_are_adjacent(nodes[..nodes.size - 1], start, last.offset)
+  }
+}
+
+// Whether every fault of the node has an offset inside it.
+pub spec fn holds_its_faults(node: Node) -> Bool {
+  every fault: Fault {
+    if holds_its_children(node) and has_fault(node, fault) {
+      node.offset <= fault.offset < node.offset + node.size
+    }
+  }
+}
+
+pub proof fn faults_lie_within(node: Node) {
+  claim holds_its_faults(node)
+
+  if node.content is :record(record) {
+    prove every child in record.children { holds_its_faults(child) } by { faults_lie_within(child) }
+  }
+}

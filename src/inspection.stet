@@ -1,9 +1,10 @@
 // A blob's report, which is its tree and every fault in it.
-import ./fault_rules { has_fault, is_faultless, is_well_formed }
+import ./fault_rules {
+  has_fault, is_faultless, is_in_order, is_nested, is_well_formed, holds_its_faults,
+}
 import ./record_rules { is_padding_byte, is_tree_of }
 import ./records { Defect, Node }
 
-// The faults are in the order of their offsets.
 pub data Report { tree: List<Node>, faults: List<Fault> }
 
 // `offset` is where the faulty record starts.
@@ -24,12 +25,20 @@ pub fn inspect(blob: [u8]) -> Report uses nothing {
       }
   }
 
+  // No fault is listed twice, and they come by offset.
+  claim every j in 0..result.faults.size {
+    every i in 0..j {
+      result.faults[i] != result.faults[j] and result.faults[i].offset <= result.faults[j].offset
+    }
+  }
+
   // A blob that would stop a board from booting never passes, and any other does.
   claim result.faults.is_empty()
     == (is_well_formed(blob, 0, blob.size, 32) and any byte in blob { not is_padding_byte(byte) })
 
   tree = records.walk(blob)
   proof fault_rules.faultless_means_well_formed(blob, tree, 0, blob.size, blob.size, 32)
+  proof fault_rules.tree_is_nested(blob, tree, 0, blob.size, 32)
   var faults = List<Fault>()
 
   // An empty or erased image has nothing else wrong with it, but no board could boot from it.
@@ -48,11 +57,34 @@ fn faults_in(nodes: [Node]) -> List<Fault> {
 
   claim every fault in result { fault.problem is not :no_records }
   claim result.is_empty() == every node in nodes { is_faultless(node) }
+  claim if is_nested(nodes) { is_in_order(result) }
 
   var faults = List<Fault>()
-  for node in nodes {
+  for at, node in nodes {
+    invariant if is_nested(nodes) { is_in_order(faults) }
+    invariant if is_nested(nodes) and at < nodes.size {
+      every fault in faults { fault.offset < nodes[at].offset }
+    }
+
+    proof fault_rules.faults_lie_within(node)
     if problem_of(node) is some(problem) { faults.push(Fault { offset: node.offset, problem }) }
-    if node.content is :record(record) { faults.append(faults_in(record.children)) }
+    if node.content is :record(record) {
+      inner = faults_in(record.children)
+      prove if is_nested(nodes) {
+        every fault in inner { node.offset < fault.offset }
+      } by {
+        prove every child in record.children { holds_its_faults(child) } by {
+          fault_rules.faults_lie_within(child)
+        }
+      }
+
+      prove if is_nested(nodes) {
+        every fault in faults { fault.offset <= node.offset }
+      }
+
+      prove if is_nested(nodes) { is_in_order(faults) and is_in_order(inner) }
+      faults.append(inner)
+    }
   }
 
   faults
