@@ -58,3 +58,25 @@ pub fn built(plans: [Plan]) -> List<u8> {
 
   blob
 }
+
+// A plan for a blob that may have any kind of fault, at any level.
+pub type RoughPlan =
+  | sound(Plan)
+  | group(Tag, List<RoughPlan>)
+  | stale(Tag)
+  | overrun(Tag)
+  | cut_header
+  | junk
+  | too_deep
+
+pub fn roughly_built(plans: [RoughPlan]) -> List<u8> {
+  plans.flat_map(plan => match plan {
+    :sound(sound) => built([sound])
+    :group(tag, children) => group(tag, [roughly_built(children)])
+    :stale(tag) => flipped(value(tag, "a"), 11)
+    :overrun(tag) => header('V', tag, 0xffff_ffff)
+    :cut_header => concat(["V"])
+    :junk => concat(["?"])
+    :too_deep => nested(33)
+  })
+}

@@ -1,4 +1,4 @@
-import ./blobs { Plan, built, flipped, group, value }
+import ./blobs { Plan, RoughPlan, built, flipped, group, header, roughly_built, value }
 
 fn entries_for(before: [u8], after: [u8]) -> List<Entry> {
   compare(records.walk(before), records.walk(after))
@@ -53,62 +53,88 @@ test "a change to a group's padding changes the group" {
   expect compared(group(1, [[0x00]]), group(1, [[0xff]])) == "1 changed"
 }
 
-// A model that names each record by a path, and compares its bytes and not their hash.
-data Found { path: Text, span: Span }
+test "removed records come last, in the earlier build's order" {
+  before = concat([value(3, ""), value(1, ""), value(2, ""), value(1, ""), value(0, "")])
+  expect compared(before, concat([value(4, ""), value(1, "")]))
+    == "4 added, 1 same, 3 removed, 2 removed, 1 removed, 0 removed"
+}
 
-fn all_records(nodes: [Node], parent: Str) -> List<Found> {
+test "a rejected record counts as absent, and so does the rest of its parent" {
+  sound = concat([group(1, [value(2, "a"), value(3, "b")]), value(4, "")])
+  broken = concat([group(1, [header('V', 2, 99), "a", value(3, "b")]), value(4, "")])
+  expect compared(sound, broken) == "1 changed [2 removed, 3 removed], 4 same"
+  expect compared(broken, sound) == "1 changed [2 added, 3 added], 4 same"
+}
+
+test "a change to a group's rejected bytes changes the group" {
+  expect compared(group(1, ["?a"]), group(1, ["?b"])) == "1 changed"
+}
+
+// A model that names each record by a path, and compares its bytes and not their hash.
+data Found { parent: Text, path: Text, tag: u16, span: Span, bytes: List<u8> }
+
+fn all_records(blob: [u8], nodes: [Node], parent: Str) -> List<Found> {
   var found = List<Found>(), tags = List<u16>()
   for node in nodes {
     :record(record) = node.content else continue
     path = "{parent}/{record.tag}#{tags.count(tag => tag == record.tag)}"
     tags.push(record.tag)
-    found.push(Found { path, span: Span { offset: node.offset, size: node.size } })
-    found.append(all_records(record.children, path))
+    span = Span { offset: node.offset, size: node.size }
+    found.push(Found {
+      parent,
+      path,
+      tag: record.tag,
+      span,
+      bytes: blob[span.offset..][..span.size],
+    })
+
+    found.append(all_records(blob, record.children, path))
   }
 
   found
 }
 
-fn line(change: Change, before: Span?, after: Span?) -> Text {
-  "{change} {before?.offset else -1} {before?.size else -1} {after?.offset else -1} {after?.size else -1}"
-}
-
-fn model_lines(before: [u8], after: [u8]) -> List<Text> {
-  (olds, news) = (all_records(records.walk(before), ""), all_records(records.walk(after), ""))
-  var lines = List<Text>()
-  for new in news {
-    if not olds.any(was => was.path == new.path) { lines.push(line(:added, none, new.span)) }
-  }
-
-  for was in olds {
-    new = news.first_where(found => found.path == was.path) else {
-      lines.push(line(:removed, was.span, none))
-      continue
+fn model_entries(olds: [Found], news: [Found], parent: Str) -> List<Entry> {
+  var entries = List<Entry>()
+  for new in news.filter(found => found.parent == parent) {
+    was = olds.first_where(found => found.path == new.path)
+    change: Change = match was {
+      none => :added
+      some(found) if found.bytes != new.bytes => :changed
+      some(found) if found.span != new.span => :moved
+      some(_) => :same
     }
 
-    is_equal =
-      before[was.span.offset..][..was.span.size] == after[new.span.offset..][..new.span.size]
-    change: Change = if not is_equal {
-      :changed
-    } else if was.span == new.span {
-      :same
-    } else {
-      :moved
-    }
-
-    lines.push(line(change, was.span, new.span))
+    children = model_entries(olds, news, new.path)
+    entries.push(Entry { tag: new.tag, change, before: was?.span, after: new.span, children })
   }
 
-  lines
+  for was in olds.filter(found => found.parent == parent) {
+    if news.any(found => found.path == was.path) { continue }
+    children = model_entries(olds, news, was.path)
+    entries.push(Entry { tag: was.tag, change: :removed, before: was.span, after: none, children })
+  }
+
+  entries
 }
 
-fn lines_of(entries: [Entry]) -> List<Text> {
-  entries.map(entry => line(entry.change, entry.before, entry.after))
-    + entries.flat_map(entry => lines_of(entry.children))
+// The two blobs share parts, so that records are paired at more than one level.
+fn check_against_model(common: [u8], a: [u8], b: [u8]) {
+  before = concat([common, group(0, [a, common]), b])
+  after = concat([common, group(0, [b, common]), a])
+  olds = all_records(before, records.walk(before), "")
+  news = all_records(after, records.walk(after), "")
+  expect entries_for(before, after) == model_entries(olds, news, "")
 }
 
 test "a comparison agrees with the model" (common: List<Plan>, a: List<Plan>, b: List<Plan>) {
-  before = concat([built(common), group(0, [built(a), built(common)]), built(b)])
-  after = concat([built(common), group(0, [built(b), built(common)]), built(a)])
-  expect lines_of(entries_for(before, after)).sorted() == model_lines(before, after).sorted()
+  check_against_model(built(common), built(a), built(b))
+}
+
+test "a comparison of faulty blobs agrees with the model" (
+  common: List<Plan>,
+  a: List<RoughPlan>,
+  b: List<RoughPlan>,
+) {
+  check_against_model(built(common), roughly_built(a), roughly_built(b))
 }
