@@ -1,4 +1,8 @@
 // Compares two builds' trees, record by record.
+import ./comparison_rules {
+  is_addition, is_comparison_of, is_entry_at, is_pair, is_removal, is_span_of, records_of, tags_of,
+}
+import ./pairing { Pairing }
 import ./records { Node, Record }
 
 // A record has `moved` if it has the same bytes at another offset.
@@ -11,33 +15,47 @@ pub data Entry { tag: u16, change: Change, before: Span?, after: Span?, children
 
 type Placed { span: Span, record: read Record }
 
+spec fn is_placing_of(placed: Placed, node: Node) -> Bool {
+  is_span_of(placed.span, node) and node.content is :record(record) and record == placed.record
+}
+
 // Returns an entry for each record in `after`, and then one for each that only `before` has. Among
 // siblings, the nth record with a tag in one build is paired with the nth with it in the other.
 pub fn compare(before: [Node], after: [Node]) -> List<Entry> {
-  old_records = records_in(before)
-  var waiting = Map<u16, List<Size>>()  // each tag's unpaired records, with the first at the end
-  for at, placed in reverse old_records { waiting.get_or_insert(placed.record.tag, []).push(at) }
+  claim is_comparison_of(before, after, result)
 
-  var entries = List<Entry>(), is_paired = List.filled(old_records.size, false)
-  for placed in records_in(after) {
-    if waiting.get_or_insert(placed.record.tag, []).pop() is some(at) {
-      is_paired[at] = true
+  (olds, news) = (records_in(before), records_in(after))
+  (old_tags, new_tags) = (olds.map(it => it.record.tag), news.map(it => it.record.tag))
+  prove old_tags == tags_of(before) and new_tags == tags_of(after)
+  Pairing { partners, unpaired } = pairing.pair(old_tags, new_tags)
 
+  var entries = List<Entry>()
+  for at, placed in news {
+    invariant entries.size == at
+    invariant every i, entry in entries { is_entry_at(before, after, i, entry) }
+
+    if partners[at] is some(old_at) {
       // allow(may-not-terminate): each call goes one level down a tree, which has at most 32.
-      entries.push(paired(old_records[at], placed))
+      entries.push(paired(olds[old_at], placed))
     } else {
       entries.push(added(placed))
     }
   }
 
-  for at, placed in old_records {
-    if not is_paired[at] { entries.push(removed(placed)) }
+  for done, at in unpaired {
+    invariant entries.size == news.size + done
+    invariant every i, entry in entries { is_entry_at(before, after, i, entry) }
+
+    entries.push(removed(olds[at]))
   }
 
   entries
 }
 
 fn records_in(nodes: [Node]) -> List<Placed> {
+  claim result.size == records_of(nodes).size
+    and every at, placed in result { is_placing_of(placed, records_of(nodes)[at]) }
+
   var found = List<Placed>()
   for node in nodes {
     if node.content is :record(record) {
@@ -49,6 +67,12 @@ fn records_in(nodes: [Node]) -> List<Placed> {
 }
 
 fn paired(before: Placed, after: Placed) -> Entry {
+  claim every was: Node {
+    every new: Node {
+      if is_placing_of(before, was) and is_placing_of(after, new) { is_pair(was, new, result) }
+    }
+  }
+
   change: Change = if before.record.sha256 != after.record.sha256 {
     :changed
   } else if before.span.offset != after.span.offset {
@@ -62,11 +86,19 @@ fn paired(before: Placed, after: Placed) -> Entry {
 }
 
 fn added(placed: Placed) -> Entry {
+  claim every node: Node {
+    if is_placing_of(placed, node) { is_addition(node, result) }
+  }
+
   children = compare([], placed.record.children)
   Entry { tag: placed.record.tag, change: :added, before: none, after: placed.span, children }
 }
 
 fn removed(placed: Placed) -> Entry {
+  claim every node: Node {
+    if is_placing_of(placed, node) { is_removal(node, result) }
+  }
+
   children = compare(placed.record.children, [])
   Entry { tag: placed.record.tag, change: :removed, before: placed.span, after: none, children }
 }

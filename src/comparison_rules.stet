@@ -1,0 +1,97 @@
+// What it means for a comparison to be right. Only claims use this. It's written from README.md
+// and NOTES.md, and shares no code with the comparison that it judges.
+import ./comparison { Entry, Span }
+import ./records { Node }
+
+// Padding and rejected bytes aren't records, and so count as absent.
+pub spec fn records_of(nodes: [Node]) -> [Node] { nodes.filter(node => node.content is :record(_)) }
+
+pub spec fn tag_of(node: Node) -> u16 {
+  if node.content is :record(record) { record.tag } else { 0 }
+}
+
+pub spec fn children_of(node: Node) -> [Node] {
+  if node.content is :record(record) { record.children } else { [] }
+}
+
+pub spec fn have_same_hash(a: Node, b: Node) -> Bool {
+  a.content is :record(first) and b.content is :record(second) and first.sha256 == second.sha256
+}
+
+pub spec fn is_span_of(span: Span?, node: Node) -> Bool {
+  span is some(found) and found.offset == node.offset and found.size == node.size
+}
+
+pub spec fn tags_of(nodes: [Node]) -> [u16] { records_of(nodes).map(node => tag_of(node)) }
+
+// How many earlier siblings have the same tag.
+pub spec fn rank(tags: [u16], at: Int) -> Int {
+  if 0 <= at < tags.size { tags[..at].count_of(tags[at]) } else { 0 }
+}
+
+// Whether the other build has too few siblings with this one's tag to give it a partner.
+pub spec fn is_alone(tags: [u16], at: Int, others: [u16]) -> Bool {
+  0 <= at < tags.size and rank(tags, at) >= others.count_of(tags[at])
+}
+
+// Whether the two are both the nth with one tag.
+pub spec fn are_partners(olds: [u16], old_at: Int, news: [u16], new_at: Int) -> Bool {
+  0 <= old_at < olds.size
+    and 0 <= new_at < news.size
+    and olds[old_at] == news[new_at]
+    and rank(olds, old_at) == rank(news, new_at)
+}
+
+pub spec fn left_alone(tags: [u16], others: [u16]) -> [Int] {
+  range_list(0, tags.size).filter(at => is_alone(tags, at, others))
+}
+
+// Whether `entries` has each of the later build's records in order, then each of the earlier
+// build's that has no partner, and nothing else.
+pub spec fn is_comparison_of(before: [Node], after: [Node], entries: [Entry]) -> Bool {
+  entries.size == records_of(after).size + left_alone(tags_of(before), tags_of(after)).size
+    and every at, entry in entries { is_entry_at(before, after, at, entry) }
+}
+
+pub spec fn is_entry_at(before: [Node], after: [Node], at: Int, entry: Entry) -> Bool {
+  (olds, news) = (records_of(before), records_of(after))
+  (old_tags, new_tags) = (tags_of(before), tags_of(after))
+  new = news.get(at) else {
+    old_at = left_alone(old_tags, new_tags).get(at - news.size) else return false
+    return olds.get(old_at) is some(was) and is_removal(was, entry)
+  }
+
+  if is_alone(new_tags, at, old_tags) { return is_addition(new, entry) }
+  any old_at in 0..olds.size {
+    are_partners(old_tags, old_at, new_tags, at) and is_pair(olds[old_at], new, entry)
+  }
+}
+
+pub spec fn is_addition(new: Node, entry: Entry) -> Bool {
+  entry.change is :added
+    and entry.tag == tag_of(new)
+    and entry.before is none
+    and is_span_of(entry.after, new)
+    and is_comparison_of([], children_of(new), entry.children)
+}
+
+pub spec fn is_removal(was: Node, entry: Entry) -> Bool {
+  entry.change is :removed
+    and entry.tag == tag_of(was)
+    and is_span_of(entry.before, was)
+    and entry.after is none
+    and is_comparison_of(children_of(was), [], entry.children)
+}
+
+pub spec fn is_pair(was: Node, new: Node, entry: Entry) -> Bool {
+  entry.tag == tag_of(new)
+    and is_span_of(entry.before, was)
+    and is_span_of(entry.after, new)
+    and is_comparison_of(children_of(was), children_of(new), entry.children)
+    and match entry.change {
+      :changed => not have_same_hash(was, new)
+      :moved => have_same_hash(was, new) and was.offset != new.offset
+      :same => have_same_hash(was, new) and was.offset == new.offset
+      :added | :removed => false
+    }
+}
