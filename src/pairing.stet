@@ -60,7 +60,7 @@ spec fn are_last(positions: [Size], tags: [u16], tag: u16, skipped: Int) -> Bool
   }
 }
 
-proof fn ranks_are_distinct(tags: [u16]) {
+pub proof fn ranks_are_distinct(tags: [u16]) {
   claim every j in 0..tags.size { rank(tags, j) < tags.count_of(tags[j]) }
   claim every j in 0..tags.size {
     every i in 0..j { tags[i] != tags[j] or rank(tags, i) < rank(tags, j) }
