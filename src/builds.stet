@@ -43,7 +43,7 @@ fn upload(caller: SignedIn<Text>, request: Request, form: multipart.Form) -> Res
 
   report = request.compute(() => inspection.inspect(blob))
   (by, folder) = (rules.caller(caller), database.upload_folder())
-  (status, summary) = attachments.create_many(
+  (status, id, saved) = attachments.create_many(
     by,
     caller.id,
     folder,
@@ -60,18 +60,18 @@ fn upload(caller: SignedIn<Text>, request: Request, form: multipart.Form) -> Res
       }
 
       // A machine that got no reply sends its blob again, and shouldn't end up with two builds.
-      if state.builds.find(it => it.identity, build.identity()) is some((id, earlier)) {
-        return (u16(200), views.summary_of(id, earlier))
+      if state.builds.find(it => it.identity, build.identity()) is some((earlier_id, earlier)) {
+        return (u16(200), earlier_id, earlier)
       }
 
-      id = tx.new_id()
-      state.builds.insert(id, build)
-      state.reports.insert(id, report)
-      (u16(201), views.summary_of(id, build))
+      new_id = tx.new_id()
+      state.builds.insert(new_id, build)
+      state.reports.insert(new_id, report)
+      (u16(201), new_id, build)
     },
   )
 
-  http.json(status, views.report_json(summary, report))
+  http.json(status, views.report_json(id, saved, report))
 }
 
 type PageSize = Int where 1 <= it <= 200
@@ -100,8 +100,8 @@ fn list(_: SignedIn<Text>, request: Request, wanted: Wanted) -> BuildList {
 
 fn show(_: SignedIn<Text>, request: Request, id: Str) -> Response {
   database.read(request, state => {
-    summary = views.summary_of(id, error.found(state.builds.get(id)))
-    http.json(200, views.report_json(summary, state.report_of(id)))
+    build = error.found(state.builds.get(id))
+    http.json(200, views.report_json(id, build, state.report_of(id)))
   })
 }
 

@@ -5,6 +5,7 @@ import ./comparison { Change, Entry, Span }
 import ./inspection { Fault, Report }
 import ./records { Defect, Node }
 import ./state { Build }
+import ./view_rules { shows_build, shows_fault, shows_node, shows_report }
 
 pub data Summary {
   id: Text,
@@ -21,6 +22,8 @@ pub data Summary {
 pub Summary is Json
 
 pub fn summary_of(id: Str, build: Build) -> Summary {
+  claim shows_build(result, id, build)
+
   Summary {
     id,
     board: build.board,
@@ -34,25 +37,36 @@ pub fn summary_of(id: Str, build: Build) -> Summary {
   }
 }
 
-data ReportView is Json { build: Summary, faults: List<FaultView>, tree: List<NodeView> }
+pub data ReportView { build: Summary, faults: List<FaultView>, tree: List<NodeView> }
+pub ReportView is Json
 
-pub fn report_json(take build: Summary, report: Report) -> Text {
+pub fn report_json(id: Str, build: Build, report: Report) -> Text {
+  // People flash by `ok`, so no reply is better than one in which it disagrees with the faults.
+  require build.fault_count == report.faults.size
+  claim any view: ReportView {
+    json.spells(result, view) and shows_build(view.build, id, build) and shows_report(view, report)
+  }
+
   // The gaps that follow the blob's last record are its trailing regions.
   last_record = report.tree.find_last_where(node => node.content is :record(_))
   trailing_from = if last_record is some(at) { at + 1 } else { 0 }
   tree = report.tree[..trailing_from].map(node => node_view(node, :gap))
     + report.tree[trailing_from..].map(node => node_view(node, :trailing))
 
-  encode_tree(ReportView { build, faults: report.faults.map(fault_view), tree })
+  view = ReportView { build: summary_of(id, build), faults: report.faults.map(fault_view), tree }
+  prove shows_report(view, report)
+  encode_tree(view)
 }
 
 fn encode_tree<T: Json>(view: T) -> Text {
   json.encode_deep(view) catch _ { panic("records don't nest as deep as JSON may") }
 }
 
-data FaultView { offset: Size, fault: Text, message: Text }
+pub data FaultView { offset: Size, fault: Text, message: Text }
 
 fn fault_view(fault: Fault) -> FaultView {
+  claim shows_fault(result, fault)
+
   message = match fault.problem {
     :checksum_mismatch(stored, computed) =>
       "The record's checksum is {stored.hex(8)}, but its bytes give {computed.hex(8)}."
@@ -73,10 +87,10 @@ fn describe(defect: Defect) -> Text {
   }
 }
 
-type NodeType = value | group | gap | trailing
+pub type NodeType = value | group | gap | trailing
 
 // A gap or a trailing region has a reason, and a record has the fields after that.
-data NodeView {
+pub data NodeView {
   type: NodeType,
   offset: Size,
   size: Size,
@@ -89,6 +103,8 @@ data NodeView {
 
 // `gap_type` is what to call the node if it isn't a record.
 fn node_view(node: Node, gap_type: NodeType) -> NodeView {
+  claim if gap_type is :gap | :trailing { shows_node(result, node, gap_type is :trailing) }
+
   Node { offset, size, content } = node
   match content {
     :padding => NodeView { type: gap_type, offset, size, reason: "padding" }

@@ -1,0 +1,73 @@
+// What it means for a reply to be true to a report. Only claims use this.
+import ./inspection { Fault, Report }
+import ./records { Defect, Node }
+import ./state { Build }
+import ./views { FaultView, NodeView, ReportView, Summary }
+
+pub spec fn shows_build(view: Summary, id: Str, build: Build) -> Bool {
+  view.id == id
+    and view.board == build.board
+    and view.layout_version == build.layout_version
+    and view.uploaded_at == build.uploaded_at
+    and view.uploaded_by == build.uploaded_by
+    and view.size == build.blob.blob.size
+    and view.sha256 == build.blob.sha256
+    and view.fault_count == build.fault_count
+    and view.ok == (build.fault_count == 0)
+}
+
+pub spec fn shows_report(view: ReportView, report: Report) -> Bool {
+  view.build.ok == report.faults.is_empty()
+    and view.build.fault_count == report.faults.size
+    and view.faults.size == report.faults.size
+    and (every at, fault in report.faults { shows_fault(view.faults[at], fault) })
+    and view.tree.size == report.tree.size
+    and every at, node in report.tree {
+      shows_node(view.tree[at], node, is_past_last_record(report.tree, at))
+    }
+}
+
+pub spec fn is_past_last_record(tree: [Node], at: Int) -> Bool {
+  every i, node in tree { i < at or node.content is not :record(_) }
+}
+
+pub spec fn shows_fault(view: FaultView, fault: Fault) -> Bool {
+  view.offset == fault.offset and match fault.problem {
+    :checksum_mismatch(_, _) => view.fault == "checksum_mismatch"
+    :rejected(defect) => is_name_of(view.fault, defect)
+    :no_records => view.fault == "no_records"
+  }
+}
+
+pub spec fn is_name_of(name: Str, defect: Defect) -> Bool {
+  match defect {
+    :unknown_type => name == "unknown_type"
+    :short_header => name == "short_header"
+    :overrun(_) => name == "overrun"
+    :too_deep => name == "too_deep"
+  }
+}
+
+pub spec fn shows_node(view: NodeView, node: Node, is_trailing: Bool) -> Bool {
+  is_gap = view.type == (if is_trailing { :trailing } else { :gap })
+    and view.tag is none
+    and view.checksum is none
+    and view.checksum_ok is none
+    and view.children is none
+
+  view.offset == node.offset and view.size == node.size and match node.content {
+    :padding => is_gap and view.reason == "padding"
+    :rejected(defect) => is_gap and view.reason is some(reason) and is_name_of(reason, defect)
+    :record(record) => view.reason is none
+      and view.tag == record.tag
+      and view.checksum == record.stored_checksum.hex(8)
+      and view.checksum_ok == (record.stored_checksum == record.computed_checksum)
+      and match record.kind {
+        :value => view.type is :value and view.children is none
+        :group => view.type is :group
+          and view.children is some(children)
+          and children.size == record.children.size
+          and every at, child in record.children { shows_node(children[at], child, false) }
+      }
+  }
+}
