@@ -1,6 +1,7 @@
 // Compares two builds' trees, record by record.
 import ./comparison_rules {
   is_addition, is_comparison_of, is_entry_at, is_pair, is_removal, is_span_of, records_of, tags_of,
+  total,
 }
 import ./pairing { Pairing }
 import ./records { Node, Record }
@@ -105,6 +106,13 @@ fn removed(placed: Placed) -> Entry {
 
 // Counts the records at every level that have this change.
 pub fn count(entries: [Entry], change: Change) -> Int {
-  entries.count(entry => entry.change == change)
-    + entries.sum(entry => count(entry.children, change))
+  claim result == total(entries, change)
+
+  var found = 0
+  for entry in entries {
+    if entry.change == change { found += 1 }
+    found += count(entry.children, change)
+  }
+
+  found
 }

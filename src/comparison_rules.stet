@@ -1,6 +1,6 @@
 // What it means for a comparison to be right. Only claims use this. It's written from README.md
 // and NOTES.md, and shares no code with the comparison that it judges.
-import ./comparison { Entry, Span }
+import ./comparison { Change, Entry, Span }
 import ./records { Node }
 
 // Padding and rejected bytes aren't records, and so count as absent.
@@ -94,4 +94,9 @@ pub spec fn is_pair(was: Node, new: Node, entry: Entry) -> Bool {
       :same => have_same_hash(was, new) and was.offset == new.offset
       :added | :removed => false
     }
+}
+
+// How many entries, at any level, have this change.
+pub spec fn total(entries: [Entry], change: Change) -> Int {
+  entries.sum(entry => total(entry.children, change) + if entry.change == change { 1 } else { 0 })
 }

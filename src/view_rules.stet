@@ -1,8 +1,10 @@
-// What it means for a reply to be true to a report. Only claims use this.
+// What it means for a reply to be true to a report or a comparison. Only claims use this.
+import ./comparison { Change, Entry, Span }
+import ./comparison_rules { total }
 import ./inspection { Fault, Report }
 import ./records { Defect, Node }
 import ./state { Build }
-import ./views { FaultView, NodeView, ReportView, Summary }
+import ./views { EntryView, FaultView, NodeView, ReportView, SpanView, Summary }
 
 pub spec fn shows_build(view: Summary, id: Str, build: Build) -> Bool {
   view.id == id
@@ -70,4 +72,24 @@ pub spec fn shows_node(view: NodeView, node: Node, is_trailing: Bool) -> Bool {
           and every at, child in record.children { shows_node(children[at], child, false) }
       }
   }
+}
+
+pub spec fn has_totals_of(totals: Map<Text, Int>, entries: [Entry]) -> Bool {
+  every change: Change { totals.get(change.name) == total(entries, change) }
+}
+
+pub spec fn shows_entries(views: [EntryView], entries: [Entry]) -> Bool {
+  views.size == entries.size and every at, entry in entries { shows_entry(views[at], entry) }
+}
+
+pub spec fn shows_entry(view: EntryView, entry: Entry) -> Bool {
+  view.tag == entry.tag
+    and view.change == entry.change.name
+    and shows_span(view.before, entry.before)
+    and shows_span(view.after, entry.after)
+    and shows_entries(view.children else [], entry.children)
+}
+
+pub spec fn shows_span(view: SpanView?, span: Span?) -> Bool {
+  view?.offset == span?.offset and view?.size == span?.size
 }

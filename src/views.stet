@@ -5,7 +5,9 @@ import ./comparison { Change, Entry, Span }
 import ./inspection { Fault, Report }
 import ./records { Defect, Node }
 import ./state { Build }
-import ./view_rules { shows_build, shows_fault, shows_node, shows_report }
+import ./view_rules {
+  has_totals_of, shows_build, shows_entries, shows_entry, shows_fault, shows_node, shows_report,
+}
 
 pub data Summary {
   id: Text,
@@ -128,7 +130,7 @@ fn node_view(node: Node, gap_type: NodeType) -> NodeView {
   }
 }
 
-data ComparisonView is Json {
+pub data ComparisonView {
   before: Summary,
   after: Summary,
   identical: Bool,  // This covers the bytes between records too.
@@ -136,15 +138,30 @@ data ComparisonView is Json {
   records: List<EntryView>,
 }
 
+pub ComparisonView is Json
+
 pub fn comparison_json(take before: Summary, take after: Summary, entries: [Entry]) -> Text {
+  claim any view: ComparisonView {
+    json.spells(result, view)
+      and view.before == old before
+      and view.after == old after
+      and view.identical == (view.before.sha256 == view.after.sha256)
+      and has_totals_of(view.totals, entries)
+      and shows_entries(view.records, entries)
+  }
+
   identical = before.sha256 == after.sha256
   totals = Map.of(Change.all, change => ("{change}", comparison.count(entries, change)))
-  encode_tree(ComparisonView { before, after, identical, totals, records: entries.map(entry_view) })
+  view = ComparisonView { before, after, identical, totals, records: entries.map(entry_view) }
+  prove has_totals_of(view.totals, entries)
+  prove shows_entries(view.records, entries)
+  prove json.is_lossless<ComparisonView>()
+  encode_tree(view)
 }
 
-data SpanView { offset: Size, size: Size }
+pub data SpanView { offset: Size, size: Size }
 
-data EntryView {
+pub data EntryView {
   tag: u16,
   change: Text,
   before: SpanView?,
@@ -155,6 +172,8 @@ data EntryView {
 fn span_view(span: Span) -> SpanView { SpanView { offset: span.offset, size: span.size } }
 
 fn entry_view(entry: Entry) -> EntryView {
+  claim shows_entry(result, entry)
+
   EntryView {
     tag: entry.tag,
     change: entry.change.name,
