@@ -7,9 +7,11 @@ import server/http { Request, Response, SignedIn }
 import server/rules
 import server/verbs { Verbs }
 import ./comparison
+import ./fault_rules { is_sound }
 import ./inspection
 import ./state { Build, Label, database }
-import ./views { Summary }
+import ./view_rules { shows_report }
+import ./views { ReportView, Summary }
 
 const max_blob_bytes = 1 << 20
 
@@ -37,11 +39,23 @@ fn label_in(form: multipart.Form, name: Str) -> Label {
 
 // A faulty blob is saved too, since its report is what the caller asked for.
 fn upload(caller: SignedIn<Text>, request: Request, form: multipart.Form) -> Response {
+  // The reply shows the report on the file that was sent, and says `ok` only if that's sound.
+  claim if succeeds {
+    form.file("blob") returns some(file) and result.bytes() is some(body) and any view: ReportView {
+      json.spells(body, view)
+        and shows_report(view, inspection.inspect(file.content))
+        and view.build.ok == is_sound(file.content)
+    }
+  }
+
   (board, layout_version) = (label_in(form, "board"), label_in(form, "layout_version"))
   blob = error.check_field("blob", form.file("blob"), "must be a file").content
   if blob.size > max_blob_bytes { fail error.new(413, "A blob may have at most 1 MiB.") }
 
   report = request.compute(() => inspection.inspect(blob))
+  prove form.file("blob") returns some(file) and file.content == blob
+  prove report.faults.is_empty() == is_sound(blob)
+  prove report == inspection.inspect(blob)
   (by, folder) = (rules.caller(caller), database.upload_folder())
   (status, id, saved) = attachments.create_many(
     by,
@@ -71,7 +85,11 @@ fn upload(caller: SignedIn<Text>, request: Request, form: multipart.Form) -> Res
     },
   )
 
-  http.json(status, views.report_json(id, saved, report))
+  text = views.report_json(id, saved, report)
+  spec sent = text
+  response = http.json(status, text)
+  prove response.bytes() == sent.bytes
+  response
 }
 
 type PageSize = Int where 1 <= it <= 200

@@ -1,8 +1,6 @@
 // A blob's report, which is its tree and every fault in it.
-import ./fault_rules {
-  has_fault, is_faultless, is_in_order, is_nested, is_well_formed, holds_its_faults,
-}
-import ./record_rules { is_padding_byte, is_tree_of }
+import ./fault_rules { has_fault, holds_its_faults, is_faultless, is_in_order, is_nested, is_sound }
+import ./record_rules { is_tree_of }
 import ./records { Defect, Node }
 
 pub data Report { tree: List<Node>, faults: List<Fault> }
@@ -33,8 +31,7 @@ pub fn inspect(blob: [u8]) -> Report uses nothing {
   }
 
   // A blob that would stop a board from booting never passes, and any other does.
-  claim result.faults.is_empty()
-    == (is_well_formed(blob, 0, blob.size, 32) and any byte in blob { not is_padding_byte(byte) })
+  claim result.faults.is_empty() == is_sound(blob)
 
   tree = records.walk(blob)
   proof fault_rules.faultless_means_well_formed(blob, tree, 0, blob.size, blob.size, 32)
