@@ -50,17 +50,20 @@ pub State is saved_state.Stored {
   keeps_members = true
   keeps_files = true
 
-  // This runs after every change. If a rule is broken, nothing is saved.
+  // These are proved for every route, and also checked after each change.
   fn rules(before: State, after: State, edit tx: Tx) {
     State { builds, reports } = after  // A new table won't compile until it's listed here.
 
     builds_are_kept = builds.all_old_rows(before.builds, _ => false)
-    tx.guard_rule("a build is never changed or removed", builds_are_kept)
+    kept_builds = tx.keeps_rule("a build is never changed or removed", builds_are_kept)
+    proved require kept_builds
 
     reports_are_kept = reports.all_old_rows(before.reports, _ => false)
-    tx.guard_rule("a report is never changed or removed", reports_are_kept)
+    kept_reports = tx.keeps_rule("a report is never changed or removed", reports_are_kept)
+    proved require kept_reports
 
     has_report = builds.all_changes(before.builds, (id, _, _) => reports.has(id))
-    tx.guard_rule("a build is saved with its report", has_report)
+    kept_has_report = tx.keeps_rule("a build is saved with its report", has_report)
+    proved require kept_has_report
   }
 }
