@@ -40,6 +40,15 @@ pub type State {
 
 pub State is store.Tables
 
+// Every build has a report, with as many faults as the build says, and no report lacks a build.
+pub spec fn State.is_valid(self) -> Bool {
+  every id: Text {
+    @builds.row(id)?.fault_count == @reports.row(id)?.faults.size
+  }
+}
+
+pub proof fn new_state_is_valid() { claim State {}.is_valid() }
+
 pub fn State.report_of(self, build_id: Str) -> Report {
   @reports.get(build_id) else panic("a build is saved with its report")
 }
@@ -65,5 +74,17 @@ pub State is saved_state.Stored {
     has_report = builds.all_changes(before.builds, (id, _, _) => reports.has(id))
     kept_has_report = tx.keeps_rule("a build is saved with its report", has_report)
     proved require kept_has_report
+
+    // A list says whether a build is ok by this count, without reading its report.
+    counts_agree = reports.all_changes(before.reports, (id, _, report) => {
+      builds.get(id)?.fault_count == report?.faults.size
+    })
+
+    kept_counts_agree = tx.keeps_rule("a report's build has its count of faults", counts_agree)
+    proved require kept_counts_agree
+
+    if not tx.skips_proof {
+      proved require if before.is_valid() { after.is_valid() }
+    }
   }
 }

@@ -2,14 +2,15 @@
 // would notice if a rule were weakened or removed.
 import server/attachments { fake_file }
 
-fn add_build(edit state: State, id: Str, contents: Str) {
+// Text that isn't a record has two faults: no_records and unknown_type.
+fn add_build(edit state: State, id: Str, contents: Str, fault_count: Size = 2) {
   state.builds.put(id, Build {
     board: "falcon",
     layout_version: "1",
     uploaded_at: Moment.epoch(),
     uploaded_by: "ann",
     blob: fake_file(contents),
-    fault_count: 0,
+    fault_count,
   })
 }
 
@@ -45,4 +46,14 @@ test "a report is never changed or removed" {
 
 test "a build is saved with its report" {
   expect not is_allowed(state => add_build(edit state, "second", "b"))
+}
+
+test "a report's build has its count of faults" {
+  fault_count = each(0, 1, 3)
+  expect not is_allowed(state => {
+    add_build(edit state, "second", "b", fault_count)
+    add_report(edit state, "second", "b")
+  })
+
+  expect not is_allowed(state => add_report(edit state, "second", "b"))
 }
