@@ -9,9 +9,9 @@ import server/verbs { Verbs }
 import ./comparison
 import ./fault_rules { is_sound }
 import ./inspection
-import ./state { Build, Label, database }
-import ./view_rules { shows_report }
-import ./views { ReportView, Summary }
+import ./state { Build, Label, State, database }
+import ./view_rules { shows_build, shows_comparison, shows_report }
+import ./views { ComparisonView, ReportView, Summary }
 
 const max_blob_bytes = 1 << 20
 
@@ -117,10 +117,23 @@ fn list(_: SignedIn<Text>, request: Request, wanted: Wanted) -> BuildList {
 }
 
 fn show(_: SignedIn<Text>, request: Request, id: Str) -> Response {
-  database.read(request, state => {
-    build = error.found(state.builds.get(id))
-    http.json(200, views.report_json(id, build, state.report_of(id)))
-  })
+  database.read(request, state => http.json(200, saved_report(state, id)))
+}
+
+fn saved_report(state: State, id: Str) -> Text {
+  claim succeeds == (state.builds.row(id) is not none)
+  claim if succeeds {
+    state.builds.row(id) is some(build)
+      and state.reports.row(id) is some(report)
+      and any view: ReportView {
+        json.spells(result, view)
+          and shows_build(view.build, id, build)
+          and shows_report(view, report)
+      }
+  }
+
+  build = error.found(state.builds.get(id))
+  views.report_json(id, build, state.report_of(id))
 }
 
 fn download(_: SignedIn<Text>, edit out: http.Stream, request: Request, id: Str) {
@@ -137,14 +150,29 @@ fn download(_: SignedIn<Text>, edit out: http.Stream, request: Request, id: Str)
 }
 
 fn compare(_: SignedIn<Text>, request: Request, id: Str, later_id: Str) -> Response {
-  database.read(request, state => {
-    before = views.summary_of(id, error.found(state.builds.get(id)))
-    after = views.summary_of(later_id, error.found(state.builds.get(later_id)))
-    if before.board != after.board {
-      fail error.conflict("These builds are for different boards.", code: "different_boards")
-    }
+  database.read(request, state => http.json(200, saved_comparison(state, id, later_id)))
+}
 
-    entries = comparison.compare(state.report_of(id).tree, state.report_of(later_id).tree)
-    http.json(200, views.comparison_json(before, after, entries))
-  })
+fn saved_comparison(state: State, id: Str, later_id: Str) -> Text {
+  claim succeeds
+    == (state.builds.row(id) is some(build) and state.builds.row(later_id)?.board == build.board)
+  claim if succeeds {
+    (state.builds.row(id), state.builds.row(later_id)) is (some(build), some(later_build))
+      and (state.reports.row(id), state.reports.row(later_id)) is (some(report), some(later_report))
+      and any view: ComparisonView {
+        json.spells(result, view)
+          and shows_build(view.before, id, build)
+          and shows_build(view.after, later_id, later_build)
+          and shows_comparison(view, comparison.compare(report.tree, later_report.tree))
+      }
+  }
+
+  before = views.summary_of(id, error.found(state.builds.get(id)))
+  after = views.summary_of(later_id, error.found(state.builds.get(later_id)))
+  if before.board != after.board {
+    fail error.conflict("These builds are for different boards.", code: "different_boards")
+  }
+
+  entries = comparison.compare(state.report_of(id).tree, state.report_of(later_id).tree)
+  views.comparison_json(before, after, entries)
 }

@@ -4,7 +4,7 @@ import ./comparison_rules { total }
 import ./inspection { Fault, Report }
 import ./records { Defect, Node }
 import ./state { Build }
-import ./views { EntryView, FaultView, NodeView, ReportView, SpanView, Summary }
+import ./views { ComparisonView, EntryView, FaultView, NodeView, ReportView, SpanView, Summary }
 
 pub spec fn shows_build(view: Summary, id: Str, build: Build) -> Bool {
   view.id == id
@@ -72,6 +72,12 @@ pub spec fn shows_node(view: NodeView, node: Node, is_trailing: Bool) -> Bool {
           and every at, child in record.children { shows_node(children[at], child, false) }
       }
   }
+}
+
+pub spec fn shows_comparison(view: ComparisonView, entries: [Entry]) -> Bool {
+  view.identical == (view.before.sha256 == view.after.sha256)
+    and has_totals_of(view.totals, entries)
+    and shows_entries(view.records, entries)
 }
 
 pub spec fn has_totals_of(totals: Map<Text, Int>, entries: [Entry]) -> Bool {

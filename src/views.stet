@@ -6,7 +6,8 @@ import ./inspection { Fault, Report }
 import ./records { Defect, Node }
 import ./state { Build }
 import ./view_rules {
-  has_totals_of, shows_build, shows_entries, shows_entry, shows_fault, shows_node, shows_report,
+  has_totals_of, shows_build, shows_comparison, shows_entries, shows_entry, shows_fault, shows_node,
+  shows_report,
 }
 
 pub data Summary {
@@ -145,9 +146,7 @@ pub fn comparison_json(take before: Summary, take after: Summary, entries: [Entr
     json.spells(result, view)
       and view.before == old before
       and view.after == old after
-      and view.identical == (view.before.sha256 == view.after.sha256)
-      and has_totals_of(view.totals, entries)
-      and shows_entries(view.records, entries)
+      and shows_comparison(view, entries)
   }
 
   identical = before.sha256 == after.sha256
