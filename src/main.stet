@@ -22,6 +22,11 @@ const admin_role = 1
 const quota = attachments.Options { max_bytes_per_owner: 16 << 30, max_files_per_owner: 1_000_000 }
 
 fn add_routes(edit router: http.Router<Text>) {
+  // Only these two routes are open to a caller who hasn't signed in.
+  claim before http.Router.adds(_, route, _) {
+    route.entry is :credential | :staff or route.text is "POST /login" | "GET /healthz"
+  }
+
   accounts.add_routes(edit router)
   builds.add_routes(edit router)
   machine_keys.add_routes(edit router)

@@ -4,6 +4,7 @@ import tasks
 import server/access_test { Customer }
 import server/request_search
 import server/scenarios { Reply, TestClient, anonymous, as_user, power_loss, start }
+import server/two_worlds
 import ./blobs { flipped, group, header, nested, value }
 
 with scenarios
@@ -361,6 +362,26 @@ test "only the admin manages keys, and needs their password to make one" {
     expect ann.delete("/keys/{key.text_at("id")}").status() == 403
     expect create_key(admin, "a wrong guess").status() == 403
   })
+}
+
+// Uploading is left out, since a machine that sends the same bytes is meant to get that build.
+test "neither a guest nor a build machine can tell that a build exists" {
+  set_time_limit(5m)
+  two_worlds.run(
+    with_server,
+    worlds => {
+      admin = log_in("admin")
+      machine = machine_with(create_key(admin))
+      _ = worlds.secretly(
+        owner: admin,
+        outsiders: [machine, anonymous()],
+        () => upload(admin, value(1, "secret")),
+      )
+
+      worlds.also_get(["/builds?board=falcon"])
+    },
+    except: ["POST /builds"],
+  )
 }
 
 // The next two tests find each route by themselves, and start from the requests that this sends.
