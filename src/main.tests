@@ -1,11 +1,13 @@
 // These tests run the real server on a simulated network, disk and clock.
+import codec
 import json
+import sha256
 import tasks
 import server/access_test { Customer }
 import server/request_search
 import server/scenarios { Reply, TestClient, anonymous, as_user, power_loss, start }
 import server/two_worlds
-import ./blobs { flipped, group, header, nested, value }
+import ./blobs { RoughPlan, flipped, group, header, nested, roughly_built, value }
 
 with scenarios
 
@@ -18,18 +20,29 @@ fn log_in(name: Str) -> TestClient {
     .with_login(anonymous().post("/login", "name={name}&password={name}+password", :form))
 }
 
-// Sends a form as `curl -F` does. The boundary is in none of the tests' blobs.
-fn send_form(client: TestClient, fields: [(Str, Str)], blob: [u8]?) -> Reply {
+// Writes a form as `curl -F` does. The boundary is in none of the tests' blobs.
+fn form_body(fields: [(Str, Str)], blobs: [[u8]]) -> List<u8> {
   start_part = "--form-boundary\r\ncontent-disposition: form-data; name="
   var body = List<u8>()
   for (name, value) in fields { body.extend("{start_part}\"{name}\"\r\n\r\n{value}\r\n") }
-  if blob is some(bytes) {
-    body.extend(concat(["{start_part}\"blob\"; filename=\"boot.bin\"\r\n\r\n", bytes, "\r\n"]))
+  for blob in blobs {
+    body.extend(concat(["{start_part}\"blob\"; filename=\"boot.bin\"\r\n\r\n", blob, "\r\n"]))
   }
 
   body.extend("--form-boundary--\r\n")
+  body
+}
+
+fn send_body(client: TestClient, body: [u8]) -> Reply {
   client.with_header("content-type", "multipart/form-data; boundary=form-boundary")
     .call_with_bytes("POST", "/builds", body)
+}
+
+fn send_form(client: TestClient, fields: [(Str, Str)], blob: [u8]?) -> Reply {
+  send_body(
+    client,
+    if blob is some(bytes) { form_body(fields, [bytes]) } else { form_body(fields, []) },
+  )
 }
 
 fn upload(client: TestClient, blob: [u8], board: Str = "falcon", version: Str = "1") -> Reply {
@@ -65,6 +78,22 @@ test "a bad upload is refused, and the reply names the field" {
     ] {
       expect reply.status() == 400 and reply.text_at("field") == field
     }
+  })
+}
+
+// Otherwise the reply could say `ok` of something other than what the caller will flash.
+test "a form that's cut short, or has two blobs, is refused" {
+  with_server(() => {
+    admin = log_in("admin")
+    fields = [("board", "falcon"), ("layout_version", "1")]
+    (first, second) = (value(1, "a"), flipped(value(2, "b"), 11))
+    expect send_body(admin, form_body(fields, [first, second])).status() == 400
+
+    // Only the line break after the closing boundary is optional.
+    body = form_body(fields, [concat([first, second])])
+    for size in 1..body.size - 2 { expect send_body(admin, body[..size]).status() == 400 }
+    expect listed_ids(admin.get("/builds")).is_empty()
+    expect send_body(admin, body).status() == 201
   })
 }
 
@@ -361,6 +390,67 @@ test "only the admin manages keys, and needs their password to make one" {
     expect create_key(ann, "ann password").status() == 403 and ann.get("/keys").status() == 403
     expect ann.delete("/keys/{key.text_at("id")}").status() == 403
     expect create_key(admin, "a wrong guess").status() == 403
+  })
+}
+
+// There are few boards and versions, and a blob can be sent again, so that uploads repeat.
+type Sender = admin | machine
+type Board = falcon | heron
+type Version = v1 | v2
+type Payload = fresh(List<RoughPlan>) | first_blob
+type Action = send(Sender, Board, Version, Payload) | cut_power
+type Actions = List<Action> where it.size <= 10
+
+data Kept { board: Board, version: Version, blob: List<u8>, reply: Reply }
+
+fn check_kept(admin: TestClient, kept: [Kept]) {
+  listed = admin.get("/builds")
+  expect listed.int_at("builds.size") == kept.size
+  for at, build in kept {
+    path = "/builds/{build.reply.text_at("build.id")}"
+    expect admin.get(path).body == build.reply.body
+    expect admin.get("{path}/blob").bytes() == build.blob
+    expect listed.json_at("builds.{kept.size - 1 - at}") == build.reply.json_at("build")
+
+    comparison = compare(admin, kept[0].reply, build.reply)
+    expect comparison.status() == if build.board == kept[0].board { 200 } else { 409 }
+    if comparison.status() == 200 {
+      expect comparison.json_at("identical") == "{build.blob == kept[0].blob}"
+    }
+  }
+}
+
+test "the server agrees with a plain list of builds" (actions: Actions) {
+  set_time_limit(5m)
+  with_server(() => {
+    admin = log_in("admin")
+    clients = [admin, machine_with(create_key(admin))]
+    var kept = List<Kept>()
+    for action in actions {
+      :send(sender, board, version, payload) = action else {
+        power_loss()
+        start([])
+        continue
+      }
+
+      blob = match payload {
+        :fresh(plans) => roughly_built(plans)
+        :first_blob => kept.first()?.blob else value(1, "")
+      }
+
+      reply = upload(clients[Int(sender)], blob, board.name, version.name)
+      earlier =
+        kept.find_where(it => it.board == board and it.version == version and it.blob == blob)
+      if earlier is some(at) {
+        expect reply.status() == 200 and reply.body == kept[at].reply.body
+      } else {
+        expect reply.status() == 201 and reply.int_at("build.size") == blob.size
+        expect reply.text_at("build.sha256") == codec.hex(sha256.sha256(blob))
+        kept.push(Kept { board, version, blob, reply })
+      }
+    }
+
+    check_kept(admin, kept)
   })
 }
 
