@@ -39,7 +39,7 @@ fn label_in(form: multipart.Form, name: Str) -> Label {
 
 // A faulty blob is saved too, since its report is what the caller asked for.
 fn upload(caller: SignedIn<Text>, request: Request, form: multipart.Form) -> Response {
-  // The reply shows the report on the file that was sent, and says `ok` only if that's sound.
+  // The reply shows the report on the file that was sent, and says `ok` exactly if that's sound.
   claim if succeeds {
     form.file("blob") returns some(file) and result.bytes() is some(body) and any view: ReportView {
       json.spells(body, view)
@@ -53,9 +53,7 @@ fn upload(caller: SignedIn<Text>, request: Request, form: multipart.Form) -> Res
   if blob.size > max_blob_bytes { fail error.new(413, "A blob may have at most 1 MiB.") }
 
   report = request.compute(() => inspection.inspect(blob))
-  prove form.file("blob") returns some(file) and file.content == blob
   prove report.faults.is_empty() == is_sound(blob)
-  prove report == inspection.inspect(blob)
   (by, folder) = (rules.caller(caller), database.upload_folder())
   (status, id, saved) = attachments.create_many(
     by,
@@ -85,11 +83,7 @@ fn upload(caller: SignedIn<Text>, request: Request, form: multipart.Form) -> Res
     },
   )
 
-  text = views.report_json(id, saved, report)
-  spec sent = text
-  response = http.json(status, text)
-  prove response.bytes() == sent.bytes
-  response
+  http.json(status, views.report_json(id, saved, report))
 }
 
 type PageSize = Int where 1 <= it <= 200

@@ -43,12 +43,7 @@ pub fn compare(before: [Node], after: [Node]) -> List<Entry> {
     }
   }
 
-  for done, at in unpaired {
-    invariant entries.size == news.size + done
-    invariant every i, entry in entries { is_entry_at(before, after, i, entry) }
-
-    entries.push(removed(olds[at]))
-  }
+  for at in unpaired { entries.push(removed(olds[at])) }
 
   entries
 }

@@ -187,7 +187,6 @@ proof fn new_records_add_up(after: [Node], entries: [Entry], span: Span) {
   news = records_of(after)
   prove times_listed(entries[news.size..], :after, span) == 0
   prove times_listed(entries[..news.size], :after, span) == times_held(news, span)
-  prove times_held(news, span) == times_held(after, span)
 }
 
 proof fn old_records_add_up(before: [Node], after: [Node], entries: [Entry], span: Span) {

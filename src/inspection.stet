@@ -58,7 +58,6 @@ fn faults_in(nodes: [Node]) -> List<Fault> {
 
   var faults = List<Fault>()
   for at, node in nodes {
-    invariant if is_nested(nodes) { is_in_order(faults) }
     invariant if is_nested(nodes) and at < nodes.size {
       every fault in faults { fault.offset < nodes[at].offset }
     }
@@ -67,6 +66,8 @@ fn faults_in(nodes: [Node]) -> List<Fault> {
     if problem_of(node) is some(problem) { faults.push(Fault { offset: node.offset, problem }) }
     if node.content is :record(record) {
       inner = faults_in(record.children)
+
+      // The children's faults come after the node's own, since they lie inside its payload.
       prove if is_nested(nodes) {
         every fault in inner { node.offset < fault.offset }
       } by {
@@ -75,11 +76,6 @@ fn faults_in(nodes: [Node]) -> List<Fault> {
         }
       }
 
-      prove if is_nested(nodes) {
-        every fault in faults { fault.offset <= node.offset }
-      }
-
-      prove if is_nested(nodes) { is_in_order(faults) and is_in_order(inner) }
       faults.append(inner)
     }
   }

@@ -56,9 +56,8 @@ pub fn report_json(id: Str, build: Build, report: Report) -> Text {
   tree = report.tree[..trailing_from].map(node => node_view(node, :gap))
     + report.tree[trailing_from..].map(node => node_view(node, :trailing))
 
-  view = ReportView { build: summary_of(id, build), faults: report.faults.map(fault_view), tree }
-  prove shows_report(view, report)
-  encode_tree(view)
+  faults = report.faults.map(fault_view)
+  encode_tree(ReportView { build: summary_of(id, build), faults, tree })
 }
 
 fn encode_tree<T: Json>(view: T) -> Text {
@@ -154,7 +153,6 @@ pub fn comparison_json(take before: Summary, take after: Summary, entries: [Entr
   view = ComparisonView { before, after, identical, totals, records: entries.map(entry_view) }
   prove has_totals_of(view.totals, entries)
   prove shows_entries(view.records, entries)
-  prove json.is_lossless<ComparisonView>()
   encode_tree(view)
 }
 
