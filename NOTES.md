@@ -10,6 +10,8 @@
    belongs to the innermost one.
 4. **Who shares builds?** Here a server is for one team. Every engineer sees every build, nobody
    signs up by themselves, and a build machine's key can only upload.
+5. **May a key learn of someone else's build by uploading the same one?** Here it does. If the board,
+   layout version and bytes all match, the reply has that build's id, time and uploader.
 
 ## Rules that must always hold
 1. A child whose length runs past the end of its parent is rejected, and none of its bytes are read
@@ -28,13 +30,14 @@
   matters, so `Falcon` and `falcon` are two boards.
 - An upload with the same board, layout version and bytes as an earlier one gets 200 and that
   earlier build, which keeps its time, its uploader and its place in the list.
+- A form that has more than one `blob`, or is cut short, gets 400.
 - A rejected child's length may reach over records that follow its parent. Those are still read,
   since the parent's own length says where they start.
 - Faults are listed by offset. Padding isn't a fault, but any other bytes outside a record are.
 - Builds of different boards can't be compared (409). Different layout versions can, and so can
   faulty builds, in which a rejected record counts as absent.
-- A comparison lists siblings in the later build's order, and then those that were removed. A group
-  has changed if any byte in it has.
+- A comparison lists siblings in the later build's order, and then those that were removed, in the
+  earlier build's. A group has changed if any byte in it has.
 - Builds can't be deleted, and they stay when their uploader is removed or their key is revoked.
   `uploaded_by` is an engineer's id, or `key:` and a key's id.
 - Each engineer and each key may store 16 GiB of blobs (then 403), in at most a million builds

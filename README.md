@@ -99,11 +99,14 @@ the other build. `identical` says whether the whole blobs are equal, gaps and al
 
 ## What's proved, and what's tested
 
-These are proved for every blob, of the report that the inspection returns:
+The proofs take the word of Stet's libraries for CRC-32, SHA-256, JSON, forms and the store.
+
+**The inspection.** Proved for every blob:
 - A child whose length runs past its parent's end is rejected, and nothing from there to that end is
   read as a record. A record is rejected only for a defect that it really has.
-- Each record's checksum is worked out from exactly its own bytes. Every mismatch and every rejected
-  record is reported with its offset, and no fault is made up.
+- Each record's checksum and SHA-256 are worked out from exactly its own bytes.
+- Every mismatch and every rejected record is reported with its offset, and no fault is made up.
+  Each is listed once, and they come by offset.
 - Every byte belongs to exactly one record or gap. A group's payload counts as its children's.
 - A blob has no faults if, and only if, it's well formed and has a record.
 - The walk always ends, and never panics.
@@ -111,14 +114,45 @@ These are proved for every blob, of the report that the inspection returns:
 The compiler checks that the inspection can read nothing but the blob, so the same blob always gives
 the same tree and faults.
 
-Checked on every write: a saved build or report is never changed or removed, and no build is saved
-without its report.
+**Comparisons.** Proved for every two blobs, faulty ones too:
+- Each record of either blob, at any depth, is in exactly one entry, and none is made up. A rejected
+  record counts as absent.
+- Siblings are paired as described above. They're listed in the later build's order, and then come
+  those that were removed, in the earlier build's.
+- A pair is `changed` if, and only if, the two records' bytes have different SHA-256s. Otherwise
+  it's `same` or `moved`, by their offsets.
 
-Only tested:
-- Turning a report into JSON, which includes `ok` and calling a gap `trailing`, and the order of the
-  faults.
-- Comparisons, against examples and a plain model.
-- Who may use each route.
+**Replies.** Proved of the JSON, whenever one of these is sent:
+- An upload's reply shows the report on the file that was sent, and `build.ok` is true if, and only
+  if, that file is well formed and has a record. This rests on a check that's made for every report
+  that's sent, which gives 500 if the build's count of faults isn't the report's.
+- A report's `fault_count`, each fault's name and offset, and each node's `type`, `offset`, `size`,
+  `tag`, `checksum`, `checksum_ok` and `reason` are true to the report. The top-level gaps that no
+  record follows are `trailing`, and no others are.
+- A report that's read back is the saved one, and a comparison is of the two saved trees. It has
+  every entry, its `totals` count them, and `identical` says whether the blobs' saved SHA-256s match.
+
+These stop at the text of the reply. That a route is handed the right id or form, and that its reply
+arrives, are only tested. So are the JSON's field names, each fault's `message`, and the list of
+builds.
+
+**Saved builds.** Proved for every route, and also checked on every write:
+- A saved build or report is never changed or removed.
+- A build is saved with its report, and has that report's count of faults.
+
+That the saved report and the saved file are those of the blob that was sent is only tested, against
+a plain list of builds.
+
+**Access.** It's proved that every route but `POST /login` and `GET /healthz` needs a caller who has
+signed in. Signing in, and which routes an engineer, the admin and a key may use, are only tested. So
+is that a guest or a key can't tell that a build exists, except by uploading the same one.
+
+**Also only tested:**
+- That a valid upload is accepted, and that a form that's cut short or has two blobs is refused.
 - That an accepted build survives crashes, power losses and a full disk, and that a retry doesn't
   save it twice.
-- The largest blobs, which test/largest.py sends through the built server.
+- That comparisons and replies finish without a panic, even for the largest blobs, which
+  test/largest.py sends through the built server.
+
+The limits of 16 GiB, a million builds and 1,000 keys are left to Stet's libraries, and aren't tested
+here.
