@@ -97,6 +97,15 @@ test "a form that's cut short, or has two blobs, is refused" {
   })
 }
 
+// `curl -F blob=@good.bin -F 'blob=<bad.bin'` sends the second as text, with no file name.
+test "a form whose second blob is sent as text is refused" {
+  with_server(() => {
+    fields = [("board", "falcon"), ("layout_version", "1"), ("blob", "Vjunk")]
+    reply = send_form(log_in("admin"), fields, value(1, "a"))
+    expect reply.status() == 400 and reply.text_at("field") == "blob"
+  })
+}
+
 test "a sound blob's report shows its tree, its gaps and its trailing region" {
   with_server(() => {
     reply = upload(log_in("admin"), concat([[0], group(1, [value(258, "hi"), [0]]), [0xff, 0xff]]))
