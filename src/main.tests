@@ -20,17 +20,21 @@ fn log_in(name: Str) -> TestClient {
     .with_login(anonymous().post("/login", "name={name}&password={name}+password", :form))
 }
 
-// Writes a form as `curl -F` does. The boundary is in none of the tests' blobs.
-fn form_body(fields: [(Str, Str)], blobs: [[u8]]) -> List<u8> {
-  start_part = "--form-boundary\r\ncontent-disposition: form-data; name="
-  var body = List<u8>()
-  for (name, value) in fields { body.extend("{start_part}\"{name}\"\r\n\r\n{value}\r\n") }
-  for blob in blobs {
-    body.extend(concat(["{start_part}\"blob\"; filename=\"boot.bin\"\r\n\r\n", blob, "\r\n"]))
-  }
+// Writes one part of a form as `curl -F` does. The boundary is in none of the tests' blobs.
+fn form_part(name: Str, content: [u8], file_name: Str? = none) -> List<u8> {
+  suffix: Text = if file_name is some(given) { "; filename=\"{given}\"" } else { "" }
+  head = "--form-boundary\r\ncontent-disposition: form-data; name=\"{name}\"{suffix}\r\n\r\n"
+  concat([head, content, "\r\n"])
+}
 
-  body.extend("--form-boundary--\r\n")
-  body
+const form_end = "--form-boundary--\r\n"
+
+fn form_body(fields: [(Str, Str)], blobs: [[u8]]) -> List<u8> {
+  concat([
+    fields.flat_map(((name, text)) => form_part(name, text)),
+    blobs.flat_map(blob => form_part("blob", blob, "boot.bin")),
+    form_end,
+  ])
 }
 
 fn send_body(client: TestClient, body: [u8]) -> Reply {
@@ -103,6 +107,49 @@ test "a form whose second blob is sent as text is refused" {
     fields = [("board", "falcon"), ("layout_version", "1"), ("blob", "Vjunk")]
     reply = send_form(log_in("admin"), fields, value(1, "a"))
     expect reply.status() == 400 and reply.text_at("field") == "blob"
+  })
+}
+
+type PartName = board | layout_version | blob | comment
+type Shape = text | empty_text | file | empty_file | file_with_no_name
+
+fn shaped_part(name: PartName, shape: Shape) -> List<u8> {
+  match shape {
+    :text => form_part(name.name, "other")
+    :empty_text => form_part(name.name, "")
+    :file => form_part(name.name, "other", "other.bin")
+    :empty_file => form_part(name.name, "", "other.bin")
+    :file_with_no_name => form_part(name.name, "other", "")
+  }
+}
+
+// If the server chose between two values, its reply could be about the one that wasn't meant.
+test "one more part, of any shape and in any place, is refused if the form already has its name" {
+  with_server(() => {
+    admin = log_in("admin")
+    blob = value(1, "a")
+    id = upload(admin, blob).text_at("build.id")
+    parts: List<List<u8>> = [
+      form_part("board", "falcon"),
+      form_part("layout_version", "1"),
+      form_part("blob", blob, "boot.bin"),
+    ]
+
+    name = each(PartName.all)
+    for shape in Shape.all {
+      for at in 0..=parts.size {
+        var sent = copy parts
+        sent.insert(at, shaped_part(name, shape))
+        reply = send_body(admin, concat([sent.join([]), form_end]))
+        if name is :comment {
+          expect reply.status() == 200 and reply.text_at("build.id") == id
+        } else {
+          expect reply.status() == 400 and reply.text_at("field") == name.name
+        }
+      }
+    }
+
+    expect listed_ids(admin.get("/builds")) == [id]
   })
 }
 
