@@ -30,7 +30,8 @@
   matters, so `Falcon` and `falcon` are two boards.
 - An upload with the same board, layout version and bytes as an earlier one gets 200 and that
   earlier build, which keeps its time, its uploader and its place in the list.
-- A form that has more than one `blob`, or is cut short, gets 400.
+- A form that's cut short, or has more than one `board`, `layout_version` or `blob`, gets 400,
+  whether they're sent as text or as files. Parts with other names are ignored.
 - A rejected child's length may reach over records that follow its parent. Those are still read,
   since the parent's own length says where they start.
 - Faults are listed by offset. Padding isn't a fault, but any other bytes outside a record are.

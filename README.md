@@ -148,7 +148,7 @@ signed in. Signing in, and which routes an engineer, the admin and a key may use
 is that a guest or a key can't tell that a build exists, except by uploading the same one.
 
 **Also only tested:**
-- That a valid upload is accepted, and that a form that's cut short or has two blobs is refused.
+- That a valid upload is accepted, and that a form that's cut short or repeats a field is refused.
 - That an accepted build survives crashes, power losses and a full disk, and that a retry doesn't
   save it twice.
 - That comparisons and replies finish without a panic, even for the largest blobs, which

@@ -32,6 +32,14 @@ pub fn add_routes(edit router: http.Router<Text>) {
   router.read("GET /builds/:id/compare/:later_id", compare)
 }
 
+// A form keeps its text fields apart from its files, and only notices a repeat within one of those.
+fn refuse_repeats(form: multipart.Form, name: Str) {
+  file_count = form.files.count(file => file.header.field_name == name)
+  if form.fields.get_all(name).size + file_count > 1 {
+    fail error.with_field(error.bad_request("it was sent more than once"), name)
+  }
+}
+
 fn label_in(form: multipart.Form, name: Str) -> Label {
   text = error.check_field(name, form.fields.get(name), "is required")
   error.check_field(name, Label.of(text), "must be 1 to 100 letters, digits or any of . _ - +")
@@ -48,6 +56,7 @@ fn upload(caller: SignedIn<Text>, request: Request, form: multipart.Form) -> Res
     }
   }
 
+  for name in ["board", "layout_version", "blob"] { refuse_repeats(form, name) }
   (board, layout_version) = (label_in(form, "board"), label_in(form, "layout_version"))
   blob = error.check_field("blob", form.file("blob"), "must be a file").content
   if blob.size > max_blob_bytes { fail error.new(413, "A blob may have at most 1 MiB.") }
