@@ -153,6 +153,6 @@ is that a guest or a key can't tell that a build exists, except by uploading the
   save it twice.
 - That comparisons and replies finish without a panic, even for the largest blobs, which
   test/largest.py sends through the built server.
+- That a key is refused at its quota, which the test makes small, and that other keys aren't.
 
-The limits of 16 GiB, a million builds and 1,000 keys are left to Stet's libraries, and aren't tested
-here.
+The limit of 1,000 keys is left to Stet's libraries, and isn't tested here.

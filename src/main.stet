@@ -18,7 +18,8 @@ import ./state { database }
 
 const admin_role = 1
 
-// Each engineer and each key has this quota, so that one runaway machine can't fill the disk.
+// Each engineer and each key has this quota, which stops a runaway machine. It counts blobs alone,
+// and their reports may take several times as much of the disk.
 const quota = attachments.Options { max_bytes_per_owner: 16 << 30, max_files_per_owner: 1_000_000 }
 
 fn add_routes(edit router: http.Router<Text>) {
@@ -37,7 +38,9 @@ fn sign_in(request: http.SignInRequest) -> auth.SignIn<Text> {
   members.identify_caller(request, database.members())
 }
 
-fn main() {
+fn main() { serve(quota) }
+
+fn serve(files: attachments.Options) {
   system.private_file_modes()  // so that this machine's other users can't read what it saves
   host = settings.host("HOST") else "127.0.0.1"
   port = settings.port("PORT") else 8080
@@ -45,7 +48,7 @@ fn main() {
 
   // Check the settings first, since opening the data may upgrade it, and that can't be undone.
   http_config.validate(host)
-  with saved_state.Store = saved_state_disk.open(database, saved_state.Options { files: quota }) {
+  with saved_state.Store = saved_state_disk.open(database, saved_state.Options { files }) {
     members.add_admin_from_env("ADMIN_NAME", "ADMIN_PASSWORD", database, admin_role)
     cores.each(config.core_count(port), _ => {
       http.serve(

@@ -11,9 +11,9 @@ import ./blobs { RoughPlan, flipped, group, header, nested, roughly_built, value
 
 with scenarios
 
-fn with_server(scene: fn()) {
-  scenarios.run(main, settings: ["ADMIN_NAME=admin", "ADMIN_PASSWORD=admin password"], scene)
-}
+const admin_settings = ["ADMIN_NAME=admin", "ADMIN_PASSWORD=admin password"]
+
+fn with_server(scene: fn()) { scenarios.run(main, settings: admin_settings, scene) }
 
 fn log_in(name: Str) -> TestClient {
   as_user(name)
@@ -446,6 +446,30 @@ test "only the admin manages keys, and needs their password to make one" {
     expect create_key(ann, "ann password").status() == 403 and ann.get("/keys").status() == 403
     expect ann.delete("/keys/{key.text_at("id")}").status() == 403
     expect create_key(admin, "a wrong guess").status() == 403
+  })
+}
+
+fn serve_with_small_quota() -> u8 {
+  small = attachments.Options { max_bytes_per_owner: 100, max_files_per_owner: 3 }
+  serve(small) catch _ { return 1 }
+  0
+}
+
+test "a key that has used its quota can still retry, and doesn't stop other keys" {
+  // Two of the larger blobs use all the bytes, and three of the smaller use all the builds.
+  (blob, room, refusal) = each((value(1, "x".repeat(39)), 2, 403), (value(1, ""), 3, 507))
+  scenarios.run(serve_with_small_quota, settings: admin_settings, () => {
+    admin = log_in("admin")
+    (full, other) = (machine_with(create_key(admin)), machine_with(create_key(admin)))
+    for version in 0..room {
+      expect upload(full, blob, version: "{version}").status() == 201
+    }
+
+    expect upload(full, blob, version: "more").status() == refusal
+    expect listed_ids(admin.get("/builds")).size == room
+
+    expect upload(full, blob, version: "0").status() == 200
+    expect upload(other, blob, version: "more").status() == 201
   })
 }
 
