@@ -42,6 +42,6 @@
 - Builds can't be deleted, and they stay when their uploader is removed or their key is revoked.
   `uploaded_by` is an engineer's id, or `key:` and a key's id.
 - Each engineer and each key may store 16 GiB of blobs (then 403), in at most a million builds
-  (then 507). There may be 1,000 keys.
+  (then 507). There may be 1,000 keys. Revoked ones stay listed until a new key needs the room.
 - A key works until it's revoked, even if the admin changes their password.
 - The admin can't be removed. An engineer who forgets their password is removed and added again.

@@ -13,6 +13,9 @@ record.
 It listens on `HOST` (127.0.0.1) and `PORT` (8080), and keeps its data in the folder `DATA` (data).
 The admin is added at the first start. If you deploy it, set `HOSTS` to the names that it's called by.
 
+Each build takes about 1.3 KB of memory, and a report can take several times as much of the disk as
+its blob. Once either is full, uploads get 507.
+
 In another shell, make two blobs, the second with a stale checksum. Then log in, upload them and
 compare them:
 
@@ -95,7 +98,8 @@ and a `type`: `value`, `group`, `gap`, or `trailing` for a gap after the blob's 
 
 In a comparison, each record is `added`, `removed`, `changed`, `moved` (the same bytes at another
 offset) or `same`. Among siblings, the nth record with a tag is paired with the nth with that tag in
-the other build. `identical` says whether the whole blobs are equal, gaps and all.
+the other build. `identical` says whether the whole blobs are equal, gaps and all. Go by that and not
+by `totals`, which can show no change when two blobs differ only in gaps at the top level.
 
 ## What's proved, and what's tested
 

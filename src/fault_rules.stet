@@ -34,7 +34,8 @@ pub spec fn is_well_formed(blob: [u8], at: Int, end: Int, levels: Int) -> Bool {
     and is_well_formed(blob, next, end, levels)
 }
 
-// Whether a board could boot from the blob: it's well formed, and isn't all padding.
+// Whether the blob is well formed, and isn't all padding. It may still lack a record that its board
+// needs.
 pub spec fn is_sound(blob: [u8]) -> Bool {
   is_well_formed(blob, 0, blob.size, 32) and any byte in blob { not is_padding_byte(byte) }
 }

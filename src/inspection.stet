@@ -30,7 +30,7 @@ pub fn inspect(blob: [u8]) -> Report uses nothing {
     }
   }
 
-  // A blob that would stop a board from booting never passes, and any other does.
+  // A blob passes if, and only if, it's well formed and has a record.
   claim result.faults.is_empty() == is_sound(blob)
 
   tree = records.walk(blob)

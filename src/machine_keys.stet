@@ -41,7 +41,8 @@ fn list(_: Staff<Text>) -> Keys {
   Keys { keys: api_keys.list(database.members(), :team(team)) }
 }
 
-// A revoked key stays in the list, to show which machine uploaded its builds.
+// A revoked key stays in the list until its place is needed, to show which machine uploaded its
+// builds.
 fn revoke(admin: Staff<Text>, request: Request, id: Str) -> Response {
   database.write(request, admin, (_, tx) => {
     api_keys.revoke(edit tx, :team(team), id, keep_listed: true)
