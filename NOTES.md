@@ -12,6 +12,22 @@
    signs up by themselves, and a build machine's key can only upload.
 5. **May a key learn of someone else's build by uploading the same one?** Here it does. If the board,
    layout version and bytes all match, the reply has that build's id, time and uploader.
+6. **Should a blob have to be one group?** Here it needn't be. So if a whole top-level record is
+   erased or cut off, the blob is still `ok`. Requiring one group would catch that, and would call
+   every blob of several top-level records faulty.
+7. **Should the quotas be lower, or cover the whole team?** Here they're for each uploader, and count
+   no reports. One key can use about 1.3 GB of memory, and several times its 16 GiB of disk. On a
+   smaller server it can stop every machine's uploads, and builds can't be deleted to make room.
+8. **Should sending a blob again repair its saved copy?** Here it doesn't, since a build never
+   changes. If the disk has damaged or lost the file, its download gets 503, and sending the blob
+   again gets 200 and leaves it so. Sending it under another layout version saves a new copy.
+9. **Which report holds if a later version finds other faults in a saved blob?** Here the old one is
+   kept and read back, even if it says `ok`, and sending the blob again gets 500 if the count of
+   faults differs. So such a version has to inspect the saved blobs again, or save a repeat as a new
+   build.
+10. **How is a stolen admin account shut out?** Here it can't be once the thief changes the password.
+    A start with a new `ADMIN_NAME` adds a second admin, but neither can remove the other. Adding an
+    engineer needs no password, so a stolen session can also leave an account behind.
 
 ## Rules that must always hold
 1. A child whose length runs past the end of its parent is rejected, and none of its bytes are read
