@@ -13,8 +13,8 @@ record.
 It listens on `HOST` (127.0.0.1) and `PORT` (8080), and keeps its data in the folder `DATA` (data).
 The admin is added at the first start. If you deploy it, set `HOSTS` to the names that it's called by.
 
-Each build takes about 1.3 KB of memory, and a report can take several times as much of the disk as
-its blob. Once either is full, uploads get 507.
+A build with the longest labels takes about 1.3 KB of memory, and a report can take several times as
+much of the disk as its blob. Once either is full, uploads get 507.
 
 In another shell, make two blobs, the second with a stale checksum. Then log in, upload them and
 compare them:
