@@ -1,34 +1,5 @@
 # Notes
 
-## Open questions
-1. **What is the byte format?** SPEC.md gives none, so this program defines one, which README.md
-   describes. Blobs in another format will be reported as faulty.
-2. **Does the layout version choose a format?** Here it's only a label, since the same blob must
-   always give the same tree.
-3. **Does a group's checksum cover its children?** Here it does, as they lie inside the record. So
-   a damaged child is reported along with each group around it. For "exactly one record", a byte
-   belongs to the innermost one.
-4. **Who shares builds?** Here a server is for one team. Every engineer sees every build, nobody
-   signs up by themselves, and a build machine's key can only upload.
-5. **May a key learn of someone else's build by uploading the same one?** Here it does. If the board,
-   layout version and bytes all match, the reply has that build's id, time and uploader.
-6. **Should a blob have to be one group?** Here it needn't be. So if a whole top-level record is
-   erased or cut off, the blob is still `ok`. Requiring one group would catch that, and would call
-   every blob of several top-level records faulty.
-7. **Should the quotas be lower, or cover the whole team?** Here they're for each uploader, and count
-   no reports. One key can use about 1.3 GB of memory, and several times its 16 GiB of disk. On a
-   smaller server it can stop every machine's uploads, and builds can't be deleted to make room.
-8. **Should sending a blob again repair its saved copy?** Here it doesn't, since a build never
-   changes. If the disk has damaged or lost the file, its download gets 503, and sending the blob
-   again gets 200 and leaves it so. Sending it under another layout version saves a new copy.
-9. **Which report holds if a later version finds other faults in a saved blob?** Here the old one is
-   kept and read back, even if it says `ok`, and sending the blob again gets 500 if the count of
-   faults differs. So such a version has to inspect the saved blobs again, or save a repeat as a new
-   build.
-10. **How is a stolen admin account shut out?** Here it can't be once the thief changes the password.
-    A start with a new `ADMIN_NAME` adds a second admin, but neither can remove the other. Adding an
-    engineer needs no password, so a stolen session can also leave an account behind.
-
 ## Rules that must always hold
 1. A child whose length runs past the end of its parent is rejected, and none of its bytes are read
    as records.
@@ -40,12 +11,27 @@
 6. A comparison never hides a record that was added, removed or changed.
 7. A build that was accepted is kept, with its blob and its report, just as it was, and only my
    team can read it.
+8. Once an admin is removed, nothing that they signed in with works.
+9. The newest admin can't be removed, so there is always one.
+10. Replacing an admin changes no build, blob or report.
 
 ## Other rules
+- The byte format is the one in README.md, and a blob in any other is reported as faulty. The layout
+  version is only a label, and doesn't choose a format.
+- A group's checksum covers its children, so a damaged child is reported along with each group
+  around it. For "exactly one record", a byte belongs to the innermost one.
+- A blob needn't be one group, so it's still `ok` if a whole top-level record is erased or cut off.
+- A server is for one team. Every engineer sees every build, nobody signs up by themselves, and a
+  build machine's key can only upload.
 - A board name or a layout version is 1 to 100 ASCII letters, digits or any of `. _ - +`. Case
   matters, so `Falcon` and `falcon` are two boards.
 - An upload with the same board, layout version and bytes as an earlier one gets 200 and that
-  earlier build, which keeps its time, its uploader and its place in the list.
+  earlier build, which keeps its time, its uploader and its place in the list. So a key that sends
+  someone else's build learns its id, time and uploader.
+- If the disk has damaged or lost a saved blob, its download gets 503. Sending it again gets 200 and
+  doesn't repair it, which is a job for a backup.
+- A saved report is never rewritten. A change that finds new kinds of fault has to say what a
+  repeated upload gets, since today that's 500 if its count of faults isn't the saved one.
 - A form that's cut short, or has more than one `board`, `layout_version` or `blob`, gets 400,
   whether they're sent as text or as files. Parts with other names are ignored.
 - A rejected child's length may reach over records that follow its parent. Those are still read,
@@ -58,6 +44,14 @@
 - Builds can't be deleted, and they stay when their uploader is removed or their key is revoked.
   `uploaded_by` is an engineer's id, or `key:` and a key's id.
 - Each engineer and each key may store 16 GiB of blobs (then 403), in at most a million builds
-  (then 507). There may be 1,000 keys. Revoked ones stay listed until a new key needs the room.
-- A key works until it's revoked, even if the admin changes their password.
-- The admin can't be removed. An engineer who forgets their password is removed and added again.
+  (then 507). Reports aren't counted, and there's no quota for the whole team.
+- There may be 1,000 keys. Revoked ones stay listed until a new key needs the room.
+- A key works until it's revoked, even if the admin who made it changes their password or is removed.
+- A start with an `ADMIN_NAME` that hasn't been used adds an admin. A start with the name of an
+  admin, an engineer or a removed admin adds nobody, and changes nobody's password or rights.
+- An admin may remove any engineer, and any admin who was added earlier, but not themselves or a
+  later admin (403). Until they're removed, an earlier admin keeps all their rights.
+- A removed admin's sessions end at once, and they can't log in. Their builds stay, and so do the
+  engineers and keys that they added.
+- Adding an engineer needs no password from the admin. An engineer who forgets their password is
+  removed and added again.
