@@ -8,3 +8,5 @@ limits src/main.stet
   may edit ($DATA or data) including $MORE_DATA
   // A route that called this would be left out of the proofs of State.rules.
   nobody may use saved_state.Tx.skip_proof
+  // This skips the library's check of who may change an account. It's for removing an earlier admin.
+  only src/accounts may use members.allowed_by_app

@@ -1,4 +1,5 @@
-// Engineers' accounts. Nobody signs up by themselves: the admin adds and removes them.
+// Engineers' accounts. Nobody signs up by themselves: an admin adds and removes them.
+import error
 import json { Json }
 import server/account
 import server/http { Anyone, NoLimit, Request, Response, SignedIn, Staff }
@@ -62,10 +63,14 @@ fn add_engineer(admin: Staff<Text>, request: Request, new: NewEngineer) -> Respo
   })
 }
 
-// Their builds stay, since those are the team's.
+// Their builds stay, since those are the team's. So do the engineers and keys that an admin added.
 fn remove_engineer(admin: Staff<Text>, request: Request, id: Str) -> Response {
-  database.write(request, admin, (_, tx) => {
-    members.remove_account(edit tx, id, members.as_staff(admin), database)
+  database.write(request, admin, (state, tx) => {
+    // All admins have the same role, so `as_staff` only covers the other engineers.
+    member = error.found(tx.members.get(id))
+    is_earlier = state.comes_before(member.id, tx.user_id)
+    permission = if is_earlier { members.allowed_by_app() } else { members.as_staff(admin) }
+    members.remove_account(edit tx, id, permission, database)
     http.empty(204)
   })
 }

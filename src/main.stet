@@ -49,7 +49,14 @@ fn serve(files: attachments.Options) {
   // Check the settings first, since opening the data may upgrade it, and that can't be undone.
   http_config.validate(host)
   with saved_state.Store = saved_state_disk.open(database, saved_state.Options { files }) {
-    members.add_admin_from_env("ADMIN_NAME", "ADMIN_PASSWORD", database, admin_role)
+    members.add_admin_from_env_with(
+      "ADMIN_NAME",
+      "ADMIN_PASSWORD",
+      database,
+      admin_role,
+      (draft, admin) => { draft.state.number_admin(admin.id) },
+    )
+
     cores.each(config.core_count(port), _ => {
       http.serve(
         host,

@@ -5,7 +5,10 @@ import sha256
 import tasks
 import server/access_test { Customer }
 import server/request_search
-import server/scenarios { Reply, TestClient, anonymous, as_user, power_loss, start }
+import server/scenarios {
+  Reply, TestClient, anonymous, as_user, move_clock, power_loss, start, wait,
+}
+import server/scenarios_disk { disk_store_rows }
 import server/two_worlds
 import ./blobs { RoughPlan, flipped, group, header, nested, roughly_built, value }
 
@@ -446,6 +449,162 @@ test "only the admin manages keys, and needs their password to make one" {
     expect create_key(ann, "ann password").status() == 403 and ann.get("/keys").status() == 403
     expect ann.delete("/keys/{key.text_at("id")}").status() == 403
     expect create_key(admin, "a wrong guess").status() == 403
+  })
+}
+
+fn settings_for(name: Str) -> List<Text> { ["ADMIN_NAME={name}", "ADMIN_PASSWORD={name} password"] }
+
+fn with_admin(name: Str, scene: fn()) {
+  scenarios.run(main, settings: settings_for(name).map(setting => setting[..]), scene)
+}
+
+// Starts the server again with this ADMIN_NAME, and logs in with it.
+fn add_admin(name: Str) -> TestClient {
+  start(settings_for(name))
+  log_in(name)
+}
+
+fn try_login(name: Str, password: Str) -> Reply {
+  anonymous().post("/login", json.object().put("name", name).put("password", password).finish())
+}
+
+fn engineers(client: TestClient, field: Str) -> List<Text> {
+  reply = client.get("/engineers")
+  List.filled_by(reply.int_at("engineers.size"), i => reply.text_at("engineers.{i}.{field}"))
+}
+
+fn id_of(client: TestClient, name: Str) -> Text {
+  engineers(client, "id")[engineers(client, "name").find(name) else panic("{name} isn't listed")]
+}
+
+fn remove(client: TestClient, name: Str) -> Reply {
+  client.delete("/engineers/{id_of(client, name)}")
+}
+
+test "a new admin takes the server back, with its builds, engineers and keys" {
+  with_admin("ann", () => {
+    before_theft = log_in("ann")
+    expect add_engineer(before_theft, "eve").status() == 201
+    (key, uploaded) =
+      (create_key(before_theft, "ann password"), upload(before_theft, value(1, "a")))
+    change = `{"old_password":"ann password","new_password":"only a thief knows"}`
+    ann = as_user("ann").with_login(before_theft.post("/password", change))
+
+    bob = add_admin("bob")
+    expect ann.get("/keys").status() == 200
+    expect remove(ann, "bob").status() == 403 and remove(bob, "bob").status() == 403
+
+    expect remove(bob, "ann").status() == 204
+    expect ann.get("/builds").status() == 401
+    expect try_login("ann", "only a thief knows").status() == 401
+    expect engineers(bob, "name") == ["eve", "bob"]
+
+    // The store erases what a removal leaves behind within a day, and the blob isn't part of that.
+    wait(25h)
+    path = "/builds/{uploaded.text_at("build.id")}"
+    expect bob.get(path).body == uploaded.body and bob.get("{path}/blob").bytes() == value(1, "a")
+    expect upload(machine_with(key), value(1, "b")).status() == 201
+    expect try_login("eve", "eve password").status() == 200
+    expect bob.get("/keys").text_at("keys.0.creator") == uploaded.text_at("build.uploaded_by")
+    expect bob.delete("/keys/{key.text_at("id")}").status() == 204
+    expect upload(machine_with(key), value(1, "c")).status() == 401
+
+    // A name that has been used does nothing, in either case of letters.
+    for name in ["ann", "ANN", "eve", "EVE", "bob"] {
+      start(["ADMIN_NAME={name}", "ADMIN_PASSWORD=a new password"])
+      expect try_login(name, "a new password").status() == 401
+      expect engineers(bob, "name") == ["eve", "bob"] and bob.get("/keys").status() == 200
+    }
+
+    for password in ["ann password", "only a thief knows"] {
+      expect try_login("ann", password).status() == 401
+    }
+
+    eve = log_in("eve")
+    expect eve.get("/keys").status() == 403 and remove(eve, "bob").status() == 403
+
+    // Starting with an earlier admin's name doesn't make them the newest.
+    (cy, di) = (add_admin("cy"), add_admin("di"))
+    start(settings_for("cy"))
+    expect remove(cy, "di").status() == 403 and remove(cy, "bob").status() == 204
+    expect remove(di, "cy").status() == 204
+    expect engineers(di, "name") == ["eve", "di"]
+    expect di.get(path).body == uploaded.body and di.get("{path}/blob").bytes() == value(1, "a")
+  })
+}
+
+test "an admin who is added after the clock went back is still the later one" {
+  with_admin("zed", () => {
+    move_clock(each(-1s, -1h, -24h * 3_650))
+    (ann, zed) = (add_admin("ann"), log_in("zed"))
+    expect remove(zed, "ann").status() == 403 and remove(ann, "zed").status() == 204
+  })
+}
+
+// Adds the admin as the program did before it numbered them, if the name starts with "old".
+fn serve_with_old_admins() -> u8 {
+  {
+    if (Env.get("ADMIN_NAME") else "").starts_with("old") {
+      with saved_state.Store =
+          saved_state_disk.open(database, saved_state.Options { files: quota }) {
+        members.add_admin_from_env("ADMIN_NAME", "ADMIN_PASSWORD", database, 1)
+        database.close()
+      }
+    }
+
+    serve(quota)
+  } catch _ {
+    return 1
+  }
+
+  0
+}
+
+test "admins in older data can be removed, by a new admin or by the later of them" {
+  scenarios.run(
+    serve_with_old_admins,
+    settings: ["ADMIN_NAME=old-zed", "ADMIN_PASSWORD=old-zed password"],
+    () => {
+      (zed, ann) = (log_in("old-zed"), add_admin("old-ann"))
+      expect disk_store_rows("admin_numbers").is_empty()
+      expect remove(zed, "old-ann").status() == 403 and remove(ann, "old-ann").status() == 403
+      if each(true, false) {
+        expect remove(ann, "old-zed").status() == 204
+      } else {
+        move_clock(-1h)
+        cy = add_admin("cy")
+        expect disk_store_rows("admin_numbers").size == 1
+        expect remove(log_in("old-zed"), "cy").status() == 403
+        expect remove(log_in("old-ann"), "cy").status() == 403
+        expect remove(cy, "old-ann").status() == 204 and remove(cy, "old-zed").status() == 204
+      }
+
+      expect zed.get("/builds").status() == 401
+    },
+  )
+}
+
+test "an earlier admin keeps their rights until they're removed" {
+  with_admin("ann", () => {
+    (ann, bob) = (log_in("ann"), add_admin("bob"))
+    expect add_engineer(bob, "eve").status() == 201 and remove(ann, "eve").status() == 204
+    expect add_engineer(ann, "flo").status() == 201
+    expect create_key(ann, "ann password").status() == 201
+    expect ann.delete("/keys/{create_key(bob, "bob password").text_at("id")}").status() == 204
+    expect upload(ann, value(1, "")).status() == 201
+  })
+}
+
+test "a later admin can't be removed by another spelling of their id" {
+  with_admin("ann", () => {
+    (ann, bob) = (log_in("ann"), add_admin("bob"))
+    id = id_of(bob, "bob")
+    for other in [id.upper_ascii(), "%20{id}", "0", "bob"] {
+      expect ann.delete("/engineers/{other}").status() == 404
+    }
+
+    refusal = ann.delete("/engineers/%6d{id[1..]}")
+    expect refusal.status() == 403 and refusal.text_at("error") == "outranked"
   })
 }
 

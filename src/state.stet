@@ -36,6 +36,9 @@ pub BuildIndexes is store.Indexes<Text, Build> {
 pub type State {
   pub builds: store.Table<Text, Build, store.InMemory, BuildIndexes> = store.Table(),
   pub reports: store.Table<Text, Report, store.OnDisk> = store.Table(),
+  // By member's id, counting from 1 in the order that the admins were added. The ids themselves
+  // follow the clock, which can go back. A removed admin's row stays, so no number is used twice.
+  admin_numbers: store.Table<Text, Int> = store.Table(),
 }
 
 pub State is store.Tables
@@ -53,6 +56,16 @@ pub fn State.report_of(self, build_id: Str) -> Report {
   @reports.get(build_id) else panic("a build is saved with its report")
 }
 
+pub fn State.number_admin(edit self, id: Str) {
+  @admin_numbers.insert(id, @admin_numbers.size() + 1)
+}
+
+// Whether one admin was added before another. Those from before admins were numbered come first,
+// and among them the time in their ids is all there is to go by.
+pub fn State.comes_before(self, id: Str, other_id: Str) -> Bool {
+  (@admin_numbers.get(id) else 0, id) < (@admin_numbers.get(other_id) else 0, other_id)
+}
+
 pub const database = saved_state.Database<State>.new()
 
 pub State is saved_state.Stored {
@@ -61,7 +74,8 @@ pub State is saved_state.Stored {
 
   // These are proved for every route, and also checked after each change.
   fn rules(before: State, after: State, edit tx: Tx) {
-    State { builds, reports } = after  // A new table won't compile until it's listed here.
+    // A new table won't compile until it's listed here.
+    State { builds, reports, admin_numbers } = after
 
     builds_are_kept = builds.all_old_rows(before.builds, _ => false)
     kept_builds = tx.keeps_rule("a build is never changed or removed", builds_are_kept)
@@ -82,6 +96,10 @@ pub State is saved_state.Stored {
 
     kept_counts_agree = tx.keeps_rule("a report's build has its count of faults", counts_agree)
     proved require kept_counts_agree
+
+    numbers_are_kept = admin_numbers.all_old_rows(before.admin_numbers, _ => false)
+    kept_numbers = tx.keeps_rule("an admin's number is never changed or removed", numbers_are_kept)
+    proved require kept_numbers
 
     if not tx.skips_proof {
       proved require if before.is_valid() { after.is_valid() }

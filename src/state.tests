@@ -23,10 +23,12 @@ fn add_both(edit state: State, id: Str, contents: Str) {
   add_report(edit state, id, contents)
 }
 
-// Returns whether the rules allow this edit to a State that has one build, "first".
+// Returns whether the rules allow this edit to a State that has one build, "first", and one admin,
+// "ann".
 fn is_allowed(make_edit: fn(edit State)) -> Bool {
   var before = State {}
   add_both(edit before, "first", "a")
+  before.number_admin("ann")
   var after = copy before, tx = saved_state.fake_tx("ann", Moment.epoch())
   make_edit(edit after)
   saved_state.run_rules(before, after, edit tx)
@@ -56,4 +58,10 @@ test "a report's build has its count of faults" {
   })
 
   expect not is_allowed(state => add_report(edit state, "second", "b"))
+}
+
+test "an admin's number is never changed or removed" {
+  expect is_allowed(state => state.number_admin("bob"))
+  expect not is_allowed(state => state.admin_numbers.put("ann", 2))
+  expect not is_allowed(state => state.admin_numbers.remove("ann"))
 }
