@@ -20,6 +20,14 @@ pub fn add_routes(edit router: http.Router<Text>) {
   })
 }
 
+// Every route that only reads begins with this, and the store does as much for a write. A caller is
+// signed in when their headers arrive, and could hold back a body until long after they're removed.
+pub fn refuse_if_removed(caller_id: Str) {
+  if database.members().get(caller_id) is none {
+    fail error.new(401, "the session has ended", code: "bad_key")
+  }
+}
+
 // server/members limits the rate of logins itself.
 fn log_in(_: Anyone<NoLimit>, request: Request) -> Response {
   members.log_in_by_name(request, database)
@@ -48,7 +56,8 @@ fn change_password(caller: SignedIn<Text>, request: Request, sent: Passwords) ->
 data Engineer is Json { id: Text, name: Text }
 data Engineers is Json { engineers: List<Engineer> }
 
-fn list_engineers(_: SignedIn<Text>) -> Engineers {
+fn list_engineers(caller: SignedIn<Text>) -> Engineers {
+  refuse_if_removed(caller.id)
   everyone = database.members().list().items
   Engineers { engineers: everyone.map(member => Engineer { id: member.id, name: member.name }) }
 }

@@ -6,6 +6,7 @@ import server/attachments
 import server/http { Request, Response, SignedIn }
 import server/rules
 import server/verbs { Verbs }
+import ./accounts { refuse_if_removed }
 import ./comparison
 import ./fault_rules { is_sound }
 import ./inspection
@@ -102,7 +103,8 @@ data BuildList { builds: List<Summary>, next: Text? }
 BuildList is Json { writes_null = true }
 
 // Ids increase with time, so this is newest first.
-fn list(_: SignedIn<Text>, request: Request, wanted: Wanted) -> BuildList {
+fn list(caller: SignedIn<Text>, request: Request, wanted: Wanted) -> BuildList {
+  refuse_if_removed(caller.id)
   database.read(request, state => {
     page = if wanted.board is some(board) {
       state.builds
@@ -119,7 +121,8 @@ fn list(_: SignedIn<Text>, request: Request, wanted: Wanted) -> BuildList {
   })
 }
 
-fn show(_: SignedIn<Text>, request: Request, id: Str) -> Response {
+fn show(caller: SignedIn<Text>, request: Request, id: Str) -> Response {
+  refuse_if_removed(caller.id)
   database.read(request, state => http.json(200, saved_report(state, id)))
 }
 
@@ -139,7 +142,8 @@ fn saved_report(state: State, id: Str) -> Text {
   views.report_json(id, build, state.report_of(id))
 }
 
-fn download(_: SignedIn<Text>, edit out: http.Stream, request: Request, id: Str) {
+fn download(caller: SignedIn<Text>, edit out: http.Stream, request: Request, id: Str) {
+  refuse_if_removed(caller.id)
   build = database.read(request, state => error.found(state.builds.get(id)))
   name = "{build.board}-{id}.bin"
   attachments.send(
@@ -152,7 +156,8 @@ fn download(_: SignedIn<Text>, edit out: http.Stream, request: Request, id: Str)
   )
 }
 
-fn compare(_: SignedIn<Text>, request: Request, id: Str, later_id: Str) -> Response {
+fn compare(caller: SignedIn<Text>, request: Request, id: Str, later_id: Str) -> Response {
+  refuse_if_removed(caller.id)
   database.read(request, state => http.json(200, saved_comparison(state, id, later_id)))
 }
 

@@ -1,11 +1,12 @@
 // The keys that build machines upload with. They're the team's, so a machine keeps working when the
-// admin who made its key changes their password.
+// admin who made its key changes their password or is removed.
 import json { Json }
 import server/account
 import server/api_keys
 import server/http { Request, Response, Staff }
 import server/members
 import server/verbs { Verbs }
+import ./accounts { refuse_if_removed }
 import ./state { database }
 
 // A server has only one team.
@@ -37,7 +38,8 @@ fn create(admin: Staff<Text>, request: Request, new: NewKey) -> Response {
 
 data Keys is Json { keys: List<api_keys.Key> }
 
-fn list(_: Staff<Text>) -> Keys {
+fn list(admin: Staff<Text>) -> Keys {
+  refuse_if_removed(admin.id)
   Keys { keys: api_keys.list(database.members(), :team(team)) }
 }
 

@@ -6,7 +6,7 @@ import tasks
 import server/access_test { Customer }
 import server/request_search
 import server/scenarios {
-  Reply, TestClient, anonymous, as_user, move_clock, power_loss, start, wait,
+  Reply, TestClient, anonymous, as_user, move_clock, power_loss, start, wait, write,
 }
 import server/scenarios_disk { disk_store_rows }
 import server/two_worlds
@@ -605,6 +605,52 @@ test "a later admin can't be removed by another spelling of their id" {
 
     refusal = ann.delete("/engineers/%6d{id[1..]}")
     expect refusal.status() == 403 and refusal.text_at("error") == "outranked"
+  })
+}
+
+// The server signs a caller in when the headers arrive, and runs the handler once it has the body.
+// A thief can hold back a body's last byte, even a GET's, for as long as they like.
+test "a request that an admin began before their removal does nothing after it" {
+  with_admin("ann", () => {
+    bob = add_admin("bob")
+    token = try_login("ann", "ann password").text_at("token")
+    _ = add_engineer(bob, "eve")
+    (key, id) = (create_key(bob, "bob password"), upload(bob, "a").text_at("build.id"))
+    form = form_body([("board", "falcon"), ("layout_version", "1")], ["b"]).utf8_lossy()
+    requests: List<(Text, Text)> = [
+      ("GET /builds", "x"),
+      ("GET /builds/{id}", "x"),
+      ("GET /builds/{id}/blob", "x"),
+      ("GET /builds/{id}/compare/{id}", "x"),
+      ("GET /engineers", "x"),
+      ("GET /keys", "x"),
+      ("POST /builds", form),
+      ("POST /engineers", `{"name":"flo","password":"flo password"}`),
+      ("POST /keys", `{"label":"ci","password":"ann password"}`),
+      ("POST /password", `{"old_password":"ann password","new_password":"only a thief knows"}`),
+      ("POST /logout", "x"),
+      ("DELETE /engineers/{id_of(bob, "eve")}", "x"),
+      ("DELETE /keys/{key.text_at("id")}", "x"),
+    ]
+
+    for (route, body) in requests {
+      content_type = if body == form {
+        "multipart/form-data; boundary=form-boundary"
+      } else {
+        "application/json"
+      }
+
+      head = "{route} HTTP/1.1\r\nhost: 127.0.0.1\r\nauthorization: Bearer {token}\r\n"
+        + "content-type: {content_type}\r\ncontent-length: {body.size}\r\n\r\n"
+      expect write(route, head + body[..body.size - 1], 100ms)[0].end is :gave_up
+    }
+
+    expect remove(bob, "ann").status() == 204
+    statuses = requests.map(((route, body)) => write(route, body[body.size - 1..], 5s)[0].status())
+    expect statuses == List.filled(requests.size, 401)
+    expect engineers(bob, "name") == ["bob", "eve"] and listed_ids(bob.get("/builds")) == [id]
+    expect bob.get("/keys").int_at("keys.size") == 1
+    expect upload(machine_with(key), "b").status() == 201
   })
 }
 
