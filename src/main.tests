@@ -654,6 +654,109 @@ test "a request that an admin began before their removal does nothing after it" 
   })
 }
 
+test "admins who act at once leave only the newest, and no session of the others" {
+  set_time_limit(5m)
+  with_admin("ann", () => {
+    (ann, bob, cy) = (log_in("ann"), add_admin("bob"), add_admin("cy"))
+    paths = engineers(cy, "id").map(id => "/engineers/{id}")
+    replies = simulate(only: [], () => tasks.map_index(7, i => match i {
+      0 => try_login("ann", "ann password")
+      1 => bob.post("/password", `{"old_password":"bob password","new_password":"only bob knows"}`)
+      2 => ann.delete(paths[1])
+      3 => bob.delete(paths[2])
+      4 => bob.delete(paths[0])
+      5 => cy.delete(paths[0])
+      else => cy.delete(paths[1])
+    }))
+
+    expect replies[4..6].count(reply => reply.status() == 204) == 1 and replies[6].status() == 204
+    expect engineers(cy, "name") == ["cy"]
+    expect ann.get("/builds").status() == 401 and bob.get("/builds").status() == 401
+    for reply in replies[..2] {
+      if reply.status() == 200 {
+        expect as_user("thief").with_login(reply).get("/builds").status() == 401
+      }
+    }
+  })
+}
+
+test "whatever fails, a new admin is the later one, and an acknowledged removal holds" {
+  set_time_limit(5m)
+  with_admin("ann", () => {
+    ann = log_in("ann")
+    path = "/engineers/{id_of(ann, "ann")}"
+    if each(true, false) {
+      simulate(() => start(settings_for("bob")))
+    } else {
+      bob = add_admin("bob")
+      reply = simulate(() => bob.delete(path))
+      power_loss()
+      start(settings_for("ann"))
+      if reply.end is :status(204) { expect ann.get("/builds").status() == 401 }
+    }
+
+    bob = add_admin("bob")
+    is_listed = engineers(bob, "name").has("ann")
+    expect ann.delete("/engineers/{id_of(bob, "bob")}").status()
+      == if is_listed { 403 } else { 401 }
+    expect bob.delete(path).status() == if is_listed { 204 } else { 404 }
+    expect ann.get("/builds").status() == 401
+  })
+}
+
+type AdminName = ann | bob | cy | di
+type AdminAction = start_as(AdminName) | remove(by: AdminName, whom: AdminName) | turn_clock_back
+type AdminActions = List<AdminAction> where it.size <= 16
+
+data Added { name: AdminName, id: Text, client: TestClient, is_removed: Bool = false }
+
+fn added_admin(name: AdminName) -> Added {
+  client = add_admin(name.name)
+  Added { name, id: id_of(client, name.name), client }
+}
+
+test "the server agrees with a plain list of admins" (actions: AdminActions) {
+  set_time_limit(5m)
+  with_admin("ann", () => {
+    var admins: List<Added> = [added_admin(:ann), added_admin(:bob)]
+    for action in actions {
+      match action {
+        :turn_clock_back => move_clock(-2s)
+        :start_as(name) => {
+          power_loss()
+          if admins.any(it => it.name == name) {
+            start(settings_for(name.name))
+          } else {
+            admins.push(added_admin(name))
+          }
+        }
+        :remove(by, whom) => {
+          by_at = admins.find_where(it => it.name == by) else continue
+          whom_at = admins.find_where(it => it.name == whom) else continue
+          expected = if admins[by_at].is_removed {
+            401
+          } else if admins[whom_at].is_removed {
+            404
+          } else if whom_at < by_at {
+            204
+          } else {
+            403
+          }
+
+          expect admins[by_at].client.delete("/engineers/{admins[whom_at].id}").status() == expected
+          if expected == 204 { admins[whom_at].is_removed = true }
+        }
+      }
+
+      for admin in admins {
+        expect admin.client.get("/keys").status() == if admin.is_removed { 401 } else { 200 }
+      }
+
+      expect not admins[admins.size - 1].is_removed
+    }
+  })
+}
+
 fn serve_with_small_quota() -> u8 {
   small = attachments.Options { max_bytes_per_owner: 100, max_files_per_owner: 3 }
   serve(small) catch _ { return 1 }
