@@ -50,13 +50,27 @@ pub spec fn State.is_valid(self) -> Bool {
   }
 }
 
-pub proof fn new_state_is_valid() { claim State {}.is_valid() }
+// So the next number is higher than any that's been given.
+spec fn State.has_no_number_ahead(self) -> Bool {
+  every id: Text {
+    if @admin_numbers.row(id) is some(number) { number <= @admin_numbers.size() }
+  }
+}
+
+pub proof fn new_state_is_valid() { claim State {}.is_valid() and State {}.has_no_number_ahead() }
 
 pub fn State.report_of(self, build_id: Str) -> Report {
   @reports.get(build_id) else panic("a build is saved with its report")
 }
 
 pub fn State.number_admin(edit self, id: Str) {
+  // A new admin comes after everyone else, whatever their ids are.
+  claim if (old self).has_no_number_ahead() and (old @admin_numbers).row(id) is none {
+    every other: Text {
+      if other != id { @comes_before(other, id) }
+    }
+  }
+
   @admin_numbers.insert(id, @admin_numbers.size() + 1)
 }
 
@@ -64,6 +78,11 @@ pub fn State.number_admin(edit self, id: Str) {
 // and among them the time in their ids is all there is to go by.
 pub fn State.comes_before(self, id: Str, other_id: Str) -> Bool {
   (@admin_numbers.get(id) else 0, id) < (@admin_numbers.get(other_id) else 0, other_id)
+}
+
+// No admin comes before themselves, and no two could remove each other.
+pub proof fn admins_are_in_order(state: State, id: Str, other_id: Str) {
+  claim not (state.comes_before(id, other_id) and state.comes_before(other_id, id))
 }
 
 pub const database = saved_state.Database<State>.new()
@@ -103,6 +122,7 @@ pub State is saved_state.Stored {
 
     if not tx.skips_proof {
       proved require if before.is_valid() { after.is_valid() }
+      proved require if before.has_no_number_ahead() { after.has_no_number_ahead() }
     }
   }
 }
