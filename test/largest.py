@@ -15,6 +15,7 @@ import zlib
 MAX_BLOB = 1 << 20
 HEADER = 11
 LOGIN = {"name": "admin", "password": "a long password"}
+NEW_LOGIN = {"name": "new admin", "password": "another long password"}
 
 
 def record(kind, tag, payload=b"", damage=0):
@@ -32,19 +33,20 @@ def padded(blob):
     return blob + b"\xff" * (MAX_BLOB - len(blob))
 
 
-def start():
-    settings = {"ADMIN_NAME": LOGIN["name"], "ADMIN_PASSWORD": LOGIN["password"]}
+def start(login=LOGIN):
+    settings = {"ADMIN_NAME": login["name"], "ADMIN_PASSWORD": login["password"]}
     server = subprocess.Popen([os.environ["PROGRAM"]], env=os.environ | settings, stdout=subprocess.PIPE)
     assert server.stdout.readline(), "the server didn't start"
     return server
 
 
-def call(path, token=None, body=None, content_type="application/json"):
+def call(path, token=None, body=None, content_type="application/json", method=None):
     headers = {"content-type": content_type} if body else {}
     if token:
         headers["authorization"] = f"Bearer {token}"
     began = time.monotonic()
-    with urllib.request.urlopen(urllib.request.Request(os.environ["URL"] + path, body, headers), timeout=120) as reply:
+    request = urllib.request.Request(os.environ["URL"] + path, body, headers, method=method)
+    with urllib.request.urlopen(request, timeout=120) as reply:
         content = reply.read()
     print(f"{path}: {len(content)} bytes in {time.monotonic() - began:.2f} s")
     return content
@@ -112,7 +114,13 @@ try:
 
     server.kill()
     server.wait()
-    server = start()
+
+    # A new admin removes the first, and then reads everything back.
+    server = start(NEW_LOGIN)
+    first = json.loads(call("/engineers", token))["engineers"][0]
+    token = post("/login", None, NEW_LOGIN)["token"]
+    call(f"/engineers/{first['id']}", token, method="DELETE")
+    assert [it["name"] for it in json.loads(call("/engineers", token))["engineers"]] == [NEW_LOGIN["name"]]
     for i, (path, blob, records, report) in enumerate(saved):
         assert json.loads(call(path, token)) == report and call(f"{path}/blob", token) == blob
         _, _, other_records, other = saved[i - 1]
