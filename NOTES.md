@@ -53,6 +53,7 @@
   later admin (403). Until they're removed, an earlier admin keeps all their rights.
 - A removed admin's sessions end at once, and they can't log in. Their builds stay, and so do the
   engineers and keys that they added.
+- A removed engineer's name can be used for a new admin, unless it has been an `ADMIN_NAME` before.
 - A request that's still arriving when its admin or engineer is removed gets 401.
 - Adding an engineer needs no password from the admin. An engineer who forgets their password is
   removed and added again.

@@ -11,7 +11,11 @@ record.
     ADMIN_NAME=admin ADMIN_PASSWORD='a long password' tmp/main
 
 It listens on `HOST` (127.0.0.1) and `PORT` (8080), and keeps its data in the folder `DATA` (data).
-The admin is added at the first start. If you deploy it, set `HOSTS` to the names that it's called by.
+A start with an `ADMIN_NAME` that hasn't been used adds an admin. If you deploy it, set `HOSTS` to the
+names that it's called by.
+
+Keep backups of `DATA` (`stet doc BACKUPS`). If the disk damages a saved blob, its download gets 503.
+Sending the blob again doesn't repair it, so restore it from a backup.
 
 A build with the longest labels takes about 1.3 KB of memory, and a report can take several times as
 much of the disk as its blob. Once either is full, uploads get 507.
@@ -42,6 +46,38 @@ compare them:
       $URL/builds/$(get good.json '["build"]["id"]')/compare/$(get stale.json '["build"]["id"]')
 
 **A faulty blob is saved too, and gets 201.** So flash only if `build.ok` is true in the reply.
+
+## Taking a server back
+
+If an admin's account is stolen, or an admin leaves and keeps the password:
+
+1. Start the server again on the same `DATA`, with a name that nobody has had. If the name is taken
+   or the password is too weak, the log has a warning and nobody is added, so try another.
+
+       ADMIN_NAME=bob ADMIN_PASSWORD='another long password' tmp/main
+
+2. Log in as the new admin, find the earlier one's id, and remove them. Do it right away, since they
+   keep all their rights until then. With `URL` and `get` as above:
+
+       curl -s $URL/login --json '{"name": "bob", "password": "another long password"}' > login.json
+       AUTH="Authorization: Bearer $(get login.json '["token"]')"
+       curl -s -H "$AUTH" $URL/engineers
+       curl -s -H "$AUTH" -X DELETE $URL/engineers/THEIR_ID
+
+3. Look through `GET /engineers` again, since the engineers that they added stay, and each can read
+   every blob. Remove any that you don't know. A familiar name isn't enough: the old admin chose its
+   first password, and could have removed someone and added the name again. Unless that person can
+   log in with a password that they chose themselves, remove them and add them again.
+4. Look through `GET /keys`, since their keys still upload. Those have the old admin's id as
+   `creator`. Revoke any that you don't know by `DELETE /keys/:id`. They may have kept a copy of the
+   others, so give each machine a new key, and then revoke its old one.
+
+Every build, blob and report stays as it was, including any that they uploaded. Starting with their
+name again doesn't bring them back.
+
+Admins who were added by a release that couldn't remove them count as earlier than all others, and
+among themselves go by the server's clock when each was added. Such a release won't start on the data
+once this one has added an admin.
 
 ## The blob format
 
@@ -74,7 +110,7 @@ the parent.
 ## Routes
 
 Send a session's token or a machine's key as `Authorization: Bearer …`. Other bodies than the
-upload are JSON. The admin is also an engineer.
+upload are JSON. An admin is also an engineer.
 
 | Route | Who | What |
 |-|-|-|
@@ -87,7 +123,7 @@ upload are JSON. The admin is also an engineer.
 | `POST /logout` | engineer | Ends the session |
 | `POST /password` | engineer | Takes `old_password` and `new_password`, and returns a new `token` |
 | `GET /engineers` | engineer | Lists ids and names |
-| `POST /engineers`, `DELETE /engineers/:id` | admin | Adds one, from `name` and `password`, or removes one |
+| `POST /engineers`, `DELETE /engineers/:id` | admin | Adds one, from `name` and `password`, or removes one. An admin can be removed only by one who was added later |
 | `POST /keys` | admin | Takes a `label` and the admin's `password`, and shows the new `key` once |
 | `GET /keys`, `DELETE /keys/:id` | admin | Lists the keys, or revokes one |
 | `GET /healthz` | anyone | Whether the server is up |
@@ -148,8 +184,17 @@ That the saved report and the saved file are those of the blob that was sent is 
 a plain list of builds.
 
 **Access.** It's proved that every route but `POST /login` and `GET /healthz` needs a caller who has
-signed in. Signing in, and which routes an engineer, the admin and a key may use, are only tested. So
+signed in. Signing in, and which routes an engineer, an admin and a key may use, are only tested. So
 is that a guest or a key can't tell that a build exists, except by uploading the same one.
+
+**Admins.** It's proved that the saved order puts a new admin after everyone else, whatever the clock
+says, that an admin's place in it never changes, and that no admin comes before themselves or both
+before and after another. The proofs about saved builds and reports also cover replacing an admin.
+These are only tested:
+- That a start adds its admin to that order, and that a removal goes by it, so the newest admin stays.
+  The tests include crashes, admins who act at once, and admins who were added in the old way.
+- That a removed admin's sessions, password and unfinished requests stop working, and that the blobs,
+  engineers and keys stay.
 
 **Also only tested:**
 - That a valid upload is accepted, and that a form that's cut short or repeats a field is refused.
