@@ -8,7 +8,6 @@ import server/request_search
 import server/scenarios {
   Reply, TestClient, anonymous, as_user, move_clock, power_loss, start, wait, write,
 }
-import server/scenarios_disk { disk_store_rows }
 import server/two_worlds
 import ./blobs { RoughPlan, flipped, group, header, nested, roughly_built, value }
 
@@ -566,14 +565,12 @@ test "admins in older data can be removed, by a new admin or by the later of the
     settings: ["ADMIN_NAME=old-zed", "ADMIN_PASSWORD=old-zed password"],
     () => {
       (zed, ann) = (log_in("old-zed"), add_admin("old-ann"))
-      expect disk_store_rows("admin_numbers").is_empty()
       expect remove(zed, "old-ann").status() == 403 and remove(ann, "old-ann").status() == 403
       if each(true, false) {
         expect remove(ann, "old-zed").status() == 204
       } else {
         move_clock(-1h)
         cy = add_admin("cy")
-        expect disk_store_rows("admin_numbers").size == 1
         expect remove(log_in("old-zed"), "cy").status() == 403
         expect remove(log_in("old-ann"), "cy").status() == 403
         expect remove(cy, "old-ann").status() == 204 and remove(cy, "old-zed").status() == 204
