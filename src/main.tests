@@ -677,6 +677,31 @@ test "admins who act at once leave only the newest, and no session of the others
   })
 }
 
+test "a login or a new password that races with the removal leaves no session" {
+  set_time_limit(5m)
+  with_admin("ann", () => {
+    (ann, bob) = (log_in("ann"), add_admin("bob"))
+    (path, is_login) = ("/engineers/{id_of(bob, "ann")}", each(true, false))
+    change = `{"old_password":"ann password","new_password":"only a thief knows"}`
+    (thief, removal) = simulate(
+      only: [],
+      () => tasks.all(
+        () => if is_login {
+          try_login("ann", "ann password")
+        } else {
+          ann.post("/password", change)
+        },
+        () => bob.delete(path),
+      ),
+    )
+
+    expect removal.status() == 204
+    late = if thief.status() == 200 { as_user("ann").with_login(thief) } else { ann }
+    expect late.get("/builds").status() == 401
+    expect try_login("ann", "only a thief knows").status() == 401
+  })
+}
+
 test "whatever fails, a new admin is the later one, and an acknowledged removal holds" {
   set_time_limit(5m)
   with_admin("ann", () => {
