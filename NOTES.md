@@ -1,12 +1,18 @@
 # Notes
 
+## Open questions
+- Should a mistyped board be refused too? As the ticket asks, a board with no layouts is unchecked,
+  so `Falcon` for `falcon` can be `ok`. Only its null `layout_revision` gives that away.
+- Should a revision say who sent it, and when? Any engineer can loosen a layout, and nothing shows
+  who did.
+
 ## Rules that must always hold
 1. A child whose length runs past the end of its parent is rejected, and none of its bytes are read
    as records.
 2. A checksum covers exactly the bytes of its own record, and every mismatch is reported with its
    offset.
 3. Every byte of a blob belongs to exactly one record, gap or trailing region.
-4. The same blob always gives the same tree and the same faults.
+4. The same blob always gives the same tree and the same faults, apart from the records' names.
 5. I'm never told that a blob is fine when it has a bad length, a stale checksum or no records.
 6. A comparison never hides a record that was added, removed or changed.
 7. A build that was accepted is kept, with its blob and its report, just as it was, and only my
@@ -14,24 +20,40 @@
 8. Once an admin is removed, nothing that they signed in with works.
 9. The newest admin can't be removed, so there is always one.
 10. Replacing an admin changes no build, blob or report.
+11. A build is `ok` if, and only if, it has no faults and follows the revision that was newest when
+    it was accepted, if there was one.
+12. A new revision never changes an earlier revision, or anything that's shown of an earlier build.
 
 ## Other rules
 - The byte format is the one in README.md, and a blob in any other is reported as faulty. The layout
-  version is only a label, and doesn't choose a format.
+  version chooses a layout, and not a format.
 - A group's checksum covers its children, so a damaged child is reported along with each group
   around it. For "exactly one record", a byte belongs to the innermost one.
-- A blob needn't be one group, so it's still `ok` if a whole top-level record is erased or cut off.
+- A blob needn't be one group, so a whole top-level record that's erased or cut off is noticed only
+  if a layout needs it.
 - A server is for one team. Every engineer sees every build, nobody signs up by themselves, and a
   build machine's key can only upload.
 - A board name or a layout version is 1 to 100 ASCII letters, digits or any of `. _ - +`. Case
   matters, so `Falcon` and `falcon` are two boards.
-- An upload with the same board, layout version and bytes as an earlier one gets 200 and that
-  earlier build, which keeps its time, its uploader and its place in the list. So a key that sends
-  someone else's build learns its id, time and uploader.
+- An upload with the same board, layout version, revision and bytes as an earlier one gets 200 and
+  that earlier build, which keeps its time, its uploader and its place in the list. So a key that
+  sends someone else's build learns its id, time and uploader.
+- Once a board has a layout, an upload under a version that has none gets 409, even if it repeats an
+  unchecked build.
+- A layout reads back as it was sent, with no defaults filled in. Spelling out a default, such as a
+  `min_count` of 1 or a `min_length` of 0, isn't a change. Putting entries in another order is.
+- Only the newest revision can be repeated. Sending an older one again adds a revision.
+- Layouts can't be deleted, and have no quota.
+- A group's entry needs `records`, which may be empty. No field of a layout may be null, and a tag
+  is 0 to 65,535.
+- Breaches with the same offset and path go by the alphabet, so `missing` comes first.
+- A record whose path is in the layout has its name even if it has a breach, or is inside a record
+  that has one. A key sees those names, and the breaches, in the reply to its upload.
+- Builds from before there were layouts are unchecked.
 - If the disk has damaged or lost a saved blob, its download gets 503. Sending it again gets 200 and
   doesn't repair it, which is a job for a backup.
-- A saved report is never rewritten. A change that finds new kinds of fault has to say what a
-  repeated upload gets, since today that's 500 if its count of faults isn't the saved one.
+- A saved report is never rewritten. A change that finds new kinds of fault or breach has to say what
+  a repeated upload gets, since today that's 500 if either count isn't the saved one.
 - A form that's cut short, or has more than one `board`, `layout_version` or `blob`, gets 400,
   whether they're sent as text or as files. Parts with other names are ignored.
 - A rejected child's length may reach over records that follow its parent. Those are still read,
