@@ -14,6 +14,7 @@ import server/saved_state_disk
 import ./accounts
 import ./builds
 import ./machine_keys
+import ./revisions
 import ./state { database }
 
 const admin_role = 1
@@ -31,6 +32,7 @@ fn add_routes(edit router: http.Router<Text>) {
   accounts.add_routes(edit router)
   builds.add_routes(edit router)
   machine_keys.add_routes(edit router)
+  revisions.add_routes(edit router)
   router.health("/healthz", () => true)
 }
 

@@ -3,8 +3,9 @@ import server/attachments
 import server/saved_state { Tx }
 import server/store
 import ./inspection { Report }
+import ./layouts { Entry }
 
-// A board's name or a layout version.
+// A board's name, a layout version, or the name of a layout's entry.
 pub type Label = Text where 1 <= it.size <= 100 and it.bytes.all(is_label_byte)
 
 fn is_label_byte(byte: u8) -> Bool {
@@ -36,6 +37,8 @@ pub BuildIndexes is store.Indexes<Text, Build> {
 pub type State {
   pub builds: store.Table<Text, Build, store.InMemory, BuildIndexes> = store.Table(),
   pub reports: store.Table<Text, Report, store.OnDisk> = store.Table(),
+  // By board, layout version and revision, which counts from 1.
+  pub layouts: store.Table<(Text, Text, Int), List<Entry>, store.OnDisk> = store.Table(),
   // By member's id, counting from 1 in the order that the admins were added. The ids themselves
   // follow the clock, which can go back. A removed admin's row stays, so no number is used twice.
   admin_numbers: store.Table<Text, Int> = store.Table(),
@@ -61,6 +64,22 @@ pub proof fn new_state_is_valid() { claim State {}.is_valid() and State {}.has_n
 
 pub fn State.report_of(self, build_id: Str) -> Report {
   @reports.get(build_id) else panic("a build is saved with its report")
+}
+
+pub fn State.newest_revision(self, board: Str, layout_version: Str) -> Int? {
+  count = @layouts.count_under((board, layout_version))
+  if count == 0 { none } else { count }
+}
+
+pub fn State.entries_of(self, board: Str, layout_version: Str, revision: Int) -> List<Entry> {
+  @layouts.get((board, layout_version, revision)) else panic("a revision is never removed")
+}
+
+// Returns the new revision's number.
+pub fn State.add_revision(edit self, board: Str, layout_version: Str, entries: [Entry]) -> Int {
+  revision = (@newest_revision(board, layout_version) else 0) + 1
+  @layouts.insert((board, layout_version, revision), entries)
+  revision
 }
 
 pub fn State.number_admin(edit self, id: Str) {
@@ -94,7 +113,7 @@ pub State is saved_state.Stored {
   // These are proved for every route, and also checked after each change.
   fn rules(before: State, after: State, edit tx: Tx) {
     // A new table won't compile until it's listed here.
-    State { builds, reports, admin_numbers } = after
+    State { builds, reports, layouts, admin_numbers } = after
 
     builds_are_kept = builds.all_old_rows(before.builds, _ => false)
     kept_builds = tx.keeps_rule("a build is never changed or removed", builds_are_kept)
@@ -115,6 +134,10 @@ pub State is saved_state.Stored {
 
     kept_counts_agree = tx.keeps_rule("a report's build has its count of faults", counts_agree)
     proved require kept_counts_agree
+
+    layouts_are_kept = layouts.all_old_rows(before.layouts, _ => false)
+    kept_layouts = tx.keeps_rule("a revision is never changed or removed", layouts_are_kept)
+    proved require kept_layouts
 
     numbers_are_kept = admin_numbers.all_old_rows(before.admin_numbers, _ => false)
     kept_numbers = tx.keeps_rule("an admin's number is never changed or removed", numbers_are_kept)

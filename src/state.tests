@@ -23,12 +23,13 @@ fn add_both(edit state: State, id: Str, contents: Str) {
   add_report(edit state, id, contents)
 }
 
-// Returns whether the rules allow this edit to a State that has one build, "first", and one admin,
-// "ann".
+// Returns whether the rules allow this edit to a State that has one build, "first", one admin,
+// "ann", and one revision of the board heron's version 1.
 fn is_allowed(make_edit: fn(edit State)) -> Bool {
   var before = State {}
   add_both(edit before, "first", "a")
   before.number_admin("ann")
+  _ = before.add_revision("heron", "1", [])
   var after = copy before, tx = saved_state.fake_tx("ann", Moment.epoch())
   make_edit(edit after)
   saved_state.run_rules(before, after, edit tx)
@@ -58,6 +59,13 @@ test "a report's build has its count of faults" {
   })
 
   expect not is_allowed(state => add_report(edit state, "second", "b"))
+}
+
+test "a revision is never changed or removed" {
+  entries: List<Entry> = [Entry { tag: 1, name: "mac", type: :value }]
+  expect is_allowed(state => _ = state.add_revision("heron", "1", entries))
+  expect not is_allowed(state => state.layouts.put(("heron", "1", 1), entries))
+  expect not is_allowed(state => state.layouts.remove(("heron", "1", 1)))
 }
 
 test "an admin's number is never changed or removed" {

@@ -1,0 +1,96 @@
+// What a board's blobs must hold: the entries that an engineer sends, and the rules that they mean.
+import error
+import json { Json }
+import ./records { Kind }
+import ./state { Label }
+
+const max_levels = 16
+
+pub type Bound = Int where it >= 0
+
+// This is saved and read back just as it was sent.
+pub data Entry {
+  tag: u16,
+  name: Label,
+  type: Kind,
+  min_count: Bound? = none,
+  max_count: Bound? = none,
+  min_length: Bound? = none,
+  max_length: Bound? = none,
+  records: List<Entry>? = none,
+}
+
+// A null `max_count` could be meant as "no limit", so it mustn't be taken for 1.
+pub Entry is Json { null_is_none = false }
+
+// The rules for one parent's records.
+pub data Layout { rules: List<Rule> }
+
+// An entry with its defaults filled in. A value's has no children.
+pub data Rule {
+  tag: u16,
+  name: Text,
+  kind: Kind,
+  min_count: Bound,
+  max_count: Bound,
+  min_length: Bound,
+  max_length: Bound?,
+  children: Layout,
+}
+
+pub fn Layout.of(entries: [Entry]) -> Layout {
+  var rules = List<Rule>()
+  for entry in entries { rules.push(rule_of(entry)) }
+  Layout { rules }
+}
+
+fn rule_of(entry: Entry) -> Rule {
+  Rule {
+    tag: entry.tag,
+    name: entry.name,
+    kind: entry.type,
+    min_count: entry.min_count else 1,
+    max_count: entry.max_count else 1,
+    min_length: entry.min_length else 0,
+    max_length: entry.max_length,
+    children: Layout.of(entry.records else []),
+  }
+}
+
+// `field` is where the entries are in the request, and `level` is how deep.
+pub fn refuse_invalid(entries: [Entry], field: Str = "records", level: Int = 1) {
+  var tags = Set<u16>(), names = Set<Text>()
+  for at, entry in entries {
+    here = "{field}[{at}]"
+    if level > max_levels { fail invalid(here, "entries nest 16 deep at most") }
+    if tags.has(entry.tag) { fail invalid("{here}.tag", "a sibling has the same tag") }
+    if names.has(entry.name) { fail invalid("{here}.name", "a sibling has the same name") }
+    tags.add(entry.tag)
+    names.add(entry.name)
+
+    if (entry.min_count else 1) > (entry.max_count else 1) {
+      fail invalid(here, "min_count is above max_count, and each is 1 if it's left out")
+    }
+
+    match entry.type {
+      :value => {
+        if entry.records is not none { fail invalid("{here}.records", "a value has no records") }
+        if (entry.min_length, entry.max_length) is (some(least), some(most)) and least > most {
+          fail invalid(here, "min_length is above max_length")
+        }
+      }
+      :group => {
+        if entry.min_length is not none or entry.max_length is not none {
+          fail invalid(here, "a group has no min_length or max_length")
+        }
+
+        children = entry.records else fail invalid("{here}.records", "a group needs its records")
+        refuse_invalid(children, "{here}.records", level + 1)
+      }
+    }
+  }
+}
+
+fn invalid(field: Str, take reason: error.Sentence) -> error.Error {
+  error.with_field(error.bad_request(reason), field)
+}
