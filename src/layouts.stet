@@ -24,7 +24,12 @@ pub data Entry {
 pub Entry is Json { null_is_none = false }
 
 // The rules for one parent's records.
-pub data Layout { rules: List<Rule> }
+pub data Layout {
+  rules: List<Rule>,
+  // With these, the time to check a parent goes by its records, and not by the number of rules.
+  positions: Map<u16, Size>,  // of each tag's rule
+  required_count: Size,       // of the rules with a min_count above 0
+}
 
 // An entry with its defaults filled in. A value's has no children.
 pub data Rule {
@@ -39,10 +44,18 @@ pub data Rule {
 }
 
 pub fn Layout.of(entries: [Entry]) -> Layout {
-  var rules = List<Rule>()
-  for entry in entries { rules.push(rule_of(entry)) }
-  Layout { rules }
+  var rules = List<Rule>(), positions = Map<u16, Size>()
+  for at, entry in entries {
+    if positions.has(entry.tag) { panic("siblings that share a tag are refused") }
+    positions[entry.tag] = at
+    rules.push(rule_of(entry))
+  }
+
+  required_count = rules.count(rule => rule.min_count > 0)
+  Layout { rules, positions, required_count }
 }
+
+pub fn Layout.rule_for(self, tag: u16) -> read Rule? { @rules[try @positions.get(tag)] }
 
 fn rule_of(entry: Entry) -> Rule {
   Rule {

@@ -15,7 +15,7 @@ import ./record_rules { is_node_of, is_padding_byte, is_tree_of, owner_count, ti
 must not panic
 
 const checksum_at = 7
-const header_size = 11
+pub const header_size = 11
 
 // The format's limit on nesting. A byte is summed once for each group around it, so this also
 // bounds the work.
