@@ -12,7 +12,7 @@ pub type Problem =
   | unexpected
   | too_many(max_count: Bound)
   | wrong_type(expected: Kind)
-  | wrong_length(length: Int, min_length: Bound, max_length: Bound?)
+  | wrong_length(length: Int, broken_bound: Bound)
   | missing(found: Int, min_count: Bound)
 
 // There can be billions of breaches, so all are counted but only the first are listed.
@@ -62,12 +62,9 @@ fn Findings.add(edit self, take breach: Breach) {
 fn problem_of(kind: Kind, length: Int, earlier: Int, rule: Rule) -> Problem? {
   if earlier >= rule.max_count { return :too_many(rule.max_count) }
   if kind != rule.kind { return :wrong_type(rule.kind) }
-
-  is_too_long = rule.max_length is some(most) and length > most
-  if kind is :value and (length < rule.min_length or is_too_long) {
-    return :wrong_length(length, rule.min_length, rule.max_length)
-  }
-
+  if kind is :group { return none }
+  if length < rule.min_length { return :wrong_length(length, rule.min_length) }
+  if rule.max_length is some(most) and length > most { return :wrong_length(length, most) }
   none
 }
 

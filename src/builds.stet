@@ -7,9 +7,11 @@ import server/http { Request, Response, SignedIn }
 import server/rules
 import server/verbs { Verbs }
 import ./accounts { refuse_if_removed }
+import ./breaches { Breach, Findings }
 import ./comparison
 import ./fault_rules { is_sound }
-import ./inspection
+import ./inspection { Report }
+import ./layouts { Layout }
 import ./state { Build, Label, State, database }
 import ./view_rules { shows_build, shows_comparison, shows_report }
 import ./views { ComparisonView, ReportView, Summary }
@@ -48,12 +50,13 @@ fn label_in(form: multipart.Form, name: Str) -> Label {
 
 // A faulty blob is saved too, since its report is what the caller asked for.
 fn upload(caller: SignedIn<Text>, request: Request, form: multipart.Form) -> Response {
-  // The reply shows the report on the file that was sent, and says `ok` exactly if that's sound.
+  // The reply shows the report on the file that was sent, and says `ok` exactly if that's sound and
+  // its build has no breaches.
   claim if succeeds {
     form.file("blob") returns some(file) and result.bytes() is some(body) and any view: ReportView {
       json.spells(body, view)
         and shows_report(view, inspection.inspect(file.content))
-        and view.build.ok == is_sound(file.content)
+        and view.build.ok == (is_sound(file.content) and view.build.breach_count == 0)
     }
   }
 
@@ -65,35 +68,56 @@ fn upload(caller: SignedIn<Text>, request: Request, form: multipart.Form) -> Res
   report = request.compute(() => inspection.inspect(blob))
   prove report.faults.is_empty() == is_sound(blob)
   (by, folder) = (rules.caller(caller), database.upload_folder())
-  (status, id, saved) = attachments.create_many(
-    by,
-    caller.id,
-    folder,
-    [blob],
-    database,
-    (state, tx, files) => {
-      build = Build {
-        board,
-        layout_version,
-        uploaded_at: tx.now,
-        uploaded_by: tx.user_id,
-        blob: files[0],
-        fault_count: report.faults.size,
-      }
+  saved = attachments.create_many(by, caller.id, folder, [blob], database, (state, tx, files) => {
+    build = Build {
+      board,
+      layout_version,
+      uploaded_at: tx.now,
+      uploaded_by: tx.user_id,
+      blob: files[0],
+      fault_count: report.faults.size,
+    }
 
-      // A machine that got no reply sends its blob again, and shouldn't end up with two builds.
-      if state.builds.find(it => it.identity, build.identity()) is some((earlier_id, earlier)) {
-        return (u16(200), earlier_id, earlier)
-      }
+    check_and_save(edit state, tx.new_id(), build, report)
+  })
 
-      new_id = tx.new_id()
-      state.builds.insert(new_id, build)
-      state.reports.insert(new_id, report)
-      (u16(201), new_id, build)
-    },
-  )
+  checked = Report { ..report, breaches: saved.breaches }
+  http.json(saved.status, views.report_json(saved.id, saved.build, checked, saved.layout))
+}
 
-  http.json(status, views.report_json(id, saved, report))
+data Saved { status: u16, id: Text, build: Build, breaches: List<Breach>, layout: Layout }
+
+// The check is in the same change as the save, so that no new revision can come between them.
+fn check_and_save(edit state: State, new_id: Str, take build: Build, report: Report) -> Saved {
+  build.layout_revision = revision_for_upload(state, build.board, build.layout_version)
+  layout = state.layout_of(build)
+  findings = if build.layout_revision is none {
+    Findings {}
+  } else {
+    breaches.check(report.tree, layout)
+  }
+
+  build.breach_count = findings.count
+
+  // A machine that got no reply sends its blob again, and shouldn't end up with two builds.
+  if state.builds.find(it => it.identity, build.identity()) is some((id, earlier)) {
+    if earlier.breach_count != findings.count { panic("a repeated check gives the same count") }
+    return Saved { status: 200, id, build: earlier, breaches: findings.listed, layout }
+  }
+
+  state.builds.insert(new_id, build)
+  state.reports.insert(new_id, Report { ..report, breaches: findings.listed })
+  Saved { status: 201, id: new_id, build, breaches: findings.listed, layout }
+}
+
+// Returns none if the board is unchecked.
+fn revision_for_upload(state: State, board: Str, layout_version: Str) -> Int? {
+  revision = state.newest_revision(board, layout_version)
+  if revision is none and state.layouts.count_under(board) > 0 {
+    fail error.conflict("This board has layouts, but none for this version.", code: "no_layout")
+  }
+
+  revision
 }
 
 type PageSize = Int where 1 <= it <= 200
@@ -139,7 +163,7 @@ fn saved_report(state: State, id: Str) -> Text {
   }
 
   build = error.found(state.builds.get(id))
-  views.report_json(id, build, state.report_of(id))
+  views.report_json(id, build, state.report_of(id), state.layout_of(build))
 }
 
 fn download(caller: SignedIn<Text>, edit out: http.Stream, request: Request, id: Str) {

@@ -1,9 +1,11 @@
 // A blob's report, which is its tree and every fault in it.
+import ./breaches { Breach }
 import ./fault_rules { has_fault, holds_its_faults, is_faultless, is_in_order, is_nested, is_sound }
 import ./record_rules { is_tree_of }
 import ./records { Defect, Node }
 
-pub data Report { tree: List<Node>, faults: List<Fault> }
+// `breaches` are added once the tree has been checked against a layout.
+pub data Report { tree: List<Node>, faults: List<Fault>, breaches: List<Breach> = [] }
 
 // `offset` is where the faulty record starts.
 pub data Fault { offset: Size, problem: Problem }

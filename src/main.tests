@@ -597,6 +597,130 @@ test "a bad layout is refused, and the reply says where" {
   })
 }
 
+fn good_blob() -> List<u8> { concat([group(1, [value(2, "ttyS0")]), value(9, "ABCDEF")]) }
+
+fn erased_blob() -> List<u8> { good_blob()[..27] + List.filled(17, u8(0xff)) }
+
+fn upload_v3(client: TestClient, blob: [u8]) -> Reply { upload(client, blob, version: "3") }
+
+fn read_back(client: TestClient, uploaded: Reply) -> Reply {
+  client.get("/builds/{uploaded.text_at("build.id")}")
+}
+
+// Returns the build's `ok`, `layout_revision`, `fault_count` and `breach_count`.
+fn verdict(reply: Reply, at: Str = "build") -> Text {
+  fields = ["ok", "layout_revision", "fault_count", "breach_count"]
+  fields.map(field => reply.json_at("{at}.{field}")).join(" ")
+}
+
+fn breaches_in(reply: Reply) -> List<Text> {
+  List.filled_by(reply.int_at("breaches.size"), i => {
+    at = "breaches.{i}"
+    "{reply.int_at("{at}.offset")} {reply.text_at("{at}.breach")} {reply.json_at("{at}.path")}"
+  })
+}
+
+test "a blob is checked again under each new revision, and its earlier builds stay as they were" {
+  with_server(() => {
+    admin = log_in("admin")
+    machine = machine_with(create_key(admin))
+    unchecked = upload_v3(machine, erased_blob())
+    expect verdict(unchecked) == "true null 0 0" and unchecked.json_at("breaches") == "[]"
+
+    first_layout = send_layout(admin, falcon_layout)
+    (good, erased) = (upload_v3(machine, good_blob()), upload_v3(machine, erased_blob()))
+    expect good.status() == 201 and verdict(good) == "true 1 0 0" and breaches_in(good) == []
+    expect erased.status() == 201 and verdict(erased) == "false 1 0 1"
+    expect breaches_in(erased) == ["0 missing [9]"]
+
+    again = upload_v3(machine, erased_blob())
+    expect again.status() == 200 and again.body == erased.body
+    expect verdict(admin.get("/builds"), "builds.0") == "false 1 0 1"
+
+    loosened = with_mac_fields(`"min_count":0`).replace("console", "tty")
+    expect send_layout(admin, loosened).int_at("revision") == 2
+    allowed = upload_v3(machine, erased_blob())
+    expect allowed.status() == 201 and verdict(allowed) == "true 2 0 0"
+
+    comparison = compare(admin, erased, allowed)
+    expect verdict(comparison, "before") == "false 1 0 1"
+    expect verdict(comparison, "after") == "true 2 0 0"
+
+    power_loss()
+    start([])
+    expect admin.get("{layout_path}&revision=1").body == first_layout.body
+    for reply in [unchecked, good, erased] { expect read_back(admin, reply).body == reply.body }
+  })
+}
+
+test "each breach has its offset, its path and a message with the layout's names" {
+  with_server(() => {
+    admin = log_in("admin")
+    _ = send_layout(admin, falcon_layout)
+    boot = group(1, [value(3, "a"), value(3, "b"), value(3, "c"), group(7, [value(2, "x")])])
+    reply = upload_v3(admin, concat([boot, value(9, "ABCDE")]))
+    expect verdict(reply) == "false 1 0 4"
+    expect breaches_in(reply)
+      == ["0 missing [1,2]", "35 too_many [1,3]", "47 unexpected [1,7]", "70 wrong_length [9]"]
+    expect List.filled_by(4, i => reply.text_at("breaches.{i}.message")) == [
+      "There are too few of boot/console: 0 found, but its min_count is 1.",
+      "There are too many of boot/flag: its max_count is 2.",
+      "The layout has no entry for boot/tag 7.",
+      "The record mac has a length of 5, but its min_length is 6.",
+    ]
+
+    expect upload_v3(admin, concat([value(1, "x"), value(9, "ABCDEF")])).json_at("breaches")
+      == `[{"offset":0,"breach":"wrong_type","path":[1],`
+        + `"message":"The record boot should be a group."}]`
+    expect upload_v3(admin, good_blob()[..27] + value(9, "ABCDEFG")).text_at("breaches.0.message")
+      == "The record mac has a length of 7, but its max_length is 6."
+  })
+}
+
+test "a faulty blob is checked too, and its faults are counted apart" {
+  with_server(() => {
+    admin = log_in("admin")
+    _ = send_layout(admin, falcon_layout)
+    cut = upload_v3(admin, good_blob()[..43])
+    expect verdict(cut) == "false 1 1 1" and breaches_in(cut) == ["0 missing [9]"]
+    expect cut.text_at("faults.0.fault") == "overrun" and cut.int_at("faults.0.offset") == 27
+
+    patched = upload_v3(admin, good_blob().replace("ttyS0", "ttyS1"))
+    expect verdict(patched) == "false 1 2 0" and breaches_in(patched) == []
+    for at, offset in [0, 11] {
+      expect patched.text_at("faults.{at}.fault") == "checksum_mismatch"
+      expect patched.int_at("faults.{at}.offset") == offset
+    }
+  })
+}
+
+test "once a board has a layout, a version that has none is refused, even for a repeat" {
+  with_server(() => {
+    admin = log_in("admin")
+    expect upload(admin, good_blob(), version: "2").status() == 201
+    _ = send_layout(admin, falcon_layout)
+    listed = admin.get("/builds")
+    for version in ["v3", "30", "2"] {
+      refusal = upload(admin, good_blob(), version: version)
+      expect refusal.status() == 409 and refusal.text_at("error") == "no_layout"
+    }
+
+    expect admin.get("/builds").body == listed.body
+    for board in ["hawk", "falco", "falcon-2"] {
+      reply = upload(admin, erased_blob(), board, "3")
+      expect reply.status() == 201 and verdict(reply) == "true null 0 0"
+    }
+  })
+}
+
+test "a layout with no entries allows no record" {
+  with_server(() => {
+    admin = log_in("admin")
+    _ = send_layout(admin, "[]")
+    expect breaches_in(upload_v3(admin, good_blob())) == ["0 unexpected [1]", "27 unexpected [9]"]
+  })
+}
+
 fn settings_for(name: Str) -> List<Text> { ["ADMIN_NAME={name}", "ADMIN_PASSWORD={name} password"] }
 
 fn with_admin(name: Str, scene: fn()) {

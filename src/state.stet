@@ -2,8 +2,9 @@
 import server/attachments
 import server/saved_state { Tx }
 import server/store
+import ./breaches { max_listed }
 import ./inspection { Report }
-import ./layouts { Entry }
+import ./layouts { Entry, Layout }
 
 // A board's name, a layout version, or the name of a layout's entry.
 pub type Label = Text where 1 <= it.size <= 100 and it.bytes.all(is_label_byte)
@@ -19,12 +20,17 @@ pub data Build {
   uploaded_by: Text,  // an engineer's id, or "key:" and a key's id
   blob: attachments.File,
   fault_count: Size,
+  layout_revision: Int? = none,  // none if the build is unchecked
+  breach_count: Size = 0,
 }
 
-// The board, the layout version and the blob's SHA-256. Uploads that share one are the same build.
-pub fn Build.identity(self) -> (Text, Text, Text) { (@board, @layout_version, @blob.sha256) }
+// The board, the layout version, its revision or 0, and the blob's SHA-256. Uploads that share one
+// are the same build.
+pub fn Build.identity(self) -> (Text, Text, Int, Text) {
+  (@board, @layout_version, @layout_revision else 0, @blob.sha256)
+}
 
-pub data BuildIndexes { board: store.Index<Text>, identity: store.Index<(Text, Text, Text)> }
+pub data BuildIndexes { board: store.Index<Text>, identity: store.Index<(Text, Text, Int, Text)> }
 
 pub BuildIndexes is store.Indexes<Text, Build> {
   fn add_keys(edit self, _id: Text, build: Build) {
@@ -75,6 +81,12 @@ pub fn State.entries_of(self, board: Str, layout_version: Str, revision: Int) ->
   @layouts.get((board, layout_version, revision)) else panic("a revision is never removed")
 }
 
+// An unchecked build's layout has no rules.
+pub fn State.layout_of(self, build: Build) -> Layout {
+  revision = build.layout_revision else return Layout.of([])
+  Layout.of(@entries_of(build.board, build.layout_version, revision))
+}
+
 // Returns the new revision's number.
 pub fn State.add_revision(edit self, board: Str, layout_version: Str, entries: [Entry]) -> Int {
   revision = (@newest_revision(board, layout_version) else 0) + 1
@@ -102,6 +114,12 @@ pub fn State.comes_before(self, id: Str, other_id: Str) -> Bool {
 // No admin comes before themselves, and no two could remove each other.
 pub proof fn admins_are_in_order(state: State, id: Str, other_id: Str) {
   claim not (state.comes_before(id, other_id) and state.comes_before(other_id, id))
+}
+
+// Only a board that has no layouts at all can have an unchecked build.
+fn State.is_checked_by_newest(self, build: Build) -> Bool {
+  revision = build.layout_revision else return @layouts.count_under(build.board) == 0
+  revision > 0 and revision == @layouts.count_under((build.board, build.layout_version))
 }
 
 pub const database = saved_state.Database<State>.new()
@@ -134,6 +152,19 @@ pub State is saved_state.Stored {
 
     kept_counts_agree = tx.keeps_rule("a report's build has its count of faults", counts_agree)
     proved require kept_counts_agree
+
+    lists_agree = reports.all_changes(before.reports, (id, _, report) => {
+      builds.get(id).map(build => min(build.breach_count, max_listed)) == report?.breaches.size
+    })
+
+    tx.guard_rule("a report lists its build's breaches, up to the limit", lists_agree)
+
+    uses_newest = builds.all_changes(before.builds, (_, _, build) => {
+      build is some(it) and before.is_checked_by_newest(it)
+    })
+
+    kept_uses_newest = tx.keeps_rule("a new build has its layout's newest revision", uses_newest)
+    proved require kept_uses_newest
 
     layouts_are_kept = layouts.all_old_rows(before.layouts, _ => false)
     kept_layouts = tx.keeps_rule("a revision is never changed or removed", layouts_are_kept)

@@ -15,11 +15,13 @@ pub spec fn shows_build(view: Summary, id: Str, build: Build) -> Bool {
     and view.size == build.blob.blob.size
     and view.sha256 == build.blob.sha256
     and view.fault_count == build.fault_count
-    and view.ok == (build.fault_count == 0)
+    and view.layout_revision == build.layout_revision
+    and view.breach_count == build.breach_count
+    and view.ok == (build.fault_count == 0 and build.breach_count == 0)
 }
 
 pub spec fn shows_report(view: ReportView, report: Report) -> Bool {
-  view.build.ok == report.faults.is_empty()
+  view.build.ok == (report.faults.is_empty() and view.build.breach_count == 0)
     and view.build.fault_count == report.faults.size
     and view.faults.size == report.faults.size
     and (every at, fault in report.faults { shows_fault(view.faults[at], fault) })

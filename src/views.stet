@@ -1,8 +1,10 @@
 // What clients are sent. These types are apart from the stored ones, so that a change to how a
 // build is saved doesn't change the API.
 import json { Json }
+import ./breaches { Breach }
 import ./comparison { Change, Entry, Span }
 import ./inspection { Fault, Report }
+import ./layouts { Layout }
 import ./records { Defect, Node }
 import ./state { Build }
 import ./view_rules {
@@ -20,9 +22,11 @@ pub data Summary {
   sha256: Text,
   ok: Bool,
   fault_count: Size,
+  layout_revision: Int?,
+  breach_count: Size,
 }
 
-pub Summary is Json
+pub Summary is Json { writes_null = true }
 
 pub fn summary_of(id: Str, build: Build) -> Summary {
   claim shows_build(result, id, build)
@@ -35,15 +39,23 @@ pub fn summary_of(id: Str, build: Build) -> Summary {
     uploaded_by: build.uploaded_by,
     size: build.blob.blob.size,
     sha256: build.blob.sha256,
-    ok: build.fault_count == 0,
+    ok: build.fault_count == 0 and build.breach_count == 0,
     fault_count: build.fault_count,
+    layout_revision: build.layout_revision,
+    breach_count: build.breach_count,
   }
 }
 
-pub data ReportView { build: Summary, faults: List<FaultView>, tree: List<NodeView> }
+pub data ReportView {
+  build: Summary,
+  faults: List<FaultView>,
+  breaches: List<BreachView>,
+  tree: List<NodeView>,
+}
+
 pub ReportView is Json
 
-pub fn report_json(id: Str, build: Build, report: Report) -> Text {
+pub fn report_json(id: Str, build: Build, report: Report, layout: Layout) -> Text {
   // People flash by `ok`, so no reply is better than one in which it disagrees with the faults.
   require build.fault_count == report.faults.size
   claim any view: ReportView {
@@ -57,7 +69,8 @@ pub fn report_json(id: Str, build: Build, report: Report) -> Text {
     + report.tree[trailing_from..].map(node => node_view(node, :trailing))
 
   faults = report.faults.map(fault_view)
-  encode_tree(ReportView { build: summary_of(id, build), faults, tree })
+  breaches = report.breaches.map(breach => breach_view(breach, layout))
+  encode_tree(ReportView { build: summary_of(id, build), faults, breaches, tree })
 }
 
 fn encode_tree<T: Json>(view: T) -> Text {
@@ -87,6 +100,32 @@ fn describe(defect: Defect) -> Text {
     :overrun(length) => "The record's length of {length} runs past the end of its parent."
     :too_deep => "The record is nested more than {records.max_levels} deep."
   }
+}
+
+pub data BreachView { offset: Size, breach: Text, path: List<u16>, message: Text }
+
+fn breach_view(breach: Breach, layout: Layout) -> BreachView {
+  name = named_path(breach.path, layout)
+  message = match breach.problem {
+    :unexpected => "The layout has no entry for {name}."
+    :too_many(max_count) => "There are too many of {name}: its max_count is {max_count}."
+    :wrong_type(expected) => "The record {name} should be a {expected}."
+    :wrong_length(length, bound) => {
+      field = if length < bound { "min_length" } else { "max_length" }
+      "The record {name} has a length of {length}, but its {field} is {bound}."
+    }
+    :missing(found, min_count) =>
+      "There are too few of {name}: {found} found, but its min_count is {min_count}."
+  }
+
+  BreachView { offset: breach.offset, breach: breach.problem.name, path: breach.path, message }
+}
+
+// Returns a text such as "boot/console", or "boot/tag 7" if the last tag has no entry.
+fn named_path(path: [u16], layout: Layout) -> Text {
+  [tag, ..] = path else return ""
+  rule = layout.rule_for(tag) else return "tag {tag}"
+  if path.size == 1 { rule.name } else { "{rule.name}/{named_path(path[1..], rule.children)}" }
 }
 
 pub type NodeType = value | group | gap | trailing
