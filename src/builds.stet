@@ -199,12 +199,18 @@ fn saved_comparison(state: State, id: Str, later_id: Str) -> Text {
       }
   }
 
-  before = views.summary_of(id, error.found(state.builds.get(id)))
-  after = views.summary_of(later_id, error.found(state.builds.get(later_id)))
+  before = error.found(state.builds.get(id))
+  after = error.found(state.builds.get(later_id))
   if before.board != after.board {
     fail error.conflict("These builds are for different boards.", code: "different_boards")
   }
 
   entries = comparison.compare(state.report_of(id).tree, state.report_of(later_id).tree)
-  views.comparison_json(before, after, entries)
+  views.comparison_json(
+    views.summary_of(id, before),
+    views.summary_of(later_id, after),
+    entries,
+    state.layout_of(before),
+    state.layout_of(after),
+  )
 }

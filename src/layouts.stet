@@ -43,6 +43,8 @@ pub data Rule {
   children: Layout,
 }
 
+pub const no_rules = Layout { rules: [], positions: Map(), required_count: 0 }
+
 pub fn Layout.of(entries: [Entry]) -> Layout {
   var rules = List<Rule>(), positions = Map<u16, Size>()
   for at, entry in entries {
@@ -56,6 +58,13 @@ pub fn Layout.of(entries: [Entry]) -> Layout {
 }
 
 pub fn Layout.rule_for(self, tag: u16) -> read Rule? { @rules[try @positions.get(tag)] }
+
+pub fn Layout.name_of(self, tag: u16) -> Text? { @rule_for(tag)?.name }
+
+// The rules for the children of a record with this tag.
+pub fn Layout.inside(self, tag: u16) -> read Layout {
+  if @rule_for(tag) is some(rule) { rule.children } else { no_rules }
+}
 
 fn rule_of(entry: Entry) -> Rule {
   Rule {

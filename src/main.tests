@@ -620,6 +620,22 @@ fn breaches_in(reply: Reply) -> List<Text> {
   })
 }
 
+// Returns each node's or entry's `field`, or else "-", with its children's in brackets.
+fn outline(nodes: json.Node, field: Str) -> Text {
+  var parts = List<Text>()
+  for node in nodes.items() {
+    var part: Text = node.at(field).opt_text() else "-"
+    if node.at("children").has_value() { part += " [{outline(node.at("children"), field)}]" }
+    parts.push(part)
+  }
+
+  parts.join(", ")
+}
+
+fn names_in(reply: Reply, list: Str = "tree") -> Text {
+  outline(json.parse(reply.body).at(list), "name")
+}
+
 test "a blob is checked again under each new revision, and its earlier builds stay as they were" {
   with_server(() => {
     admin = log_in("admin")
@@ -632,6 +648,7 @@ test "a blob is checked again under each new revision, and its earlier builds st
     expect good.status() == 201 and verdict(good) == "true 1 0 0" and breaches_in(good) == []
     expect erased.status() == 201 and verdict(erased) == "false 1 0 1"
     expect breaches_in(erased) == ["0 missing [9]"]
+    expect names_in(good) == "boot [console], mac" and names_in(unchecked) == "- [-], -"
 
     again = upload_v3(machine, erased_blob())
     expect again.status() == 200 and again.body == erased.body
@@ -645,6 +662,10 @@ test "a blob is checked again under each new revision, and its earlier builds st
     comparison = compare(admin, erased, allowed)
     expect verdict(comparison, "before") == "false 1 0 1"
     expect verdict(comparison, "after") == "true 2 0 0"
+
+    renamed = compare(admin, good, allowed)
+    expect names_in(renamed, "records") == "boot [tty], mac"
+    expect outline(json.parse(renamed.body).at("records"), "change") == "same [same], removed"
 
     power_loss()
     start([])
@@ -709,6 +730,59 @@ test "once a board has a layout, a version that has none is refused, even for a 
     for board in ["hawk", "falco", "falcon-2"] {
       reply = upload(admin, erased_blob(), board, "3")
       expect reply.status() == 201 and verdict(reply) == "true null 0 0"
+    }
+  })
+}
+
+test "a record is named by its path, whatever its breaches, and its tree is otherwise the same" {
+  with_server(() => {
+    admin = log_in("admin")
+    _ = send_layout(admin, falcon_layout)
+    (console, mac) = (value(2, ""), value(9, ""))
+    blob = concat([
+      value(1, console),
+      group(1, [console, mac, [0], group(3, [console])]),
+      group(7, [console, mac]),
+      console,
+      group(9, [mac]),
+      header('V', 9, 99),
+    ])
+
+    (named, plain) = (upload_v3(admin, blob), upload(admin, blob, "hawk"))
+    expect names_in(named) == "boot, boot [console, -, -, flag [-]], - [-, -], -, mac [-], -"
+
+    var tree = named.json_at("tree")
+    for name in ["boot", "console", "flag", "mac"] {
+      tree = tree.replace("\"name\":\"{name}\",", "")
+    }
+
+    expect tree == plain.json_at("tree") and named.json_at("faults") == plain.json_at("faults")
+  })
+}
+
+test "a comparison has the later build's names, or the earlier's for a removed record" {
+  with_server(() => {
+    admin = log_in("admin")
+    blob = concat([group(1, [value(2, "a"), value(3, "")]), value(9, "")])
+    unchecked = upload_v3(admin, blob)
+    _ = send_layout(admin, falcon_layout)
+    before = upload_v3(admin, blob)
+
+    // This version renames everything, and has no entry for tag 9.
+    renamed = falcon_layout.replace(`"name":"`, `"name":"new-`).replace(`"tag":9`, `"tag":8`)
+    _ = send_layout(admin, renamed, version: "4")
+    blob_4 = concat([group(1, [value(3, "")]), value(9, ""), value(8, "")])
+    (after, empty) = (upload(admin, blob_4, version: "4"), upload(admin, "", version: "4"))
+    for version in ["3", "4"] { _ = send_layout(admin, "[]", version: version) }
+
+    for (earlier, later, names) in [
+      (before, after, "new-boot [new-flag, console], -, new-mac"),
+      (after, before, "boot [console, flag], mac, new-mac"),
+      (before, empty, "boot [console, flag], mac"),
+      (unchecked, after, "new-boot [new-flag, -], -, new-mac"),
+      (after, unchecked, "- [-, -], -, new-mac"),
+    ] {
+      expect names_in(compare(admin, earlier, later), "records") == names
     }
   })
 }

@@ -4,7 +4,7 @@ import server/saved_state { Tx }
 import server/store
 import ./breaches { max_listed }
 import ./inspection { Report }
-import ./layouts { Entry, Layout }
+import ./layouts { Entry, Layout, no_rules }
 
 // A board's name, a layout version, or the name of a layout's entry.
 pub type Label = Text where 1 <= it.size <= 100 and it.bytes.all(is_label_byte)
@@ -81,9 +81,8 @@ pub fn State.entries_of(self, board: Str, layout_version: Str, revision: Int) ->
   @layouts.get((board, layout_version, revision)) else panic("a revision is never removed")
 }
 
-// An unchecked build's layout has no rules.
 pub fn State.layout_of(self, build: Build) -> Layout {
-  revision = build.layout_revision else return Layout.of([])
+  revision = build.layout_revision else return no_rules
   Layout.of(@entries_of(build.board, build.layout_version, revision))
 }
 

@@ -65,8 +65,8 @@ pub fn report_json(id: Str, build: Build, report: Report, layout: Layout) -> Tex
   // The gaps that follow the blob's last record are its trailing regions.
   last_record = report.tree.find_last_where(node => node.content is :record(_))
   trailing_from = if last_record is some(at) { at + 1 } else { 0 }
-  tree = report.tree[..trailing_from].map(node => node_view(node, :gap))
-    + report.tree[trailing_from..].map(node => node_view(node, :trailing))
+  tree = report.tree[..trailing_from].map(node => node_view(node, :gap, layout))
+    + report.tree[trailing_from..].map(node => node_view(node, :trailing, layout))
 
   faults = report.faults.map(fault_view)
   breaches = report.breaches.map(breach => breach_view(breach, layout))
@@ -137,13 +137,14 @@ pub data NodeView {
   size: Size,
   reason: Text? = none,
   tag: u16? = none,
+  name: Text? = none,
   checksum: Text? = none,
   checksum_ok: Bool? = none,
   children: List<NodeView>? = none,
 }
 
-// `gap_type` is what to call the node if it isn't a record.
-fn node_view(node: Node, gap_type: NodeType) -> NodeView {
+// `gap_type` is what to call the node if it isn't a record, and `layout` is for its parent.
+fn node_view(node: Node, gap_type: NodeType, layout: Layout) -> NodeView {
   claim if gap_type is :gap | :trailing { shows_node(result, node, gap_type is :trailing) }
 
   Node { offset, size, content } = node
@@ -158,10 +159,12 @@ fn node_view(node: Node, gap_type: NodeType) -> NodeView {
       offset,
       size,
       tag: record.tag,
+      name: layout.name_of(record.tag),
       checksum: record.stored_checksum.hex(8),
       checksum_ok: record.stored_checksum == record.computed_checksum,
       children: if record.kind is :group {
-        record.children.map(child => node_view(child, :gap))
+        inside = layout.inside(record.tag)
+        record.children.map(child => node_view(child, :gap, inside))
       } else {
         none
       },
@@ -179,7 +182,13 @@ pub data ComparisonView {
 
 pub ComparisonView is Json
 
-pub fn comparison_json(take before: Summary, take after: Summary, entries: [Entry]) -> Text {
+pub fn comparison_json(
+  take before: Summary,
+  take after: Summary,
+  entries: [Entry],
+  earlier: Layout,
+  later: Layout,
+) -> Text {
   claim any view: ComparisonView {
     json.spells(result, view)
       and view.before == old before
@@ -189,7 +198,8 @@ pub fn comparison_json(take before: Summary, take after: Summary, entries: [Entr
 
   identical = before.sha256 == after.sha256
   totals = Map.of(Change.all, change => ("{change}", comparison.count(entries, change)))
-  view = ComparisonView { before, after, identical, totals, records: entries.map(entry_view) }
+  entry_views = entries.map(entry => entry_view(entry, earlier, later))
+  view = ComparisonView { before, after, identical, totals, records: entry_views }
   prove has_totals_of(view.totals, entries)
   prove shows_entries(view.records, entries)
   encode_tree(view)
@@ -199,6 +209,7 @@ pub data SpanView { offset: Size, size: Size }
 
 pub data EntryView {
   tag: u16,
+  name: Text?,
   change: Text,
   before: SpanView?,
   after: SpanView?,
@@ -207,14 +218,22 @@ pub data EntryView {
 
 fn span_view(span: Span) -> SpanView { SpanView { offset: span.offset, size: span.size } }
 
-fn entry_view(entry: Entry) -> EntryView {
+// `earlier` and `later` are the two builds' layouts for the entry's parent.
+fn entry_view(entry: Entry, earlier: Layout, later: Layout) -> EntryView {
   claim shows_entry(result, entry)
 
+  (inside_earlier, inside_later) = (earlier.inside(entry.tag), later.inside(entry.tag))
+  children = entry.children.map(child => entry_view(child, inside_earlier, inside_later))
   EntryView {
     tag: entry.tag,
+    name: if entry.change is :removed {
+      earlier.name_of(entry.tag)
+    } else {
+      later.name_of(entry.tag)
+    },
     change: entry.change.name,
     before: entry.before.map(span_view),
     after: entry.after.map(span_view),
-    children: if entry.children.is_empty() { none } else { entry.children.map(entry_view) },
+    children: if children.is_empty() { none } else { children },
   }
 }
