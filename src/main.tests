@@ -10,6 +10,9 @@ import server/scenarios {
 }
 import server/two_worlds
 import ./blobs { RoughPlan, flipped, group, header, nested, roughly_built, value }
+import ./layout_model { EntryPlan, all_breaches, planned }
+import ./layouts { Entry }
+import ./records
 
 with scenarios
 
@@ -795,6 +798,83 @@ test "a layout with no entries allows no record" {
   })
 }
 
+test "layouts that are sent at once each get a revision, unless they're the same" {
+  set_time_limit(5m)
+  with_server(() => {
+    admin = log_in("admin")
+    sent: List<Text> = [falcon_layout, each(falcon_layout, "[]")]
+    replies = simulate(only: [], () => tasks.map_index(2, i => send_layout(admin, sent[i])))
+    expect replies.map(reply => (reply.int_at("revision"), reply.status())).sorted()
+      == if sent[0] == sent[1] { [(1, 200), (1, 201)] } else { [(1, 201), (2, 201)] }
+
+    for i, reply in replies {
+      expect admin.get("{layout_path}&revision={reply.int_at("revision")}").json_at("records")
+        == sent[i]
+    }
+  })
+}
+
+test "an upload that races with a layout is checked against the revision that it shows" {
+  set_time_limit(5m)
+  with_server(() => {
+    admin = log_in("admin")
+    is_first = each(true, false)
+    if not is_first { _ = send_layout(admin, with_mac_fields(`"min_count":0`)) }
+    (uploaded, _) = simulate(
+      only: [],
+      () => tasks.all(
+        () => upload_v3(admin, erased_blob()),
+        () => send_layout(admin, falcon_layout),
+      ),
+    )
+
+    (under_old, under_new) = if is_first {
+      ("true null 0 0", "false 1 0 1")
+    } else {
+      ("true 1 0 0", "false 2 0 1")
+    }
+
+    again = upload_v3(admin, erased_blob())
+    expect uploaded.status() == 201 and verdict(again) == under_new
+    expect verdict(uploaded) == if again.status() == 200 { under_new } else { under_old }
+    expect read_back(admin, uploaded).body == uploaded.body
+  })
+}
+
+test "an upload that was still arriving when a layout was saved is checked against it" {
+  with_server(() => {
+    token = try_login("admin", "admin password").text_at("token")
+    form = form_body([("board", "falcon"), ("layout_version", "3")], [""]).utf8_lossy()
+    head = "POST /builds HTTP/1.1\r\nhost: 127.0.0.1\r\nauthorization: Bearer {token}\r\n"
+      + "content-type: multipart/form-data; boundary=form-boundary\r\n"
+      + "content-length: {form.size}\r\n\r\n"
+    expect write("slow", head + form[..form.size - 1], 100ms)[0].end is :gave_up
+
+    _ = send_layout(log_in("admin"), falcon_layout)
+    expect verdict(write("slow", form[form.size - 1..], 5s)[0]) == "false 1 1 2"
+  })
+}
+
+test "whatever fails, an acknowledged revision is kept, and so is the build that it checked" {
+  set_time_limit(5m)
+  with_server(() => {
+    admin = log_in("admin")
+    _ = send_layout(admin, with_mac_fields(`"min_count":0`))
+    (sent, uploaded) =
+      simulate(() => (send_layout(admin, falcon_layout), upload_v3(admin, erased_blob())))
+
+    retry = send_layout(admin, falcon_layout)
+    expect retry.int_at("revision") == 2
+    if sent.end is :status(201) { expect retry.status() == 200 and retry.body == sent.body }
+    if uploaded.end is :status(201) {
+      expect read_back(admin, uploaded).body == uploaded.body
+      if sent.end is :status(201) { expect verdict(uploaded) == "false 2 0 1" }
+    }
+
+    expect verdict(upload_v3(admin, erased_blob())) == "false 2 0 1"
+  })
+}
+
 fn settings_for(name: Str) -> List<Text> { ["ADMIN_NAME={name}", "ADMIN_PASSWORD={name} password"] }
 
 fn with_admin(name: Str, scene: fn()) {
@@ -1208,6 +1288,85 @@ test "the server agrees with a plain list of builds" (actions: Actions) {
 
     check_kept(admin, kept)
   })
+}
+
+// Each run has two layouts and two blobs to choose from, so that both repeat.
+type Choice = first | second
+type LayoutAction = revise(Board, Version, Choice) | send(Board, Version, Choice) | cut_power
+type LayoutActions = List<LayoutAction> where it.size <= 16
+
+data Revised { board: Board, version: Version, entries: List<Entry>, reply: Reply }
+
+test "the server agrees with a plain list of revisions and builds" (
+  actions: LayoutActions,
+  layout_plans: [List<EntryPlan>; 2],
+  blob_plans: [List<RoughPlan>; 2],
+) {
+  set_time_limit(5m)
+  with_server(() => {
+    admin = log_in("admin")
+    var revised = List<Revised>(), kept = List<Kept>()
+    for action in actions {
+      match action {
+        :cut_power => {
+          power_loss()
+          start([])
+        }
+        :revise(board, version, choice) => {
+          // This entry tells the two layouts apart, even if their plans mean the same.
+          marker = Entry { tag: 9, name: choice.name, type: :value, min_count: 0 }
+          entries = planned(layout_plans[Int(choice)]) + [marker]
+          reply = send_layout(admin, json.encode_deep(entries), board.name, version.name)
+          own = revised.filter(it => it.board == board and it.version == version)
+          if own.last() is some(newest) and newest.entries == entries {
+            expect reply.status() == 200 and reply.body == newest.reply.body
+          } else {
+            expect reply.status() == 201 and reply.int_at("revision") == own.size + 1
+            revised.push(Revised { board, version, entries, reply })
+          }
+        }
+        :send(board, version, choice) => {
+          blob = roughly_built(blob_plans[Int(choice)])
+          reply = upload(admin, blob, board.name, version.name)
+          own = revised.filter(it => it.board == board and it.version == version)
+          if own.is_empty() and revised.any(it => it.board == board) {
+            expect reply.status() == 409
+            continue
+          }
+
+          check_verdict(reply, blob, own)
+          earlier = kept.first_where(it => {
+            (it.board, it.version, it.blob) == (board, version, blob)
+              and verdict(it.reply) == verdict(reply)
+          })
+
+          if earlier is some(build) {
+            expect reply.status() == 200 and reply.body == build.reply.body
+          } else {
+            expect reply.status() == 201
+            kept.push(Kept { board, version, blob, reply })
+          }
+        }
+      }
+    }
+
+    check_kept(admin, kept)
+    for it in revised {
+      path = "/layouts?board={it.board}&layout_version={it.version}"
+      expect admin.get("{path}&revision={it.reply.int_at("revision")}").body == it.reply.body
+    }
+  })
+}
+
+// `revised` has the revisions of the upload's board and version.
+fn check_verdict(reply: Reply, blob: [u8], revised: [Revised]) {
+  expected = revised.last().map(newest => all_breaches(records.walk(blob), newest.entries)) else []
+  revision: Text = if revised.is_empty() { "null" } else { "{revised.size}" }
+  fault_count = reply.int_at("faults.size")
+  is_ok = fault_count == 0 and expected.is_empty()
+  expect verdict(reply) == "{is_ok} {revision} {fault_count} {expected.size}"
+  expect breaches_in(reply) == expected.first_items(1_000)
+    .map(((offset, path, name)) => "{offset} {name} {json.encode(path)}")
 }
 
 // Uploading is left out, since a machine that sends the same bytes is meant to get that build.
