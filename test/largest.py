@@ -1,5 +1,5 @@
 #!/usr/bin/env python3
-"""Sends the largest and costliest blobs through each route of the built server, and kills it.
+"""Sends the largest and costliest blobs and layouts through the built server, and kills it.
 
 The blobs are built with Python's own struct and zlib.
 """
@@ -13,6 +13,7 @@ import urllib.request
 import zlib
 
 MAX_BLOB = 1 << 20
+MAX_LAYOUT = 1 << 20
 HEADER = 11
 LOGIN = {"name": "admin", "password": "a long password"}
 NEW_LOGIN = {"name": "new admin", "password": "another long password"}
@@ -56,10 +57,10 @@ def post(path, token, fields):
     return json.loads(call(path, token, json.dumps(fields).encode()))
 
 
-def upload(token, blob, version="1"):
+def upload(token, blob, version="1", board="falcon"):
     part = b"--form-boundary\r\ncontent-disposition: form-data; name="
     body = b"".join([
-        part, b'"board"\r\n\r\nfalcon\r\n',
+        part, b'"board"\r\n\r\n', board.encode(), b"\r\n",
         part, b'"layout_version"\r\n\r\n', version.encode(), b"\r\n",
         part, b'"blob"; filename="boot.bin"\r\n\r\n', blob, b"\r\n--form-boundary--\r\n",
     ])
@@ -95,6 +96,65 @@ def cases():
     ]
 
 
+def values(tags, **fields):
+    return [{"tag": tag, "name": f"v{tag}", "type": "value", **fields} for tag in tags]
+
+
+def groups(tag, entries, name="g"):
+    return [{"tag": tag, "name": name, "type": "group", "max_count": 100_000, "records": entries}]
+
+
+def send_layout(token, version, entries):
+    """Pads the body to the largest size that's allowed."""
+    fields = {"board": "big", "layout_version": version, "records": entries}
+    body = json.dumps(fields, separators=(",", ":")).encode().ljust(MAX_LAYOUT)
+    assert json.loads(call("/layouts", token, body)) == fields | {"revision": 1}
+
+
+def layout_cases():
+    """Returns each layout and blob, with the count of breaches and the last one that's listed."""
+    most = MAX_BLOB // HEADER
+    empty_groups = padded(record(b"G", 1) * most)
+
+    def deep_junk(tag):
+        """Has the longest names and paths, and the most faults."""
+        count = (MAX_BLOB - 14 * HEADER) // (HEADER + 1)
+        entries = groups(tag, values([5]), "n" * 100)
+        for _ in range(14):
+            entries = groups(0, entries, "n" * 100)
+        blob = padded(in_groups(14, record(b"G", tag, b"?", damage=1) * count))
+        return entries, blob, count, (14 * HEADER + 999 * (HEADER + 1), [0] * 14 + [tag, 5])
+
+    return [
+        (groups(1, values(range(1, 501))), record(b"G", 1) * 95_000, 47_500_000, (11, [1, 500])),
+        (groups(1, values(range(23_000, 0, -1))), empty_groups, most * 23_000, (0, [1, 1000])),
+        # Each group lacks just one entry of many, so it takes 1,000 groups to fill the list.
+        (groups(1, values(range(1, 17_000), min_count=0) + values([0])), empty_groups, most, (999 * HEADER, [1, 0])),
+        (values(range(23_000)), padded(b"".join(record(b"V", i % 65536) for i in range(most))),
+         most - 23_000, (23_999 * HEADER, [23_999])),
+        deep_junk(1),
+        deep_junk(2),
+    ]
+
+
+def check_layouts(token, key):
+    """Returns each layout and its build's report."""
+    checked = []
+    for version, (entries, blob, count, last) in enumerate(layout_cases()):
+        send_layout(token, str(version), entries)
+        began = time.monotonic()
+        report = upload(key, blob, str(version), "big")
+        assert time.monotonic() - began < 10
+        assert report["build"]["breach_count"] == count and not report["build"]["ok"]
+        listed = [(it["offset"], it["path"]) for it in report["breaches"]]
+        assert len(listed) == 1000 and listed == sorted(listed) and listed[-1] == last
+        checked.append((entries, report))
+
+    first = checked[0][1]["breaches"]
+    assert [it["offset"] for it in first] == [0] * 500 + [11] * 500
+    return checked
+
+
 server = start()
 try:
     token = post("/login", None, LOGIN)["token"]
@@ -112,6 +172,7 @@ try:
         for report in pool.map(lambda i: upload(key, worst, f"2.{i}"), range(4)):
             assert report["faults"] == worst_report["faults"]
 
+    checked = check_layouts(token, key)
     server.kill()
     server.wait()
 
@@ -127,6 +188,13 @@ try:
         totals = json.loads(call(f"{path}/compare/{other['build']['id']}", token))["totals"]
         assert sum(totals.values()) - totals["added"] == records
         assert sum(totals.values()) - totals["removed"] == other_records
+
+    for i, (entries, report) in enumerate(checked):
+        path = f"/builds/{report['build']['id']}"
+        assert json.loads(call(f"/layouts?board=big&layout_version={i}", token))["records"] == entries
+        assert json.loads(call(path, token)) == report
+        comparison = json.loads(call(f"{path}/compare/{checked[i - 1][1]['build']['id']}", token))
+        assert comparison["before"] == report["build"]
 
     server.terminate()
     assert server.wait(30) == 0, "the server didn't stop cleanly"
