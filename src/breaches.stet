@@ -1,4 +1,5 @@
 // Checks a blob's tree against a layout.
+import ./layout_rules { breach_total, count_with, missing_total, node_total, records_total }
 import ./layouts { Bound, Layout, Rule }
 import ./records { Kind, Node }
 
@@ -18,7 +19,13 @@ pub type Problem =
 // There can be billions of breaches, so all are counted but only the first are listed.
 pub data Findings { count: Size = 0, listed: List<Breach> = [] }
 
+// The list may run past the limit, until `check` has sorted it.
+spec fn Findings.lists_enough(self) -> Bool { min(@count, 1_000) <= @listed.size <= @count }
+
 pub fn check(tree: [Node], layout: Layout) -> Findings uses nothing {
+  claim result.count == breach_total(tree, layout.rules)
+  claim result.listed.size == min(result.count, 1_000)
+
   // Each of these finds its breaches in order, but they can both have some at offset 0.
   var of_top = Findings {}, of_records = Findings {}
   of_top.add_missing(tree, layout, 0, [])
@@ -32,8 +39,15 @@ pub fn check(tree: [Node], layout: Layout) -> Findings uses nothing {
 
 // `path` is that of the nodes' parent.
 fn Findings.check_records(edit self, nodes: [Node], layout: Layout, path: [u16]) {
-  var counts = Map<u16, Int>()
-  for node in nodes {
+  claim @count == old @count + records_total(nodes, layout.rules)
+  claim if (old self).lists_enough() { @lists_enough() }
+
+  var counts = Map<u16, Size>()
+  for at, node in nodes {
+    invariant every tag: u16 { (counts.get(tag) else 0) == count_with(nodes[..at], tag) }
+    invariant @count == old @count + records_total(nodes[..at], layout.rules)
+    invariant if (old self).lists_enough() { @lists_enough() }
+
     :record(record) = node.content else continue
     earlier = counts.get(record.tag) else 0
     counts[record.tag] = earlier + 1
@@ -70,8 +84,14 @@ fn problem_of(kind: Kind, length: Int, earlier: Int, rule: Rule) -> Problem? {
 
 // `offset` and `path` are those of the nodes' parent.
 fn Findings.add_missing(edit self, nodes: [Node], layout: Layout, offset: Size, path: [u16]) {
-  var counts = Map<u16, Int>(), missing_count: Int = layout.required_count
-  for node in nodes {
+  claim @count == old @count + missing_total(nodes, layout.rules)
+  claim if (old self).lists_enough() { @lists_enough() }
+
+  var counts = Map<u16, Size>(), missing_count: Int = layout.required_count
+  for at, node in nodes {
+    invariant every tag: u16 { (counts.get(tag) else 0) == count_with(nodes[..at], tag) }
+    invariant missing_count == missing_total(nodes[..at], layout.rules)
+
     :record(record) = node.content else continue
     found = (counts.get(record.tag) else 0) + 1
     counts[record.tag] = found
@@ -86,7 +106,9 @@ fn Findings.add_missing(edit self, nodes: [Node], layout: Layout, offset: Size, 
   }
 }
 
-fn list_missing(counts: Map<u16, Int>, layout: Layout, offset: Size, path: [u16]) -> List<Breach> {
+fn list_missing(counts: Map<u16, Size>, layout: Layout, offset: Size, path: [u16]) -> List<Breach> {
+  claim result.size == layout.rules.count(rule => (counts.get(rule.tag) else 0) < rule.min_count)
+
   var missing = List<Breach>()
   for rule in layout.rules {
     if rule.min_count == 0 { continue }

@@ -12,9 +12,10 @@ import ./comparison
 import ./fault_rules { is_sound }
 import ./inspection { Report }
 import ./layouts { Layout }
-import ./state { Build, Label, State, database }
+import ./state { Build, Label, RevisionNumber, State, database }
 import ./view_rules { shows_build, shows_comparison, shows_report }
 import ./views { ComparisonView, ReportView, Summary }
+import ./layout_rules
 
 const max_blob_bytes = 1 << 20
 
@@ -89,6 +90,9 @@ data Saved { status: u16, id: Text, build: Build, breaches: List<Breach>, layout
 
 // The check is in the same change as the save, so that no new revision can come between them.
 fn check_and_save(edit state: State, new_id: Str, take build: Build, report: Report) -> Saved {
+  // This covers an earlier build that's returned again, as well as a new one.
+  claim if succeeds { (old state).is_right_about(result.build, report.tree) }
+
   build.layout_revision = revision_for_upload(state, build.board, build.layout_version)
   layout = state.layout_of(build)
   findings = if build.layout_revision is none {
@@ -98,6 +102,10 @@ fn check_and_save(edit state: State, new_id: Str, take build: Build, report: Rep
   }
 
   build.breach_count = findings.count
+  proof if build.layout_revision is some(revision)
+      and state.layouts.row((build.board, build.layout_version, revision)) is some(entries) {
+    layout_rules.no_breaches_means_follows(report.tree, layout, entries)
+  }
 
   // A machine that got no reply sends its blob again, and shouldn't end up with two builds.
   if state.builds.find(it => it.identity, build.identity()) is some((id, earlier)) {
@@ -111,7 +119,7 @@ fn check_and_save(edit state: State, new_id: Str, take build: Build, report: Rep
 }
 
 // Returns none if the board is unchecked.
-fn revision_for_upload(state: State, board: Str, layout_version: Str) -> Int? {
+fn revision_for_upload(state: State, board: Str, layout_version: Str) -> RevisionNumber? {
   revision = state.newest_revision(board, layout_version)
   if revision is none and state.layouts.count_under(board) > 0 {
     fail error.conflict("This board has layouts, but none for this version.", code: "no_layout")

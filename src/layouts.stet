@@ -1,6 +1,7 @@
 // What a board's blobs must hold: the entries that an engineer sends, and the rules that they mean.
 import error
 import json { Json }
+import ./layout_rules { are_rules_of, is_rule_of, rule_with }
 import ./records { Kind }
 import ./state { Label }
 
@@ -24,12 +25,15 @@ pub data Entry {
 pub Entry is Json { null_is_none = false }
 
 // The rules for one parent's records.
-pub data Layout {
-  rules: List<Rule>,
+pub type Layout {
+  pub readonly rules: List<Rule>,
   // With these, the time to check a parent goes by its records, and not by the number of rules.
-  positions: Map<u16, Size>,  // of each tag's rule
-  required_count: Size,       // of the rules with a min_count above 0
+  pub readonly positions: Map<u16, Size>,
+  pub readonly required_count: Size,
 }
+  claim every at, rule in @rules { @positions.get(rule.tag) == at }
+  claim every tag, at in @positions { @rules.get(at)?.tag == tag }
+  claim @required_count == @rules.count(rule => rule.min_count > 0)
 
 // An entry with its defaults filled in. A value's has no children.
 pub data Rule {
@@ -46,10 +50,18 @@ pub data Rule {
 pub const no_rules = Layout { rules: [], positions: Map(), required_count: 0 }
 
 pub fn Layout.of(entries: [Entry]) -> Layout {
+  claim are_rules_of(result.rules, entries)
+
   var rules = List<Rule>(), positions = Map<u16, Size>()
   for at, entry in entries {
+    invariant are_rules_of(rules, entries[..at])
+    invariant every i, rule in rules { positions.get(rule.tag) == i }
+    invariant every tag, i in positions { rules.get(i)?.tag == tag }
+
     if positions.has(entry.tag) { panic("siblings that share a tag are refused") }
     positions[entry.tag] = at
+
+    // allow(may-not-terminate): each call goes one level down the entries, which have at most 16.
     rules.push(rule_of(entry))
   }
 
@@ -57,7 +69,11 @@ pub fn Layout.of(entries: [Entry]) -> Layout {
   Layout { rules, positions, required_count }
 }
 
-pub fn Layout.rule_for(self, tag: u16) -> read Rule? { @rules[try @positions.get(tag)] }
+pub fn Layout.rule_for(self, tag: u16) -> read Rule? {
+  claim identical(result, rule_with(@rules, tag))
+
+  @rules[try @positions.get(tag)]
+}
 
 pub fn Layout.name_of(self, tag: u16) -> Text? { @rule_for(tag)?.name }
 
@@ -67,6 +83,8 @@ pub fn Layout.inside(self, tag: u16) -> read Layout {
 }
 
 fn rule_of(entry: Entry) -> Rule {
+  claim is_rule_of(result, entry)
+
   Rule {
     tag: entry.tag,
     name: entry.name,

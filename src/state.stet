@@ -4,7 +4,9 @@ import server/saved_state { Tx }
 import server/store
 import ./breaches { max_listed }
 import ./inspection { Report }
+import ./layout_rules { are_rules_of, follows }
 import ./layouts { Entry, Layout, no_rules }
+import ./records { Node }
 
 // A board's name, a layout version, or the name of a layout's entry.
 pub type Label = Text where 1 <= it.size <= 100 and it.bytes.all(is_label_byte)
@@ -13,6 +15,8 @@ fn is_label_byte(byte: u8) -> Bool {
   byte is 'a'..='z' | 'A'..='Z' | '0'..='9' | '.' | '_' | '-' | '+'
 }
 
+pub type RevisionNumber = Int where it >= 1
+
 pub data Build {
   board: Label,
   layout_version: Label,
@@ -20,7 +24,7 @@ pub data Build {
   uploaded_by: Text,  // an engineer's id, or "key:" and a key's id
   blob: attachments.File,
   fault_count: Size,
-  layout_revision: Int? = none,  // none if the build is unchecked
+  layout_revision: RevisionNumber? = none,  // none if the build is unchecked
   breach_count: Size = 0,
 }
 
@@ -59,6 +63,21 @@ pub spec fn State.is_valid(self) -> Bool {
   }
 }
 
+// Whether the build has no breaches if, and only if, it's unchecked or follows its revision.
+pub spec fn State.is_right_about(self, build: Build, tree: [Node]) -> Bool {
+  revision = build.layout_revision else return build.breach_count == 0
+  @layouts.row((build.board, build.layout_version, revision)) is some(entries)
+    and (build.breach_count == 0) == follows(tree, entries)
+}
+
+spec fn State.is_right_about_builds(self) -> Bool {
+  every id: Text {
+    if @builds.row(id) is some(build) {
+      @reports.row(id) is some(report) and @is_right_about(build, report.tree)
+    }
+  }
+}
+
 // So the next number is higher than any that's been given.
 spec fn State.has_no_number_ahead(self) -> Bool {
   every id: Text {
@@ -66,15 +85,16 @@ spec fn State.has_no_number_ahead(self) -> Bool {
   }
 }
 
-pub proof fn new_state_is_valid() { claim State {}.is_valid() and State {}.has_no_number_ahead() }
+pub proof fn new_state_is_valid() {
+  claim State {}.is_valid() and State {}.is_right_about_builds() and State {}.has_no_number_ahead()
+}
 
 pub fn State.report_of(self, build_id: Str) -> Report {
   @reports.get(build_id) else panic("a build is saved with its report")
 }
 
-pub fn State.newest_revision(self, board: Str, layout_version: Str) -> Int? {
-  count = @layouts.count_under((board, layout_version))
-  if count == 0 { none } else { count }
+pub fn State.newest_revision(self, board: Str, layout_version: Str) -> RevisionNumber? {
+  RevisionNumber.of(@layouts.count_under((board, layout_version)))
 }
 
 pub fn State.entries_of(self, board: Str, layout_version: Str, revision: Int) -> List<Entry> {
@@ -118,7 +138,7 @@ pub proof fn admins_are_in_order(state: State, id: Str, other_id: Str) {
 // Only a board that has no layouts at all can have an unchecked build.
 fn State.is_checked_by_newest(self, build: Build) -> Bool {
   revision = build.layout_revision else return @layouts.count_under(build.board) == 0
-  revision > 0 and revision == @layouts.count_under((build.board, build.layout_version))
+  revision == @layouts.count_under((build.board, build.layout_version))
 }
 
 pub const database = saved_state.Database<State>.new()
@@ -156,7 +176,9 @@ pub State is saved_state.Stored {
       builds.get(id).map(build => min(build.breach_count, max_listed)) == report?.breaches.size
     })
 
-    tx.guard_rule("a report lists its build's breaches, up to the limit", lists_agree)
+    kept_lists_agree =
+      tx.keeps_rule("a report lists its build's breaches, up to the limit", lists_agree)
+    proved require kept_lists_agree
 
     uses_newest = builds.all_changes(before.builds, (_, _, build) => {
       build is some(it) and before.is_checked_by_newest(it)
@@ -175,6 +197,7 @@ pub State is saved_state.Stored {
 
     if not tx.skips_proof {
       proved require if before.is_valid() { after.is_valid() }
+      proved require if before.is_right_about_builds() { after.is_right_about_builds() }
       proved require if before.has_no_number_ahead() { after.has_no_number_ahead() }
     }
   }

@@ -67,7 +67,7 @@ test "a report's build has its count of faults" {
 fn add_checked(
   edit state: State,
   labels: (Label, Label),
-  revision: Int?,
+  revision: RevisionNumber?,
   count: Size = 0,
   listed: Size = 0,
 ) {
@@ -97,7 +97,7 @@ test "a report lists its build's breaches, up to the limit" {
 }
 
 test "a new build has its layout's newest revision" {
-  revision: Int? = each(none, some(0), some(1), some(2), some(3))
+  revision: RevisionNumber? = each(none, some(1), some(2), some(3))
   expect is_allowed(state => add_checked(edit state, ("heron", "1"), revision)) == (revision == 2)
   expect not is_allowed(state => add_checked(edit state, ("heron", "2"), revision))
   expect is_allowed(state => add_checked(edit state, ("hero", "1"), revision)) == (revision is none)
