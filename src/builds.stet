@@ -13,9 +13,11 @@ import ./fault_rules { is_sound }
 import ./inspection { Report }
 import ./layouts { Layout }
 import ./state { Build, Label, RevisionNumber, State, database }
-import ./view_rules { shows_build, shows_comparison, shows_report }
+import ./view_rules {
+  is_entry_named, is_node_named, shows_breaches, shows_build, shows_comparison, shows_report,
+}
 import ./views { ComparisonView, ReportView, Summary }
-import ./layout_rules
+import ./layout_rules { are_rules_of }
 
 const max_blob_bytes = 1 << 20
 
@@ -90,7 +92,14 @@ data Saved { status: u16, id: Text, build: Build, breaches: List<Breach>, layout
 
 // The check is in the same change as the save, so that no new revision can come between them.
 fn check_and_save(edit state: State, new_id: Str, take build: Build, report: Report) -> Saved {
-  // This covers an earlier build that's returned again, as well as a new one.
+  // An upload is refused if, and only if, its board has layouts and its version has none.
+  spec revision_count =
+    (old state).layouts.count_in(:under(((old build).board, (old build).layout_version)))
+  claim fails
+    == (revision_count == 0 and (old state).layouts.count_in(:under((old build).board)) > 0)
+
+  // These cover an earlier build that's returned again, as well as a new one.
+  claim if succeeds { (result.build.layout_revision else 0) == revision_count }
   claim if succeeds { (old state).is_right_about(result.build, report.tree) }
 
   build.layout_revision = revision_for_upload(state, build.board, build.layout_version)
@@ -167,6 +176,11 @@ fn saved_report(state: State, id: Str) -> Text {
         json.spells(result, view)
           and shows_build(view.build, id, build)
           and shows_report(view, report)
+          and shows_breaches(view.breaches, report.breaches)
+          and any layout: Layout {
+            are_rules_of(layout.rules, state.entries_for(build))
+              and every node in view.tree { is_node_named(node, layout.rules) }
+          }
       }
   }
 
@@ -204,6 +218,14 @@ fn saved_comparison(state: State, id: Str, later_id: Str) -> Text {
           and shows_build(view.before, id, build)
           and shows_build(view.after, later_id, later_build)
           and shows_comparison(view, comparison.compare(report.tree, later_report.tree))
+          and any earlier: Layout {
+            are_rules_of(earlier.rules, state.entries_for(build)) and any later: Layout {
+              are_rules_of(later.rules, state.entries_for(later_build))
+                and every entry in view.records {
+                  is_entry_named(entry, earlier.rules, later.rules)
+                }
+            }
+          }
       }
   }
 

@@ -78,6 +78,19 @@ spec fn State.is_right_about_builds(self) -> Bool {
   }
 }
 
+// So the count of a version's revisions is the number of its newest.
+spec fn State.has_no_revision_ahead(self) -> Bool {
+  every key: (Text, Text, Int) {
+    if @layouts.row(key) is not none { 1 <= key.2 <= @layouts.count_in(:under((key.0, key.1))) }
+  }
+}
+
+// The entries that a build was checked against.
+pub spec fn State.entries_for(self, build: Build) -> [Entry] {
+  revision = build.layout_revision else return []
+  @layouts.row((build.board, build.layout_version, revision)) else []
+}
+
 // So the next number is higher than any that's been given.
 spec fn State.has_no_number_ahead(self) -> Bool {
   every id: Text {
@@ -86,7 +99,8 @@ spec fn State.has_no_number_ahead(self) -> Bool {
 }
 
 pub proof fn new_state_is_valid() {
-  claim State {}.is_valid() and State {}.is_right_about_builds() and State {}.has_no_number_ahead()
+  claim State {}.is_valid() and State {}.has_no_number_ahead()
+  claim State {}.is_right_about_builds() and State {}.has_no_revision_ahead()
 }
 
 pub fn State.report_of(self, build_id: Str) -> Report {
@@ -102,6 +116,8 @@ pub fn State.entries_of(self, board: Str, layout_version: Str, revision: Int) ->
 }
 
 pub fn State.layout_of(self, build: Build) -> Layout {
+  claim are_rules_of(result.rules, @entries_for(build))
+
   revision = build.layout_revision else return no_rules
   Layout.of(@entries_of(build.board, build.layout_version, revision))
 }
@@ -198,6 +214,7 @@ pub State is saved_state.Stored {
     if not tx.skips_proof {
       proved require if before.is_valid() { after.is_valid() }
       proved require if before.is_right_about_builds() { after.is_right_about_builds() }
+      proved require if before.has_no_revision_ahead() { after.has_no_revision_ahead() }
       proved require if before.has_no_number_ahead() { after.has_no_number_ahead() }
     }
   }

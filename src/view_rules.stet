@@ -1,10 +1,15 @@
 // What it means for a reply to be true to a report or a comparison. Only claims use this.
+import ./breaches { Breach }
 import ./comparison { Change, Entry, Span }
 import ./comparison_rules { total }
 import ./inspection { Fault, Report }
+import ./layout_rules { rule_with }
+import ./layouts { Rule }
 import ./records { Defect, Node }
 import ./state { Build }
-import ./views { ComparisonView, EntryView, FaultView, NodeView, ReportView, SpanView, Summary }
+import ./views {
+  BreachView, ComparisonView, EntryView, FaultView, NodeView, ReportView, SpanView, Summary,
+}
 
 pub spec fn shows_build(view: Summary, id: Str, build: Build) -> Bool {
   view.id == id
@@ -74,6 +79,43 @@ pub spec fn shows_node(view: NodeView, node: Node, is_trailing: Bool) -> Bool {
           and every at, child in record.children { shows_node(children[at], child, false) }
       }
   }
+}
+
+pub spec fn shows_breaches(views: [BreachView], breaches: [Breach]) -> Bool {
+  views.size == breaches.size and every at, breach in breaches { shows_breach(views[at], breach) }
+}
+
+pub spec fn shows_breach(view: BreachView, breach: Breach) -> Bool {
+  view.offset == breach.offset and view.path == breach.path and match breach.problem {
+    :unexpected => view.breach == "unexpected"
+    :too_many(_) => view.breach == "too_many"
+    :wrong_type(_) => view.breach == "wrong_type"
+    :wrong_length(_, _) => view.breach == "wrong_length"
+    :missing(_, _) => view.breach == "missing"
+  }
+}
+
+pub spec fn rules_inside(rules: [Rule], tag: u16) -> [Rule] {
+  if rule_with(rules, tag) is some(rule) { rule.children.rules } else { [] }
+}
+
+// Whether the node and each one inside it has the name of its path's rule, or none if there's none.
+pub spec fn is_node_named(view: NodeView, rules: [Rule]) -> Bool {
+  tag = view.tag else return view.name is none
+  view.name == rule_with(rules, tag)?.name
+    and if view.children is some(children) {
+      every child in children { is_node_named(child, rules_inside(rules, tag)) }
+    }
+}
+
+pub spec fn is_entry_named(view: EntryView, earlier: [Rule], later: [Rule]) -> Bool {
+  rules = if view.change == "removed" { earlier } else { later }
+  view.name == rule_with(rules, view.tag)?.name
+    and if view.children is some(children) {
+      every child in children {
+        is_entry_named(child, rules_inside(earlier, view.tag), rules_inside(later, view.tag))
+      }
+    }
 }
 
 pub spec fn shows_comparison(view: ComparisonView, entries: [Entry]) -> Bool {

@@ -8,8 +8,8 @@ import ./layouts { Layout }
 import ./records { Defect, Node }
 import ./state { Build }
 import ./view_rules {
-  has_totals_of, shows_build, shows_comparison, shows_entries, shows_entry, shows_fault, shows_node,
-  shows_report,
+  has_totals_of, is_entry_named, is_node_named, shows_breach, shows_breaches, shows_build,
+  shows_comparison, shows_entries, shows_entry, shows_fault, shows_node, shows_report,
 }
 
 pub data Summary {
@@ -59,7 +59,11 @@ pub fn report_json(id: Str, build: Build, report: Report, layout: Layout) -> Tex
   // People flash by `ok`, so no reply is better than one in which it disagrees with the faults.
   require build.fault_count == report.faults.size
   claim any view: ReportView {
-    json.spells(result, view) and shows_build(view.build, id, build) and shows_report(view, report)
+    json.spells(result, view)
+      and shows_build(view.build, id, build)
+      and shows_report(view, report)
+      and shows_breaches(view.breaches, report.breaches)
+      and every node in view.tree { is_node_named(node, layout.rules) }
   }
 
   // The gaps that follow the blob's last record are its trailing regions.
@@ -105,6 +109,8 @@ fn describe(defect: Defect) -> Text {
 pub data BreachView { offset: Size, breach: Text, path: List<u16>, message: Text }
 
 fn breach_view(breach: Breach, layout: Layout) -> BreachView {
+  claim shows_breach(result, breach)
+
   name = named_path(breach.path, layout)
   message = match breach.problem {
     :unexpected => "The layout has no entry for {name}."
@@ -146,6 +152,7 @@ pub data NodeView {
 // `gap_type` is what to call the node if it isn't a record, and `layout` is for its parent.
 fn node_view(node: Node, gap_type: NodeType, layout: Layout) -> NodeView {
   claim if gap_type is :gap | :trailing { shows_node(result, node, gap_type is :trailing) }
+  claim is_node_named(result, layout.rules)
 
   Node { offset, size, content } = node
   match content {
@@ -194,6 +201,7 @@ pub fn comparison_json(
       and view.before == old before
       and view.after == old after
       and shows_comparison(view, entries)
+      and every entry in view.records { is_entry_named(entry, earlier.rules, later.rules) }
   }
 
   identical = before.sha256 == after.sha256
@@ -221,6 +229,7 @@ fn span_view(span: Span) -> SpanView { SpanView { offset: span.offset, size: spa
 // `earlier` and `later` are the two builds' layouts for the entry's parent.
 fn entry_view(entry: Entry, earlier: Layout, later: Layout) -> EntryView {
   claim shows_entry(result, entry)
+  claim is_entry_named(result, earlier.rules, later.rules)
 
   (inside_earlier, inside_later) = (earlier.inside(entry.tag), later.inside(entry.tag))
   children = entry.children.map(child => entry_view(child, inside_earlier, inside_later))
