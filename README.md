@@ -2,8 +2,8 @@
 
 An HTTP service that checks boot configuration blobs before they're flashed. Upload a blob with its
 board name and layout version, and you get its tree of records, each with its offset, and every
-fault. The service keeps each blob and its report, and compares two builds of a board record by
-record.
+fault. If the board has a layout, you also get the records' names, and each breach of that layout.
+The service keeps each blob and its report, and compares two builds of a board record by record.
 
 ## Running it
 
@@ -18,7 +18,8 @@ Keep backups of `DATA` (`stet doc BACKUPS`). If the disk damages a saved blob, i
 Sending the blob again doesn't repair it, so restore it from a backup.
 
 A build with the longest labels takes about 1.3 KB of memory, and a report can take several times as
-much of the disk as its blob. Once either is full, uploads get 507.
+much of the disk as its blob. Once either is full, uploads get 507. Once a layout has been saved,
+releases from before layouts won't start on the data.
 
 In another shell, make two blobs, the second with a stale checksum. Then log in, upload them and
 compare them:
@@ -47,6 +48,64 @@ compare them:
 
 **A faulty blob is saved too, and gets 201.** So flash only if `build.ok` is true in the reply.
 
+## Layouts
+
+A layout says what one version of a board's blobs must hold. To go on from the example above, say
+that `falcon` needs a MAC address, and upload `good.bin` again:
+
+    curl -s $URL/layouts -H "$AUTH" --json '{"board": "falcon", "layout_version": "1", "records": [
+      {"tag": 1, "name": "boot", "type": "group", "records": [
+        {"tag": 2, "name": "console", "type": "value", "min_length": 1, "max_length": 16},
+        {"tag": 3, "name": "flag", "type": "value", "min_count": 0, "max_count": 2}]},
+      {"tag": 9, "name": "mac", "type": "value", "min_length": 6, "max_length": 6}]}'
+
+    curl -s $URL/builds -H "$AUTH" -F board=falcon -F layout_version=1 -F blob=@good.bin > checked.json
+    get checked.json '["build"]["ok"]'
+    get checked.json '["breaches"][0]["message"]'
+    get checked.json '["tree"][0]["children"][0]["name"]'
+
+The last three lines print:
+
+    False
+    There are too few of mac: 0 found, but its min_count is 1.
+    console
+
+| An entry's field | Meaning |
+|-|-|
+| `tag`, `name` | No two siblings may share either. A name is spelled like a board's |
+| `type` | `value` or `group` |
+| `min_count`, `max_count` | How many records one parent has with this tag. Each is 1 if it's left out |
+| `min_length`, `max_length` | For a value, optional bounds on its payload's length |
+| `records` | For a group, its own entries. They nest 16 deep at most |
+
+An unknown field, a field of the other type, a negative number or a minimum above its maximum gets
+400, and the reply's `field` says where it is.
+
+Each change to a layout is a new `revision`, counting from 1 for that board and version. An upload is
+checked against the newest, and its build keeps that one as `layout_revision`. So sending a blob again
+after its layout has changed gives a new build, and the earlier one stays as it was.
+
+**A board with no layouts is unchecked,** and its builds' `layout_revision` is null. A mistyped board
+is one of those, so have a script that flashes look at that too. Once a board has a layout, an upload
+under a version that has none gets 409 `no_layout`, and isn't saved.
+
+Records may come in any order, and padding is ignored. A rejected record counts as absent, but one
+with a stale checksum is still checked. A record gets the first of the first four breaches that fits,
+and its children then go unchecked.
+
+| Breach | Meaning |
+|-|-|
+| `unexpected` | Its tag has no entry there |
+| `too_many` | At least `max_count` siblings with its tag came before it |
+| `wrong_type` | It's a value where the entry has a group, or the other way round |
+| `wrong_length` | Its payload is shorter than `min_length` or longer than `max_length` |
+| `missing` | A parent has fewer than `min_count` records with the entry's tag, whatever their own breaches. The offset is the parent's, or 0 at the top level |
+
+Each of a report's `breaches` has an `offset`, its name as `breach`, a `path` of tags from the top, and
+a `message`. They go by offset, then by path, tag by tag and shorter first, and then by name. Only the
+first 1,000 are listed, but a build's `breach_count` counts them all. A build is `ok` if it has no
+faults and no breaches.
+
 ## Taking a server back
 
 If an admin's account is stolen, or an admin leaves and keeps the password:
@@ -71,9 +130,11 @@ If an admin's account is stolen, or an admin leaves and keeps the password:
 4. Look through `GET /keys`, since their keys still upload. Those have the old admin's id as
    `creator`. Revoke any that you don't know by `DELETE /keys/:id`. They may have kept a copy of the
    others, so give each machine a new key, and then revoke its old one.
+5. Read each layout that you use by `GET /layouts`, since they could have loosened it. Send the right
+   one again if they did, and then upload again any blob that was checked against theirs.
 
-Every build, blob and report stays as it was, including any that they uploaded. Starting with their
-name again doesn't bring them back.
+Every build, blob, report and revision stays as it was, including any that they sent. Starting with
+their name again doesn't bring them back.
 
 Admins who were added by a release that couldn't remove them count as earlier than all others, and
 among themselves go by the server's clock when each was added. Such a release won't start on the data
@@ -92,8 +153,8 @@ record's numbers are little-endian.
 | 7 | 4 | CRC-32 (as in zlib) of the whole record, with zeros in these four bytes |
 | 11 | length | Payload |
 
-No checksum covers the top level itself, so a whole record that's erased or cut off there goes
-unnoticed. To have that caught, put everything in one group.
+No checksum covers the top level itself, so a whole record that's erased or cut off there isn't a
+fault. To have that caught, give the board a layout, or put everything in one group.
 
 | Fault | Meaning |
 |-|-|
@@ -116,9 +177,11 @@ upload are JSON. An admin is also an engineer.
 |-|-|-|
 | `POST /builds` | engineer, key | Takes a multipart form with `board`, `layout_version` and the file `blob`, of at most 1 MiB. Returns the report |
 | `GET /builds` | engineer | Lists builds, newest first. It takes `board`, `limit` (50, up to 200) and `from`, which is the last page's `next` |
-| `GET /builds/:id` | engineer | The report: `build`, `faults` and `tree` |
+| `GET /builds/:id` | engineer | The report: `build`, `faults`, `breaches` and `tree` |
 | `GET /builds/:id/blob` | engineer | The blob, as it was sent |
 | `GET /builds/:id/compare/:later_id` | engineer | `before`, `after`, `identical`, `totals` and `records` |
+| `POST /layouts` | engineer | Takes `board`, `layout_version` and `records`, in at most 1 MiB, and returns them with their `revision`. It's 201 for a new one, or 200 if it's the newest again |
+| `GET /layouts` | engineer | Takes `board` and `layout_version`, and returns the newest revision, or the one that `revision` names |
 | `POST /login` | anyone | Takes `name` and `password`, and returns a `token` |
 | `POST /logout` | engineer | Ends the session |
 | `POST /password` | engineer | Takes `old_password` and `new_password`, and returns a new `token` |
@@ -130,12 +193,13 @@ upload are JSON. An admin is also an engineer.
 
 Each node of a `tree` has an `offset` from the start of the blob, a `size` that includes its header,
 and a `type`: `value`, `group`, `gap`, or `trailing` for a gap after the blob's last record. A gap's
-`reason` is `padding` or a fault.
+`reason` is `padding` or a fault. A record has a `name` if its path is in the build's layout.
 
 In a comparison, each record is `added`, `removed`, `changed`, `moved` (the same bytes at another
 offset) or `same`. Among siblings, the nth record with a tag is paired with the nth with that tag in
 the other build. `identical` says whether the whole blobs are equal, gaps and all. Go by that and not
 by `totals`, which can show no change when two blobs differ only in gaps at the top level.
+An entry's `name` is from the later build's layout, or from the earlier's if the record was removed.
 
 ## What's proved, and what's tested
 
@@ -152,7 +216,15 @@ The proofs take the word of Stet's libraries for CRC-32, SHA-256, JSON, forms an
 - The walk always ends, and never panics.
 
 The compiler checks that the inspection can read nothing but the blob, so the same blob always gives
-the same tree and faults.
+the same tree and faults. Names are added to the tree as it's sent.
+
+**Layouts.** Proved for every tree and every layout:
+- The check finds no breach if, and only if, every record has an entry with its type and length, and
+  every entry has as many records as it allows, at every level.
+- It counts the breaches exactly, and lists that many, up to 1,000.
+
+Which breaches are listed, with what names, offsets and paths, and in what order, is only tested,
+against a slow, plain check. So are which layouts are refused, and when one is a repeat.
 
 **Comparisons.** Proved for every two blobs, faulty ones too:
 - Each record of either blob, at any depth, is in exactly one entry, and none is made up. A rejected
@@ -164,21 +236,29 @@ the same tree and faults.
 
 **Replies.** Proved of the JSON, whenever one of these is sent:
 - An upload's reply shows the report on the file that was sent, and `build.ok` is true if, and only
-  if, that file is well formed and has a record. This rests on a check that's made for every report
-  that's sent, which gives 500 if the build's count of faults isn't the report's.
+  if, that file is well formed and has a record, and `breach_count` is 0. This rests on a check that's
+  made for every report that's sent, which gives 500 if the build's count of faults isn't the report's.
 - A report's `fault_count`, each fault's name and offset, and each node's `type`, `offset`, `size`,
   `tag`, `checksum`, `checksum_ok` and `reason` are true to the report. The top-level gaps that no
   record follows are `trailing`, and no others are.
 - A report that's read back is the saved one, and a comparison is of the two saved trees. It has
   every entry, its `totals` count them, and `identical` says whether the blobs' saved SHA-256s match.
+- Both of those show each build's saved `layout_revision` and `breach_count`, and name each record
+  from its build's own revision. The report shows the saved breaches.
 
 These stop at the text of the reply. That a route is handed the right id or form, and that its reply
-arrives, are only tested. So are the JSON's field names, each fault's `message`, and the list of
-builds.
+arrives, are only tested. So are the JSON's field names, each `message`, the list of builds, the
+replies about layouts, and that an upload's reply has its saved build's names, breaches and count.
 
 **Saved builds.** Proved for every route, and also checked on every write:
-- A saved build or report is never changed or removed.
-- A build is saved with its report, and has that report's count of faults.
+- A saved build, report or revision is never changed or removed.
+- A build is saved with its report, and has that report's count of faults. The report lists as many
+  breaches as the build counts, up to 1,000.
+- A new build has the newest revision for its board and version, and is unchecked only if its board
+  has no layouts.
+
+It's also proved that a saved build has no breaches if, and only if, it's unchecked or its saved tree
+follows its revision. An upload that repeats a build is checked again, and gets 500 if the count differs.
 
 That the saved report and the saved file are those of the blob that was sent is only tested, against
 a plain list of builds.
@@ -198,10 +278,11 @@ These are only tested:
 
 **Also only tested:**
 - That a valid upload is accepted, and that a form that's cut short or repeats a field is refused.
-- That an accepted build survives crashes, power losses and a full disk, and that a retry doesn't
-  save it twice.
-- That comparisons and replies finish without a panic, even for the largest blobs, which
-  test/largest.py sends through the built server.
+- That an accepted build or revision survives crashes, power losses and a full disk, and that a retry
+  doesn't save it twice.
+- That checks, comparisons and replies finish without a panic, even for the largest blobs and layouts,
+  which test/largest.py sends through the built server. It allows each check 10 seconds.
+- That builds from the release before layouts open as unchecked, by test/before_layouts.py.
 - That a key is refused at its quota, which the test makes small, and that other keys aren't.
 
 The limit of 1,000 keys is left to Stet's libraries, and isn't tested here.
