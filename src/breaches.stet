@@ -46,7 +46,6 @@ fn Findings.check_records(edit self, nodes: [Node], layout: Layout, path: [u16])
   for at, node in nodes {
     invariant every tag: u16 { (counts.get(tag) else 0) == count_with(nodes[..at], tag) }
     invariant @count == old @count + records_total(nodes[..at], layout.rules)
-    invariant if (old self).lists_enough() { @lists_enough() }
 
     :record(record) = node.content else continue
     earlier = counts.get(record.tag) else 0

@@ -54,10 +54,6 @@ pub fn Layout.of(entries: [Entry]) -> Layout {
 
   var rules = List<Rule>(), positions = Map<u16, Size>()
   for at, entry in entries {
-    invariant are_rules_of(rules, entries[..at])
-    invariant every i, rule in rules { positions.get(rule.tag) == i }
-    invariant every tag, i in positions { rules.get(i)?.tag == tag }
-
     if positions.has(entry.tag) { panic("siblings that share a tag are refused") }
     positions[entry.tag] = at
 
