@@ -52,8 +52,8 @@
 - Builds from before there were layouts are unchecked.
 - If the disk has damaged or lost a saved blob, its download gets 503. Sending it again gets 200 and
   doesn't repair it, which is a job for a backup.
-- A saved report is never rewritten. A change that finds new kinds of fault or breach has to say what
-  a repeated upload gets, since today that's 500 if either count isn't the saved one.
+- A saved report is never rewritten. A change that finds new kinds of fault or breach has to say
+  what a repeated upload gets, since today that's 500 if either count isn't the saved one.
 - A form that's cut short, or has more than one `board`, `layout_version` or `blob`, gets 400,
   whether they're sent as text or as files. Parts with other names are ignored.
 - A rejected child's length may reach over records that follow its parent. Those are still read,
