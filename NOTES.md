@@ -1,10 +1,10 @@
 # Notes
 
 ## Open questions
-- Should a mistyped board be refused too? As the ticket asks, a board with no layouts is unchecked,
-  so `Falcon` for `falcon` can be `ok`. Only its null `layout_revision` gives that away.
-- Should a revision say who sent it, and when? Any engineer can loosen a layout, and nothing shows
-  who did.
+- Should a group be `varied` if its padding grows or shrinks to make up for a timestamp's length?
+  Nothing shows why padding changed, so by rule 6 that group is `changed`.
+- Should `totals` count a change in the gaps at the top level? They never have, and `identical` is
+  false for any rebuild with a new timestamp, so nothing in its comparison gives such a change away.
 
 ## Rules that must always hold
 1. A child whose length runs past the end of its parent is rejected, and none of its bytes are read
@@ -14,7 +14,8 @@
 3. Every byte of a blob belongs to exactly one record, gap or trailing region.
 4. The same blob always gives the same tree and the same faults, apart from the records' names.
 5. I'm never told that a blob is fine when it has a bad length, a stale checksum or no records.
-6. A comparison never hides a record that was added, removed or changed.
+6. A comparison never hides a record that was added, removed or changed. Only a marked value, or a
+   group that differs on account of marked values alone, is `varied`.
 7. A build that was accepted is kept, with its blob and its report, just as it was, and only my
    team can read it.
 8. Once an admin is removed, nothing that they signed in with works.
@@ -23,6 +24,8 @@
 11. A build is `ok` if, and only if, it has no faults and follows the revision that was newest when
     it was accepted, if there was one.
 12. A new revision never changes an earlier revision, or anything that's shown of an earlier build.
+13. Marking a value never changes a blob's faults or breaches, or whether it's `ok`.
+14. If the later build's layout marks nothing, or it has none, nothing in a comparison is `varied`.
 
 ## Other rules
 - The byte format is the one in README.md, and a blob in any other is reported as faulty. The layout
@@ -41,11 +44,12 @@
 - Once a board has a layout, an upload under a version that has none gets 409, even if it repeats an
   unchecked build.
 - A layout reads back as it was sent, with no defaults filled in. Spelling out a default, such as a
-  `min_count` of 1 or a `min_length` of 0, isn't a change. Putting entries in another order is.
+  `min_count` of 1, a `min_length` of 0 or a `varies` of false, isn't a change. Putting entries in
+  another order is.
 - Only the newest revision can be repeated. Sending an older one again adds a revision.
-- Layouts can't be deleted, and have no quota.
+- Layouts can't be deleted, and have no quota. A revision doesn't say who sent it, or when.
 - A group's entry needs `records`, which may be empty. No field of a layout may be null, and a tag
-  is 0 to 65,535.
+  is 0 to 65,535. A group's entry can't have `varies`, even if it's false.
 - Breaches with the same offset and path go by the alphabet, so `missing` comes first.
 - A record whose path is in the layout has its name even if it has a breach, or is inside a record
   that has one. A key sees those names, and the breaches, in the reply to its upload.
@@ -62,7 +66,14 @@
 - Builds of different boards can't be compared (409). Different layout versions can, and so can
   faulty builds, in which a rejected record counts as absent.
 - A comparison lists siblings in the later build's order, and then those that were removed, in the
-  earlier build's. A group has changed if any byte in it has.
+  earlier build's.
+- A value is marked if its path's entry has `varies` in the later build's revision. One that differs
+  is `varied` if it's a value in both builds, even if it has a breach or a stale checksum.
+- A group has changed if any byte in it has, except on account of a `varied` value. So it's still
+  `changed` if its records are in another order, if its gaps differ in their bytes or their places,
+  or if its own checksum differs and is stale in either build.
+- Reports from before `varies` don't say what bytes a gap has. So a group that has a gap of its own
+  in such a build is never `varied`, and nor are those around it.
 - Builds can't be deleted, and they stay when their uploader is removed or their key is revoked.
   `uploaded_by` is an engineer's id, or `key:` and a key's id.
 - Each engineer and each key may store 16 GiB of blobs (then 403), in at most a million builds
