@@ -35,6 +35,21 @@ test "the check agrees with a plain one" (blob: List<RoughPlan>, layout: List<En
   _ = findings_for(concat([twice, twice]), [group_entry(0, planned(layout), 2, 2)])
 }
 
+fn with_marks(entries: [Entry], varies: Bool) -> List<Entry> {
+  entries.map(entry => if entry.records is some(children) {
+    Entry { ..entry, records: with_marks(children, varies) }
+  } else {
+    Entry { ..entry, varies }
+  })
+}
+
+test "marking values changes no breach" (plans: List<RoughPlan>, layout: List<EntryPlan>) {
+  blob = concat([roughly_built(plans), group(9, [roughly_built(plans)])])
+  entries = planned(layout) + [group_entry(9, planned(layout))]
+  expect findings_for(blob, with_marks(entries, true))
+    == findings_for(blob, with_marks(entries, false))
+}
+
 test "records may come in any order, and padding is ignored" {
   blob = concat([[0xff], value(9, ""), [0], group(1, [value(3, ""), [0], value(2, "")]), [0]])
   expect found(blob, [group_entry(1, [value_entry(2), value_entry(3)]), value_entry(9)]) == ""

@@ -49,7 +49,7 @@ fn breaches_in(nodes: [Node], entries: [Entry], parent_offset: Int, path: [u16])
 // A plan for a valid entry, for tests to generate. Each maximum is its minimum plus `extra`.
 pub type Few = Int where 0 <= it <= 2
 pub data Bounds { least: Few, extra: Few }
-pub type Shape = value(Bounds?) | group(List<EntryPlan>)
+pub type Shape = value(length: Bounds?, varies: Bool?) | group(List<EntryPlan>)
 pub data EntryPlan { tag: Tag, count: Bounds?, shape: Shape }
 
 // A plan whose tag a sibling has already taken is left out.
@@ -65,10 +65,12 @@ pub fn planned(plans: [EntryPlan]) -> List<Entry> {
     }
 
     match plan.shape {
-      :value(none) => {}
-      :value(some(length)) => {
-        entry.min_length = length.least
-        entry.max_length = length.least + length.extra
+      :value(bounds, varies) => {
+        entry.varies = varies
+        if bounds is some(length) {
+          entry.min_length = length.least
+          entry.max_length = length.least + length.extra
+        }
       }
       :group(children) => {
         entry.type = :group

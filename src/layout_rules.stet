@@ -39,6 +39,7 @@ pub spec fn is_rule_of(rule: Rule, entry: Entry) -> Bool {
     and rule.max_count == (entry.max_count else 1)
     and rule.min_length == (entry.min_length else 0)
     and rule.max_length == entry.max_length
+    and rule.varies == (entry.varies else false)
     and are_rules_of(rule.children.rules, entry.records else [])
 }
 

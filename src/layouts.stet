@@ -18,6 +18,7 @@ pub data Entry {
   max_count: Bound? = none,
   min_length: Bound? = none,
   max_length: Bound? = none,
+  varies: Bool? = none,
   records: List<Entry>? = none,
 }
 
@@ -44,6 +45,7 @@ pub data Rule {
   max_count: Bound,
   min_length: Bound,
   max_length: Bound?,
+  varies: Bool,
   children: Layout,
 }
 
@@ -89,6 +91,7 @@ fn rule_of(entry: Entry) -> Rule {
     max_count: entry.max_count else 1,
     min_length: entry.min_length else 0,
     max_length: entry.max_length,
+    varies: entry.varies else false,
     children: Layout.of(entry.records else []),
   }
 }
@@ -119,6 +122,8 @@ pub fn refuse_invalid(entries: [Entry], field: Str = "records", level: Int = 1) 
         if entry.min_length is not none or entry.max_length is not none {
           fail invalid(here, "a group has no min_length or max_length")
         }
+
+        if entry.varies is not none { fail invalid("{here}.varies", "only a value may vary") }
 
         children = entry.records else fail invalid("{here}.records", "a group needs its records")
         refuse_invalid(children, "{here}.records", level + 1)

@@ -875,6 +875,67 @@ test "whatever fails, an acknowledged revision is kept, and so is the build that
   })
 }
 
+const owl_layout = `[{"tag":1,"name":"boot","type":"group","records":[`
+  + `{"tag":2,"name":"console","type":"value"},`
+  + `{"tag":4,"name":"build","type":"group","records":[{"tag":5,"name":"time","type":"value"}]}]},`
+  + `{"tag":9,"name":"mac","type":"value"}]`
+
+// Returns the layout with `varies` on the entry that has this name.
+fn with_varies(layout: Str, name: Str, varies: Str = "true") -> Text {
+  var marked = Text(layout)
+  for kind in ["value", "group"] {
+    entry = "\"name\":\"{name}\",\"type\":\"{kind}\""
+    marked = marked.replace(entry, "{entry},\"varies\":{varies}")
+  }
+
+  marked
+}
+
+fn send_owl(client: TestClient, records: Str) -> Reply { send_layout(client, records, "owl", "1") }
+
+test "turning `varies` on or off is a new revision, which reads back as it was sent" {
+  with_server(() => {
+    admin = log_in("admin")
+    expect send_owl(admin, owl_layout).int_at("revision") == 1
+
+    marked = with_varies(owl_layout, "time")
+    on = send_owl(admin, marked)
+    expect on.status() == 201 and on.int_at("revision") == 2 and on.json_at("records") == marked
+    again = send_owl(admin, with_varies(marked, "console", "false"))
+    expect again.status() == 200 and again.body == on.body
+
+    unmarked = with_varies(owl_layout, "time", "false")
+    off = send_owl(admin, unmarked)
+    expect off.status() == 201 and off.int_at("revision") == 3
+    expect send_owl(admin, owl_layout).status() == 200
+
+    power_loss()
+    start([])
+    for at, records in [Text(owl_layout), marked, unmarked] {
+      expect admin.get("/layouts?board=owl&layout_version=1&revision={at + 1}").json_at("records")
+        == records
+    }
+  })
+}
+
+test "`varies` is refused on a group, or if it isn't true or false" {
+  with_server(() => {
+    admin = log_in("admin")
+    for varies in ["true", "false"] {
+      reply = send_owl(admin, with_varies(owl_layout, "build", varies))
+      expect reply.status() == 400 and reply.text_at("field") == "records[0].records[1].varies"
+    }
+
+    for varies in [`"yes"`, `"true"`, "1", "0", "null", "[]"] {
+      reply = send_owl(admin, with_varies(owl_layout, "time", varies))
+      expect reply.status() == 400
+      expect reply.text_at("field") == "records[0].records[1].records[0].varies"
+    }
+
+    expect admin.get("/layouts?board=owl&layout_version=1").status() == 404
+  })
+}
+
 fn settings_for(name: Str) -> List<Text> { ["ADMIN_NAME={name}", "ADMIN_PASSWORD={name} password"] }
 
 fn with_admin(name: Str, scene: fn()) {
