@@ -38,6 +38,9 @@ pub data Record {
   computed_checksum: u32,
   sha256: [u8; 32],  // of the whole record, since different records can share a CRC
   children: List<Node>,
+  // Of the gaps among its children, end to end. It's none if there are no gaps, or if the report
+  // was saved before these were hashed.
+  gaps_sha256: [u8; 32]? = none,
 }
 
 // Why a record was rejected. Nothing then says where the next one starts, so the rest of its
@@ -110,6 +113,7 @@ fn read_node(blob: [u8], offset: Size, end: Size, levels: Levels) -> Node {
     computed_checksum: checksum_of(bytes),
     sha256: sha256.sha256(bytes),
     children,
+    gaps_sha256: hash_of_gaps(blob, children),
   }
 
   Node { offset, size, content: :record(record) }
@@ -122,6 +126,15 @@ fn checksum_of(record: [u8]) -> u32 {
   var summed = copy record
   for at in checksum_at..header_size { summed[at] = 0 }
   crc.crc32(0, summed)
+}
+
+fn hash_of_gaps(blob: [u8], nodes: [Node]) -> [u8; 32]? {
+  var gaps = List<u8>()
+  for node in nodes {
+    if node.content is not :record(_) { gaps.extend(blob[node.offset..node.offset + node.size]) }
+  }
+
+  if gaps.is_empty() { none } else { sha256.sha256(gaps) }
 }
 
 table kind_of(type_byte: u8) -> Kind? {

@@ -36,6 +36,18 @@ test "a record's SHA-256 is what Python's hashlib gives for its header and paylo
     == "7192d156057031adf889e443c1989f5015db02783cd46ae958cb1daf32d1fd7c"
 }
 
+fn gaps_hash(blob: [u8]) -> [u8; 32]? {
+  :record(record) = walk(blob)[0].content else panic("not a record")
+  record.gaps_sha256
+}
+
+test "a group has the SHA-256 of its own gaps, and not those inside its children or after it" {
+  inner = group(2, [[0xff]])
+  expect gaps_hash(concat([group(1, [[0, 0xff], inner, [0], "?ab"]), [0]]))
+    == sha256.sha256(concat([[0, 0xff, 0], "?ab"]))
+  expect gaps_hash(group(1, [inner])) is none and gaps_hash(value(1, [0])) is none
+}
+
 test "records nest, and each has its offset in the blob" {
   blob = concat([group(1, [value(2, "abc"), group(3, []), value(4, "")]), value(65_535, "z")])
   expect walked(blob) == "G1 0..47 [V2 11..25, G3 25..36 [], V4 36..47], V65535 47..59"
