@@ -217,10 +217,13 @@ fn saved_comparison(state: State, id: Str, later_id: Str) -> Text {
         json.spells(result, view)
           and shows_build(view.before, id, build)
           and shows_build(view.after, later_id, later_build)
-          and shows_comparison(view, comparison.compare(report.tree, later_report.tree))
           and any earlier: Layout {
             are_rules_of(earlier.rules, state.entries_for(build)) and any later: Layout {
               are_rules_of(later.rules, state.entries_for(later_build))
+                and shows_comparison(
+                  view,
+                  comparison.compare(report.tree, later_report.tree, later),
+                )
                 and every entry in view.records {
                   is_entry_named(entry, earlier.rules, later.rules)
                 }
@@ -235,12 +238,13 @@ fn saved_comparison(state: State, id: Str, later_id: Str) -> Text {
     fail error.conflict("These builds are for different boards.", code: "different_boards")
   }
 
-  entries = comparison.compare(state.report_of(id).tree, state.report_of(later_id).tree)
+  layout = state.layout_of(after)
+  entries = comparison.compare(state.report_of(id).tree, state.report_of(later_id).tree, layout)
   views.comparison_json(
     views.summary_of(id, before),
     views.summary_of(later_id, after),
     entries,
     state.layout_of(before),
-    state.layout_of(after),
+    layout,
   )
 }

@@ -3,11 +3,13 @@ import ./comparison_rules {
   is_addition, is_comparison_of, is_entry_at, is_pair, is_removal, is_span_of, records_of, tags_of,
   total,
 }
+import ./layouts { Layout, no_rules }
 import ./pairing { Pairing }
 import ./records { Node, Record }
 
-// A record has `moved` if it has the same bytes at another offset.
-pub type Change = added | removed | changed | moved | same
+// A record has `moved` if it has the same bytes at another offset. It has `varied` if it differs
+// only on account of values that the later build's layout marks.
+pub type Change = added | removed | changed | moved | same | varied
 
 pub data Span { offset: Size, size: Size }
 
@@ -22,8 +24,9 @@ spec fn is_placing_of(placed: Placed, node: Node) -> Bool {
 
 // Returns an entry for each record in `after`, and then one for each that only `before` has. Among
 // siblings, the nth record with a tag in one build is paired with the nth with it in the other.
-pub fn compare(before: [Node], after: [Node]) -> List<Entry> {
-  claim is_comparison_of(before, after, result)
+// `layout` is the later build's, for these nodes' parent.
+pub fn compare(before: [Node], after: [Node], layout: Layout) -> List<Entry> {
+  claim is_comparison_of(before, after, layout.rules, result)
 
   (olds, news) = (records_in(before), records_in(after))
   (old_tags, new_tags) = (olds.map(it => it.record.tag), news.map(it => it.record.tag))
@@ -33,11 +36,11 @@ pub fn compare(before: [Node], after: [Node]) -> List<Entry> {
   var entries = List<Entry>()
   for at, placed in news {
     invariant entries.size == at
-    invariant every i, entry in entries { is_entry_at(before, after, i, entry) }
+    invariant every i, entry in entries { is_entry_at(before, after, layout.rules, i, entry) }
 
     if partners[at] is some(old_at) {
       // allow(may-not-terminate): each call goes one level down a tree, which has at most 32.
-      entries.push(paired(olds[old_at], placed))
+      entries.push(paired(olds[old_at], placed, layout))
     } else {
       entries.push(added(placed))
     }
@@ -62,23 +65,52 @@ fn records_in(nodes: [Node]) -> List<Placed> {
   found
 }
 
-fn paired(before: Placed, after: Placed) -> Entry {
+fn paired(before: Placed, after: Placed, layout: Layout) -> Entry {
   claim every was: Node {
     every new: Node {
-      if is_placing_of(before, was) and is_placing_of(after, new) { is_pair(was, new, result) }
+      if is_placing_of(before, was) and is_placing_of(after, new) {
+        is_pair(was, new, layout.rules, result)
+      }
     }
   }
 
+  children = compare(before.record.children, after.record.children, layout.inside(after.record.tag))
   change: Change = if before.record.sha256 != after.record.sha256 {
-    :changed
+    if has_only_varied(before.record, after.record, children, layout) { :varied } else { :changed }
   } else if before.span.offset != after.span.offset {
     :moved
   } else {
     :same
   }
 
-  children = compare(before.record.children, after.record.children)
   Entry { tag: after.record.tag, change, before: before.span, after: after.span, children }
+}
+
+// The two records differ, and `children` is the comparison of what's inside them.
+fn has_only_varied(before: Record, after: Record, children: [Entry], layout: Layout) -> Bool {
+  match (before.kind, after.kind) {
+    (:value, :value) => layout.rule_for(after.tag) is some(rule) and rule.varies
+    (:group, :group) => children.any(child => child.change is :varied)
+      and children.all(child => child.change is :varied | :moved | :same)
+      and have_same_frame(before, after)
+    else => false
+  }
+}
+
+// Whether two groups are alike in all that their children's entries don't show: the order of those,
+// the gaps between them, and the group's checksum, which may differ only to stay right.
+fn have_same_frame(before: Record, after: Record) -> Bool {
+  are_both_right = before.stored_checksum == before.computed_checksum
+    and after.stored_checksum == after.computed_checksum
+  (are_both_right or before.stored_checksum == after.stored_checksum)
+    and before.children.map(slot_of) == after.children.map(slot_of)
+    and before.gaps_sha256 == after.gaps_sha256
+}
+
+type Slot = record(tag: u16) | gap(size: Size)
+
+fn slot_of(node: Node) -> Slot {
+  if node.content is :record(record) { :record(record.tag) } else { :gap(node.size) }
 }
 
 fn added(placed: Placed) -> Entry {
@@ -86,7 +118,7 @@ fn added(placed: Placed) -> Entry {
     if is_placing_of(placed, node) { is_addition(node, result) }
   }
 
-  children = compare([], placed.record.children)
+  children = compare([], placed.record.children, no_rules)
   Entry { tag: placed.record.tag, change: :added, before: none, after: placed.span, children }
 }
 
@@ -95,7 +127,7 @@ fn removed(placed: Placed) -> Entry {
     if is_placing_of(placed, node) { is_removal(node, result) }
   }
 
-  children = compare(placed.record.children, [])
+  children = compare(placed.record.children, [], no_rules)
   Entry { tag: placed.record.tag, change: :removed, before: placed.span, after: none, children }
 }
 

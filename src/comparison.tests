@@ -1,7 +1,7 @@
 import ./blobs { Plan, RoughPlan, built, flipped, group, header, roughly_built, value }
 
-fn entries_for(before: [u8], after: [u8]) -> List<Entry> {
-  compare(records.walk(before), records.walk(after))
+fn entries_for(before: [u8], after: [u8], layout: Layout = no_rules) -> List<Entry> {
+  compare(records.walk(before), records.walk(after), layout)
 }
 
 fn outline(entries: [Entry]) -> Text {
@@ -20,7 +20,7 @@ test "each kind of change is told apart" {
   after = group(1, [value(2, "a"), value(3, "bb"), value(4, "c"), group(7, [value(8, "")])])
   expect compared(before, after)
     == "1 changed [2 same, 3 changed, 4 moved, 7 added [8 added], 5 removed [6 removed]]"
-  expect Change.all.map(change => count(entries_for(before, after), change)) == [2, 2, 2, 1, 1]
+  expect Change.all.map(change => count(entries_for(before, after), change)) == [2, 2, 2, 1, 1, 0]
 }
 
 test "records that share a tag are paired in order" {
@@ -68,6 +68,78 @@ test "a rejected record counts as absent, and so does the rest of its parent" {
 
 test "a change to a group's rejected bytes changes the group" {
   expect compared(group(1, ["?a"]), group(1, ["?b"])) == "1 changed"
+}
+
+// Compares by a layout that marks tag 5 at the top, inside group 1, and inside group 1's group 1.
+fn with_marks(before: [u8], after: [u8]) -> Text {
+  time = layouts.Entry { tag: 5, name: "time", type: :value, varies: true }
+  plain = layouts.Entry { tag: 2, name: "console", type: :value, varies: false }
+  inner = layouts.Entry { tag: 1, name: "group", type: :group, records: [time, plain] }
+  outer = layouts.Entry { ..inner, records: [time, plain, inner] }
+  outline(entries_for(before, after, Layout.of([time, plain, outer])))
+}
+
+fn nine() -> List<u8> { value(5, "0900") }
+
+fn ten() -> List<u8> { value(5, "10:00") }
+
+test "a marked value has varied only where it would have changed" {
+  expect with_marks(nine(), each(ten(), flipped(nine(), 7))) == "5 varied"
+  expect with_marks(nine(), nine()) == "5 same"
+  expect with_marks(nine(), concat([[0], nine()])) == "5 moved"
+  expect with_marks(nine(), concat([ten(), ten()])) == "5 varied, 5 added"
+  expect with_marks(group(1, [nine()]), group(1, [])) == "1 changed [5 removed]"
+}
+
+test "a mark is for one path, and for a record that's a value in both builds" {
+  expect with_marks(value(2, "a"), value(2, "b")) == "2 changed"
+  expect with_marks(group(3, [nine()]), group(3, [ten()])) == "3 changed [5 changed]"
+  expect with_marks(group(5, [nine()]), group(5, [ten()])) == "5 changed [5 changed]"
+  expect with_marks(group(5, []), ten()) == "5 changed"
+  expect with_marks(nine(), group(5, [])) == "5 changed"
+  expect with_marks(value(1, "a"), value(1, "b")) == "1 changed"
+}
+
+test "groups vary with their value, even if it moves their other records and their gaps" {
+  rest = concat([[0xff, 0], value(2, "a"), "?a"])
+  expect with_marks(
+    group(1, [group(1, [nine(), rest]), rest]),
+    group(1, [group(1, [ten(), rest]), rest]),
+  ) == "1 varied [1 varied [5 varied, 2 moved], 2 moved]"
+}
+
+test "a value that varies hides no other change to the groups around it" {
+  (a, b) = (value(2, "a"), value(3, "b"))
+  (was, now): (List<u8>, List<u8>) = each(
+    (a, value(2, "c")),
+    (a, concat([a, b])),
+    (concat([a, b]), concat([b, a])),
+    (a, concat([a, [0]])),
+    (concat([a, [0]]), concat([a, [0xff]])),
+    (concat([a, [0]]), concat([[0], a])),
+    (concat([[0], a, [0, 0]]), concat([[0, 0], a, [0]])),
+    (concat(["?plumless"]), concat(["?buckeroo"])),
+  )
+
+  (before, after) = (group(1, [group(1, [nine(), was])]), group(1, [group(1, [ten(), now])]))
+  expect with_marks(before, after).starts_with("1 changed [1 changed [5 varied")
+  expect with_marks(after, before).starts_with("1 changed [1 changed [5 varied")
+}
+
+test "a group whose value varies and trades places has changed" {
+  expect with_marks(group(1, [nine(), value(2, "")]), group(1, [value(2, ""), ten()]))
+    == "1 changed [2 moved, 5 varied]"
+}
+
+test "a group's checksum may differ only to stay right" {
+  (before, after) = (group(1, [nine()]), group(1, [ten()]))
+  expect with_marks(before, flipped(after, 7)) == "1 changed [5 varied]"
+  expect with_marks(flipped(before, 7), after) == "1 changed [5 varied]"
+  expect with_marks(before, flipped(before, 7)) == "1 changed [5 same]"
+
+  // Only the value's bytes differ here. The checksums that this leaves stale are the build's
+  // faults.
+  expect with_marks(before, before.replace("0900", "1000")) == "1 varied [5 varied]"
 }
 
 // A model that names each record by a path, and compares its bytes and not their hash.

@@ -6,28 +6,30 @@ import ./comparison_rules {
   are_partners, children_of, is_alone, is_comparison_of, is_span_of, left_alone, records_of,
   tags_of, is_entry_at, is_addition, is_removal, is_pair,
 }
+import ./layout_rules { rules_inside }
+import ./layouts { Layout, Rule }
 import ./record_rules { is_node_of }
 import ./records { Node }
 import ./pairing
 
-pub proof fn nothing_is_hidden(old_blob: [u8], new_blob: [u8]) {
+pub proof fn nothing_is_hidden(old_blob: [u8], new_blob: [u8], layout: Layout) {
   spec before = records.walk(old_blob)
   spec after = records.walk(new_blob)
-  spec entries = comparison.compare(before, after)
+  spec entries = comparison.compare(before, after, layout)
 
   // Each record of either build, however deep it is, is in exactly one entry, and none is made up.
   claim every span: Span {
     times_listed(entries, :before, span) == times_held(before, span)
       and times_listed(entries, :after, span) == times_held(after, span)
   } by {
-    each_is_listed_once(before, after, entries, span)
+    each_is_listed_once(before, after, layout.rules, entries, span)
   }
 
   // No entry is wrong about the blobs' bytes, unless two different records share a SHA-256.
   claim every entry in entries { is_truthful(old_blob, new_blob, entry) } by {
     nodes_are_hashed(old_blob, before, old_blob.size, 32)
     nodes_are_hashed(new_blob, after, new_blob.size, 32)
-    entries_are_truthful(old_blob, new_blob, before, after, entries)
+    entries_are_truthful(old_blob, new_blob, before, after, layout.rules, entries)
   }
 }
 
@@ -65,7 +67,7 @@ pub spec fn is_truthful(old_blob: [u8], new_blob: [u8], entry: Entry) -> Bool {
       (some(_), none) => entry.change is :removed
       (some(was), some(new)) => if sha256.sha256_of(bytes_at(old_blob, was))
           != sha256.sha256_of(bytes_at(new_blob, new)) {
-        entry.change is :changed
+        entry.change is :changed | :varied
       } else if was.offset != new.offset {
         entry.change is :moved
       } else {
@@ -110,19 +112,31 @@ spec fn children_in(node: Node?) -> [Node] {
   if node is some(found) { children_of(found) } else { [] }
 }
 
-// Whether the entry is right for these records, either of which may be absent.
-spec fn is_about(was: Node?, new: Node?, entry: Entry) -> Bool {
-  is_comparison_of(children_in(was), children_in(new), entry.children) and match (was, new) {
-    (none, none) => false
-    (none, some(node)) => is_addition(node, entry)
-    (some(node), none) => is_removal(node, entry)
-    (some(first), some(second)) => is_pair(first, second, entry)
-  }
+// The rules that the entry's children are compared by. Nothing varies inside an unpaired record.
+spec fn rules_in(rules: [Rule], entry: Entry) -> [Rule] {
+  if entry.change is :added | :removed { [] } else { rules_inside(rules, entry.tag) }
 }
 
-proof fn entry_is_about_its_records(before: [Node], after: [Node], at: Int, entry: Entry) {
-  require at >= 0, is_entry_at(before, after, at, entry)
-  claim is_about(old_record(before, after, at), records_of(after).get(at), entry)
+// Whether the entry is right for these records, either of which may be absent.
+spec fn is_about(was: Node?, new: Node?, rules: [Rule], entry: Entry) -> Bool {
+  is_comparison_of(children_in(was), children_in(new), rules_in(rules, entry), entry.children)
+    and match (was, new) {
+      (none, none) => false
+      (none, some(node)) => is_addition(node, entry)
+      (some(node), none) => is_removal(node, entry)
+      (some(first), some(second)) => is_pair(first, second, rules, entry)
+    }
+}
+
+proof fn entry_is_about_its_records(
+  before: [Node],
+  after: [Node],
+  rules: [Rule],
+  at: Int,
+  entry: Entry,
+) {
+  require at >= 0, is_entry_at(before, after, rules, at, entry)
+  claim is_about(old_record(before, after, at), records_of(after).get(at), rules, entry)
 
   pairing.ranks_are_distinct(tags_of(before))
 }
@@ -132,19 +146,27 @@ proof fn entries_are_truthful(
   new_blob: [u8],
   before: [Node],
   after: [Node],
+  rules: [Rule],
   entries: [Entry],
 ) {
-  require is_comparison_of(before, after, entries)
+  require is_comparison_of(before, after, rules, entries)
   require every node in before { is_hashed(old_blob, node) },
     every node in after { is_hashed(new_blob, node) }
   claim every entry in entries { is_truthful(old_blob, new_blob, entry) }
 
   prove every at, entry in entries { is_truthful(old_blob, new_blob, entry) } by {
     (was, new) = (old_record(before, after, at), records_of(after).get(at))
-    entry_is_about_its_records(before, after, at, entry)
+    entry_is_about_its_records(before, after, rules, at, entry)
     prove if was is some(node) { is_hashed(old_blob, node) and node.content is :record(_) }
     prove if new is some(node) { is_hashed(new_blob, node) and node.content is :record(_) }
-    entries_are_truthful(old_blob, new_blob, children_in(was), children_in(new), entry.children)
+    entries_are_truthful(
+      old_blob,
+      new_blob,
+      children_in(was),
+      children_in(new),
+      rules_in(rules, entry),
+      entry.children,
+    )
   }
 }
 
@@ -156,8 +178,14 @@ spec fn held_in(node: Node?, span: Span) -> Int {
   if node is some(found) { held_within(found, span) } else { 0 }
 }
 
-proof fn each_is_listed_once(before: [Node], after: [Node], entries: [Entry], span: Span) {
-  require is_comparison_of(before, after, entries)
+proof fn each_is_listed_once(
+  before: [Node],
+  after: [Node],
+  rules: [Rule],
+  entries: [Entry],
+  span: Span,
+) {
+  require is_comparison_of(before, after, rules, entries)
   claim times_listed(entries, :before, span) == times_held(before, span)
   claim times_listed(entries, :after, span) == times_held(after, span)
 
@@ -166,10 +194,16 @@ proof fn each_is_listed_once(before: [Node], after: [Node], entries: [Entry], sp
       and listed_within(entry, :after, span) == held_in(records_of(after).get(at), span)
   } by {
     (was, new) = (old_record(before, after, at), records_of(after).get(at))
-    entry_is_about_its_records(before, after, at, entry)
+    entry_is_about_its_records(before, after, rules, at, entry)
     prove if was is some(node) { node.content is :record(_) }
     prove if new is some(node) { node.content is :record(_) }
-    each_is_listed_once(children_in(was), children_in(new), entry.children, span)
+    each_is_listed_once(
+      children_in(was),
+      children_in(new),
+      rules_in(rules, entry),
+      entry.children,
+      span,
+    )
   }
 
   old_records_add_up(before, after, entries, span)

@@ -1,7 +1,9 @@
 // What it means for a comparison to be right. Only claims use this. It's written from README.md
 // and NOTES.md, and shares no code with the comparison that it judges.
 import ./comparison { Change, Entry, Span }
-import ./records { Node }
+import ./layout_rules { rule_with, rules_inside }
+import ./layouts { Rule }
+import ./records { Node, Record }
 
 // Padding and rejected bytes aren't records, and so count as absent.
 pub spec fn records_of(nodes: [Node]) -> [Node] { nodes.filter(node => node.content is :record(_)) }
@@ -47,13 +49,25 @@ pub spec fn left_alone(tags: [u16], others: [u16]) -> [Int] {
 }
 
 // Whether `entries` has each of the later build's records in order, then each of the earlier
-// build's that has no partner, and nothing else.
-pub spec fn is_comparison_of(before: [Node], after: [Node], entries: [Entry]) -> Bool {
+// build's that has no partner, and nothing else. `rules` are the later build's, for these nodes'
+// parent.
+pub spec fn is_comparison_of(
+  before: [Node],
+  after: [Node],
+  rules: [Rule],
+  entries: [Entry],
+) -> Bool {
   entries.size == records_of(after).size + left_alone(tags_of(before), tags_of(after)).size
-    and every at, entry in entries { is_entry_at(before, after, at, entry) }
+    and every at, entry in entries { is_entry_at(before, after, rules, at, entry) }
 }
 
-pub spec fn is_entry_at(before: [Node], after: [Node], at: Int, entry: Entry) -> Bool {
+pub spec fn is_entry_at(
+  before: [Node],
+  after: [Node],
+  rules: [Rule],
+  at: Int,
+  entry: Entry,
+) -> Bool {
   (olds, news) = (records_of(before), records_of(after))
   (old_tags, new_tags) = (tags_of(before), tags_of(after))
   new = news.get(at) else {
@@ -63,7 +77,7 @@ pub spec fn is_entry_at(before: [Node], after: [Node], at: Int, entry: Entry) ->
 
   if is_alone(new_tags, at, old_tags) { return is_addition(new, entry) }
   any old_at in 0..olds.size {
-    are_partners(old_tags, old_at, new_tags, at) and is_pair(olds[old_at], new, entry)
+    are_partners(old_tags, old_at, new_tags, at) and is_pair(olds[old_at], new, rules, entry)
   }
 }
 
@@ -72,7 +86,7 @@ pub spec fn is_addition(new: Node, entry: Entry) -> Bool {
     and entry.tag == tag_of(new)
     and entry.before is none
     and is_span_of(entry.after, new)
-    and is_comparison_of([], children_of(new), entry.children)
+    and is_comparison_of([], children_of(new), [], entry.children)
 }
 
 pub spec fn is_removal(was: Node, entry: Entry) -> Bool {
@@ -80,20 +94,48 @@ pub spec fn is_removal(was: Node, entry: Entry) -> Bool {
     and entry.tag == tag_of(was)
     and is_span_of(entry.before, was)
     and entry.after is none
-    and is_comparison_of(children_of(was), [], entry.children)
+    and is_comparison_of(children_of(was), [], [], entry.children)
 }
 
-pub spec fn is_pair(was: Node, new: Node, entry: Entry) -> Bool {
+pub spec fn is_pair(was: Node, new: Node, rules: [Rule], entry: Entry) -> Bool {
+  inside = rules_inside(rules, entry.tag)
   entry.tag == tag_of(new)
     and is_span_of(entry.before, was)
     and is_span_of(entry.after, new)
-    and is_comparison_of(children_of(was), children_of(new), entry.children)
+    and is_comparison_of(children_of(was), children_of(new), inside, entry.children)
     and match entry.change {
-      :changed => not have_same_hash(was, new)
+      :changed => not have_same_hash(was, new) and not is_excused(was, new, rules, entry.children)
+      :varied => not have_same_hash(was, new) and is_excused(was, new, rules, entry.children)
       :moved => have_same_hash(was, new) and was.offset != new.offset
       :same => have_same_hash(was, new) and was.offset == new.offset
       :added | :removed => false
     }
+}
+
+// Whether marked values account for all that differs between two records.
+pub spec fn is_excused(was: Node, new: Node, rules: [Rule], children: [Entry]) -> Bool {
+  (:record(first), :record(second)) = (was.content, new.content) else return false
+  first.kind == second.kind and match second.kind {
+    :value => rule_with(rules, second.tag)?.varies == true
+    :group => (any child in children { child.change is :varied })
+      and (every child in children { child.change is not :added | :removed | :changed })
+      and are_in_step(first.children, second.children)
+      and first.gaps_sha256 == second.gaps_sha256
+      and if is_stale(first) or is_stale(second) { first.stored_checksum == second.stored_checksum }
+  }
+}
+
+pub spec fn is_stale(record: Record) -> Bool { record.stored_checksum != record.computed_checksum }
+
+// Whether both have the same tags in the same order, with gaps of the same sizes among them.
+pub spec fn are_in_step(olds: [Node], news: [Node]) -> Bool {
+  olds.size == news.size and every at, new in news {
+    match (olds[at].content, new.content) {
+      (:record(first), :record(second)) => first.tag == second.tag
+      (:record(_), _) | (_, :record(_)) => false
+      else => olds[at].size == new.size
+    }
+  }
 }
 
 // How many entries, at any level, have this change.

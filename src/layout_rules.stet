@@ -47,6 +47,10 @@ pub spec fn rule_with(rules: [Rule], tag: u16) -> Rule? {
   rules.first_where(rule => rule.tag == tag)
 }
 
+pub spec fn rules_inside(rules: [Rule], tag: u16) -> [Rule] {
+  if rule_with(rules, tag) is some(rule) { rule.children.rules } else { [] }
+}
+
 pub spec fn breach_total(nodes: [Node], rules: [Rule]) -> Int {
   missing_total(nodes, rules) + records_total(nodes, rules)
 }

@@ -309,7 +309,8 @@ test "two builds of a board are compared, even across layout versions" {
     expect reply.json_at("before") == before.json_at("build")
     expect reply.json_at("after") == after.json_at("build")
     expect reply.json_at("identical") == "false"
-    expect reply.json_at("totals") == `{"added":1,"removed":1,"changed":1,"moved":1,"same":0}`
+    expect reply.json_at("totals")
+      == `{"added":1,"removed":1,"changed":1,"moved":1,"same":0,"varied":0}`
     expect reply.json_at("records")
       == `[{"tag":1,"change":"changed",`
         + `"before":{"offset":0,"size":35},"after":{"offset":0,"size":36},"children":[`
@@ -933,6 +934,61 @@ test "`varies` is refused on a group, or if it isn't true or false" {
     }
 
     expect admin.get("/layouts?board=owl&layout_version=1").status() == 404
+  })
+}
+
+fn owl_blob(console: Str, time: Str) -> List<u8> {
+  concat([group(1, [value(2, console), group(4, [value(5, time)])]), value(9, "ABCDEF")])
+}
+
+fn upload_owl(client: TestClient, console: Str, time: Str) -> Reply {
+  upload(client, owl_blob(console, time), "owl")
+}
+
+// Returns each entry's change, and then the totals that aren't 0.
+fn changes_in(reply: Reply) -> Text {
+  totals = ["added", "removed", "changed", "varied", "moved", "same"]
+    .filter(change => reply.int_at("totals.{change}") != 0)
+    .map(change => "{change} {reply.int_at("totals.{change}")}")
+  "{outline(json.parse(reply.body).at("records"), "change")}: {totals.join(", ")}"
+}
+
+test "a timestamp has varied if the later build's revision marks it, and so have its groups" {
+  with_server(() => {
+    admin = log_in("admin")
+    _ = send_owl(admin, owl_layout)
+    (nine, ten) = (upload_owl(admin, "ttyS0", "0900"), upload_owl(admin, "ttyS0", "1000"))
+    unmarked = compare(admin, nine, ten)
+    expect changes_in(unmarked) == "changed [same, changed [changed]], same: changed 3, same 2"
+
+    _ = send_owl(admin, with_varies(owl_layout, "time"))
+    expect compare(admin, nine, ten).body == unmarked.body
+
+    eleven = upload_owl(admin, "ttyS0", "1100")
+    marked = compare(admin, nine, eleven)
+    expect verdict(eleven) == "true 2 0 0" and marked.json_at("identical") == "false"
+    expect names_in(marked, "records") == "boot [console, build [time]], mac"
+    expect changes_in(marked) == "varied [same, varied [varied]], same: varied 3, same 2"
+    expect changes_in(compare(admin, eleven, nine)) == changes_in(unmarked)
+
+    expect changes_in(compare(admin, eleven, upload_owl(admin, "ttyS1", "1200")))
+      == "changed [changed, varied [varied]], same: changed 2, varied 2, same 1"
+
+    longer = compare(admin, eleven, upload_owl(admin, "ttyS0", "12:00"))
+    expect changes_in(longer) == "varied [same, varied [varied]], moved: varied 3, moved 1, same 1"
+    expect longer.int_at("records.1.before.offset") == 53
+    expect longer.int_at("records.1.after.offset") == 54
+
+    itself = compare(admin, eleven, eleven)
+    expect changes_in(itself) == "same [same, same [same]], same: same 5"
+    expect itself.json_at("identical") == "true"
+
+    // Taking the mark off again does nothing to the builds that were checked with it.
+    expect send_owl(admin, owl_layout).int_at("revision") == 3
+    power_loss()
+    start([])
+    expect compare(admin, nine, ten).body == unmarked.body
+    expect compare(admin, nine, eleven).body == marked.body
   })
 }
 

@@ -3,7 +3,7 @@ import ./breaches { Breach }
 import ./comparison { Change, Entry, Span }
 import ./comparison_rules { total }
 import ./inspection { Fault, Report }
-import ./layout_rules { rule_with }
+import ./layout_rules { rule_with, rules_inside }
 import ./layouts { Rule }
 import ./records { Defect, Node }
 import ./state { Build }
@@ -93,10 +93,6 @@ pub spec fn shows_breach(view: BreachView, breach: Breach) -> Bool {
     :wrong_length(_, _) => view.breach == "wrong_length"
     :missing(_, _) => view.breach == "missing"
   }
-}
-
-pub spec fn rules_inside(rules: [Rule], tag: u16) -> [Rule] {
-  if rule_with(rules, tag) is some(rule) { rule.children.rules } else { [] }
 }
 
 // Whether the node and each one inside it has the name of its path's rule, or none if there's none.
