@@ -1,4 +1,5 @@
-import ./blobs { Plan, RoughPlan, built, flipped, group, header, roughly_built, value }
+import ./blobs { Plan, RoughPlan, Tag, built, flipped, group, header, roughly_built, value }
+import ./layout_model { EntryPlan, planned }
 
 fn entries_for(before: [u8], after: [u8], layout: Layout = no_rules) -> List<Entry> {
   compare(records.walk(before), records.walk(after), layout)
@@ -143,9 +144,27 @@ test "a group's checksum may differ only to stay right" {
 }
 
 // A model that names each record by a path, and compares its bytes and not their hash.
-data Found { parent: Text, path: Text, tag: u16, span: Span, bytes: List<u8> }
+data Found { parent: Text, path: Text, tag: u16, span: Span, bytes: List<u8>, blanked: List<u8> }
 
-fn all_records(blob: [u8], nodes: [Node], parent: Str) -> List<Found> {
+fn entries_inside(entries: [layouts.Entry], tag: u16) -> List<layouts.Entry> {
+  entries.first_where(entry => entry.tag == tag)?.records else []
+}
+
+// Builds the node again with each marked value empty. This gives groups the right checksums, which
+// is all that the generated ones have.
+fn blanked(blob: [u8], node: Node, entries: [layouts.Entry]) -> List<u8> {
+  bytes = blob[node.offset..][..node.size]
+  :record(record) = node.content else return bytes
+  if record.kind is :group {
+    inside = entries_inside(entries, record.tag)
+    return group(record.tag, [record.children.flat_map(child => blanked(blob, child, inside))])
+  }
+
+  is_marked = entries.any(entry => entry.tag == record.tag and entry.varies == true)
+  if is_marked { value(record.tag, "") } else { bytes }
+}
+
+fn all_records(blob: [u8], nodes: [Node], entries: [layouts.Entry], parent: Str) -> List<Found> {
   var found = List<Found>(), tags = List<u16>()
   for node in nodes {
     :record(record) = node.content else continue
@@ -158,9 +177,10 @@ fn all_records(blob: [u8], nodes: [Node], parent: Str) -> List<Found> {
       tag: record.tag,
       span,
       bytes: blob[span.offset..][..span.size],
+      blanked: blanked(blob, node, entries),
     })
 
-    found.append(all_records(blob, record.children, path))
+    found.append(all_records(blob, record.children, entries_inside(entries, record.tag), path))
   }
 
   found
@@ -172,7 +192,8 @@ fn model_entries(olds: [Found], news: [Found], parent: Str) -> List<Entry> {
     was = olds.first_where(found => found.path == new.path)
     change: Change = match was {
       none => :added
-      some(found) if found.bytes != new.bytes => :changed
+      some(found) if found.blanked != new.blanked => :changed
+      some(found) if found.bytes != new.bytes => :varied
       some(found) if found.span != new.span => :moved
       some(_) => :same
     }
@@ -190,13 +211,17 @@ fn model_entries(olds: [Found], news: [Found], parent: Str) -> List<Entry> {
   entries
 }
 
+fn check_blobs(before: [u8], after: [u8], entries: [layouts.Entry]) {
+  olds = all_records(before, records.walk(before), entries, "")
+  news = all_records(after, records.walk(after), entries, "")
+  expect entries_for(before, after, Layout.of(entries)) == model_entries(olds, news, "")
+}
+
 // The two blobs share parts, so that records are paired at more than one level.
 fn check_against_model(common: [u8], a: [u8], b: [u8]) {
   before = concat([common, group(0, [a, common]), b])
   after = concat([common, group(0, [b, common]), a])
-  olds = all_records(before, records.walk(before), "")
-  news = all_records(after, records.walk(after), "")
-  expect entries_for(before, after) == model_entries(olds, news, "")
+  check_blobs(before, after, [])
 }
 
 test "a comparison agrees with the model" (common: List<Plan>, a: List<Plan>, b: List<Plan>) {
@@ -209,4 +234,46 @@ test "a comparison of faulty blobs agrees with the model" (
   b: List<RoughPlan>,
 ) {
   check_against_model(built(common), roughly_built(a), roughly_built(b))
+}
+
+// A plan for part of a build and its rebuild, which are much more alike than two generated blobs.
+type Rebuild =
+  | stamp(List<u8>, List<u8>)
+  | stamped_group(List<Rebuild>)
+  | group(Tag, List<Rebuild>)
+  | kept(RoughPlan)
+  | replaced(RoughPlan?, RoughPlan?)
+  | swapped(RoughPlan, RoughPlan)
+  | repadded
+
+fn rebuilt(plans: [Rebuild], is_later: Bool) -> List<u8> {
+  plans.flat_map(plan => match plan {
+    :stamp(was, now) => value(1, if is_later { now } else { was })
+    :stamped_group(inner) => group(0, [value(1, "{is_later}"), rebuilt(inner, is_later)])
+    :group(tag, inner) => group(tag, [rebuilt(inner, is_later)])
+    :kept(part) => roughly_built([part])
+    :replaced(was, now) => (if is_later { now } else { was }).map(it => roughly_built([it])) else []
+    :swapped(a, b) => roughly_built(if is_later { [b, a] } else { [a, b] })
+    :repadded => built([if is_later { :erased } else { :zero }])
+  })
+}
+
+// Marks tag 1 at the top, and in groups with tag 0 down to this many levels.
+fn stamps(levels: Int) -> List<layouts.Entry> {
+  if levels == 0 { return [] }
+  [
+    layouts.Entry { tag: 0, name: "group", type: :group, records: stamps(levels - 1) },
+    layouts.Entry { tag: 1, name: "time", type: :value, varies: true },
+  ]
+}
+
+test "a comparison with a rebuild agrees with the model" (
+  plans: List<Rebuild>,
+  layout: List<EntryPlan>,
+) {
+  // Each part also gets a group to itself, where no other part's change can cover for it.
+  parts = plans + plans.map(plan => Rebuild.stamped_group([plan]))
+  for entries in [stamps(4), planned(layout)] {
+    check_blobs(rebuilt(parts, false), rebuilt(parts, true), entries)
+  }
 }
