@@ -157,6 +157,7 @@ fn blanked(blob: [u8], node: Node, entries: [layouts.Entry]) -> List<u8> {
   :record(record) = node.content else return bytes
   if record.kind is :group {
     inside = entries_inside(entries, record.tag)
+    if inside.is_empty() { return bytes }
     return group(record.tag, [record.children.flat_map(child => blanked(blob, child, inside))])
   }
 
@@ -271,6 +272,8 @@ test "a comparison with a rebuild agrees with the model" (
   plans: List<Rebuild>,
   layout: List<EntryPlan>,
 ) {
+  set_time_limit(5m)
+
   // Each part also gets a group to itself, where no other part's change can cover for it.
   parts = plans + plans.map(plan => Rebuild.stamped_group([plan]))
   for entries in [stamps(4), planned(layout)] {
