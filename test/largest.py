@@ -155,6 +155,29 @@ def check_layouts(token, key):
     return checked
 
 
+def check_marks(token, key):
+    """Compares rebuilds that have the most marked values, the most groups with gaps, and the deepest."""
+    def stamps(count, stamp):
+        return b"".join(record(b"V", i % 15_000, stamp) for i in range(count))
+
+    def deep(entries):
+        for _ in range(15):
+            entries = groups(0, entries)
+        return entries
+
+    many = values(range(15_000), varies=True)
+    flat, grouped, nested = MAX_BLOB // (HEADER + 1), MAX_BLOB // (2 * HEADER + 2), MAX_BLOB // (HEADER + 2) - 15
+    for version, (entries, build, varied) in enumerate([
+        (many, lambda stamp: stamps(flat, stamp), flat),
+        (groups(1, many), lambda stamp: record(b"G", 1, stamps(1, stamp) + b"\0") * grouped, 2 * grouped),
+        (deep(many), lambda stamp: in_groups(15, (stamps(1, stamp) + b"\0") * nested), nested + 15),
+    ]):
+        send_layout(token, f"marked-{version}", entries)
+        before, after = [upload(key, padded(build(stamp)), f"marked-{version}", "big")["build"] for stamp in [b"a", b"b"]]
+        totals = json.loads(call(f"/builds/{before['id']}/compare/{after['id']}", token))["totals"]
+        assert totals["varied"] == sum(totals.values()) == varied
+
+
 server = start()
 try:
     token = post("/login", None, LOGIN)["token"]
@@ -173,6 +196,7 @@ try:
             assert report["faults"] == worst_report["faults"]
 
     checked = check_layouts(token, key)
+    check_marks(token, key)
     server.kill()
     server.wait()
 
