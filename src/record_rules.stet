@@ -59,11 +59,25 @@ pub spec fn is_node_of(blob: [u8], node: Node, end: Int, levels: Int) -> Bool {
       and record.stored_checksum == word_at(blob, at + 7)
       and record.computed_checksum == right_checksum(blob, at)
       and record.sha256 == sha256.sha256_of(blob[at..node_end])
+      and is_hash_of_gaps(record.gaps_sha256, blob, record.children)
       and match record.kind {
         :value => record.children.is_empty()
         :group => is_tree_of(blob, record.children, at + 11, node_end, levels - 1)
       }
   }
+}
+
+// The bytes of the nodes that aren't records, end to end.
+pub spec fn gap_bytes(blob: [u8], nodes: [Node]) -> [u8] {
+  last = nodes.last() else return []
+  end = last.offset + last.size
+  own = if last.content is :record(_) or end > blob.size { [] } else { blob[last.offset..end] }
+  gap_bytes(blob, nodes[..nodes.size - 1]) + own
+}
+
+pub spec fn is_hash_of_gaps(hash: [u8; 32]?, blob: [u8], nodes: [Node]) -> Bool {
+  found = hash else return gap_bytes(blob, nodes).is_empty()
+  not gap_bytes(blob, nodes).is_empty() and found == sha256.sha256_of(gap_bytes(blob, nodes))
 }
 
 pub spec fn has_defect(blob: [u8], at: Int, end: Int, levels: Int, defect: Defect) -> Bool {

@@ -10,7 +10,9 @@
 // wouldn't notice a child being swapped for another of the same size.
 import crc
 import sha256
-import ./record_rules { is_node_of, is_padding_byte, is_tree_of, owner_count, tiles }
+import ./record_rules {
+  gap_bytes, is_hash_of_gaps, is_node_of, is_padding_byte, is_tree_of, owner_count, tiles,
+}
 
 must not panic
 
@@ -129,8 +131,13 @@ fn checksum_of(record: [u8]) -> u32 {
 }
 
 fn hash_of_gaps(blob: [u8], nodes: [Node]) -> [u8; 32]? {
+  proved require every node in nodes { node.offset + node.size <= blob.size }
+  claim is_hash_of_gaps(result, blob, nodes)
+
   var gaps = List<u8>()
-  for node in nodes {
+  for at, node in nodes {
+    invariant gaps == gap_bytes(blob, nodes[..at])
+
     if node.content is not :record(_) { gaps.extend(blob[node.offset..node.offset + node.size]) }
   }
 
