@@ -4,7 +4,7 @@ import sha256
 import ./comparison { Entry, Span }
 import ./comparison_rules {
   are_partners, children_of, is_alone, is_comparison_of, is_span_of, left_alone, records_of,
-  tags_of, is_entry_at, is_addition, is_removal, is_pair,
+  tags_of, total, is_entry_at, is_addition, is_removal, is_pair,
 }
 import ./layout_rules { rules_inside }
 import ./layouts { Layout, Rule }
@@ -31,6 +31,34 @@ pub proof fn nothing_is_hidden(old_blob: [u8], new_blob: [u8], layout: Layout) {
     nodes_are_hashed(new_blob, after, new_blob.size, 32)
     entries_are_truthful(old_blob, new_blob, before, after, layout.rules, entries)
   }
+}
+
+pub proof fn only_marks_vary(before: [Node], after: [Node], layout: Layout) {
+  spec entries = comparison.compare(before, after, layout)
+
+  claim every entry in entries { varies_by_marks(entry, layout.rules) } by {
+    entries_vary_by_marks(before, after, layout.rules, entries)
+  }
+
+  claim if marks_nothing(layout.rules) { total(entries, :varied) == 0 } by {
+    entries_vary_by_marks(before, after, layout.rules, entries)
+    nothing_varies_unmarked(entries, layout.rules)
+  }
+}
+
+// Whether each entry that has varied, at any level, is either marked, or has a child that has
+// varied and none that was added, removed or changed.
+pub spec fn varies_by_marks(entry: Entry, rules: [Rule]) -> Bool {
+  (every child in entry.children { varies_by_marks(child, rules_in(rules, entry)) })
+    and if entry.change is :varied {
+      (any rule in rules { rule.tag == entry.tag and rule.varies })
+        or ((any child in entry.children { child.change is :varied })
+          and every child in entry.children { child.change is :varied | :moved | :same })
+    }
+}
+
+pub spec fn marks_nothing(rules: [Rule]) -> Bool {
+  every rule in rules { not rule.varies and marks_nothing(rule.children.rules) }
 }
 
 pub type Side = before | after
@@ -167,6 +195,34 @@ proof fn entries_are_truthful(
       rules_in(rules, entry),
       entry.children,
     )
+  }
+}
+
+proof fn entries_vary_by_marks(before: [Node], after: [Node], rules: [Rule], entries: [Entry]) {
+  require is_comparison_of(before, after, rules, entries)
+  claim every entry in entries { varies_by_marks(entry, rules) }
+
+  prove every at, entry in entries { varies_by_marks(entry, rules) } by {
+    (was, new) = (old_record(before, after, at), records_of(after).get(at))
+    entry_is_about_its_records(before, after, rules, at, entry)
+    entries_vary_by_marks(
+      children_in(was),
+      children_in(new),
+      rules_in(rules, entry),
+      entry.children,
+    )
+  }
+}
+
+proof fn nothing_varies_unmarked(entries: [Entry], rules: [Rule]) {
+  require marks_nothing(rules), every entry in entries { varies_by_marks(entry, rules) }
+  claim total(entries, :varied) == 0
+  claim every entry in entries { entry.change is not :varied }
+
+  prove every entry in entries {
+    entry.change is not :varied and total(entry.children, :varied) == 0
+  } by {
+    nothing_varies_unmarked(entry.children, rules_in(rules, entry))
   }
 }
 
