@@ -41,7 +41,6 @@ pub proof fn only_marks_vary(before: [Node], after: [Node], layout: Layout) {
   }
 
   claim if marks_nothing(layout.rules) { total(entries, :varied) == 0 } by {
-    entries_vary_by_marks(before, after, layout.rules, entries)
     nothing_varies_unmarked(entries, layout.rules)
   }
 }
