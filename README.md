@@ -18,8 +18,8 @@ Keep backups of `DATA` (`stet doc BACKUPS`). If the disk damages a saved blob, i
 Sending the blob again doesn't repair it, so restore it from a backup.
 
 A build with the longest labels takes about 1.3 KB of memory, and a report can take several times as
-much of the disk as its blob. Once either is full, uploads get 507. Once a layout has been saved,
-releases from before layouts won't start on the data.
+much of the disk as its blob. Once either is full, uploads get 507. Take a backup before you
+upgrade, since a release from before `varies` won't start on data that this one has written.
 
 In another shell, make two blobs, the second with a stale checksum. Then log in, upload them and
 compare them:
@@ -76,6 +76,7 @@ The last three lines print:
 | `type` | `value` or `group` |
 | `min_count`, `max_count` | How many records one parent has with this tag. Each is 1 if it's left out |
 | `min_length`, `max_length` | For a value, optional bounds on its payload's length |
+| `varies` | For a value, whether it's expected to differ from build to build. It's false if it's left out |
 | `records` | For a group, its own entries. They nest 16 deep at most |
 
 An unknown field, a field of the other type, a negative number or a minimum above its maximum gets
@@ -106,6 +107,54 @@ a `message`. They go by offset, then by path, tag by tag and shorter first, and 
 first 1,000 are listed, but a build's `breach_count` counts them all. A build is `ok` if it has no
 faults and no breaches.
 
+## Marking a timestamp
+
+A value that differs in every build, such as a timestamp, would make every rebuild compare as
+`changed`. So give its entry `"varies": true`. To go on with the same shell, mark the time in a layout
+for `owl`, and compare two builds that differ only in that:
+
+    python3 - <<'END'
+    import struct, zlib
+    def record(kind, tag, payload):
+        head = struct.pack("<cHI", kind, tag, len(payload))
+        return head + struct.pack("<I", zlib.crc32(head + bytes(4) + payload)) + payload
+    for name, time in [("release", b"0900"), ("rebuild", b"1000")]:
+        open(name + ".bin", "wb").write(record(b"G", 1, record(b"V", 2, b"ttyS0") + record(b"V", 5, time)))
+    END
+
+    curl -s $URL/layouts -H "$AUTH" --json '{"board": "owl", "layout_version": "1", "records": [
+      {"tag": 1, "name": "boot", "type": "group", "records": [
+        {"tag": 2, "name": "console", "type": "value"},
+        {"tag": 5, "name": "time", "type": "value", "varies": true}]}]}'
+
+    for name in release rebuild; do
+      curl -s $URL/builds -H "$AUTH" -F board=owl -F layout_version=1 -F blob=@$name.bin > $name.json
+    done
+    curl -s -H "$AUTH" > compared.json \
+      $URL/builds/$(get release.json '["build"]["id"]')/compare/$(get rebuild.json '["build"]["id"]')
+    get compared.json '["totals"]'
+
+`time` and `boot` have varied, so the last line prints:
+
+    {'added': 0, 'removed': 0, 'changed': 0, 'moved': 0, 'same': 1, 'varied': 2}
+
+The marks that count are those of the revision that the *later* build was checked against. So upload
+the rebuild after you've marked the layout, and put it second. A marked value is still checked against
+its entry, and is still `added` or `removed` if only one build has it.
+
+A group is `varied` only if marked values account for all that differs in it. It stays `changed` if
+another record in it has changed, or their order, or its gaps, or if its checksum differs and is stale
+in either build.
+
+**To go by `totals`,** see that `added`, `removed` and `changed` are 0, and that `after.ok` is true,
+since a timestamp with a stale checksum is `varied` too. A timestamp of another length makes the
+records after it `moved`, but so does another order at the top level. Gaps at the top level aren't
+counted at all. If everything is in one group, its `varied` covers the order and the gaps inside it.
+
+A report that was saved before the server had `varies` doesn't say what bytes its gaps have, so a group
+with a gap in it stays `changed`. If the release that you signed off is one of those, download its blob
+and upload it again under the marked layout, and compare with that new build.
+
 ## Taking a server back
 
 If an admin's account is stolen, or an admin leaves and keeps the password:
@@ -130,8 +179,9 @@ If an admin's account is stolen, or an admin leaves and keeps the password:
 4. Look through `GET /keys`, since their keys still upload. Those have the old admin's id as
    `creator`. Revoke any that you don't know by `DELETE /keys/:id`. They may have kept a copy of the
    others, so give each machine a new key, and then revoke its old one.
-5. Read each layout that you use by `GET /layouts`, since they could have loosened it. Send the right
-   one again if they did, and then upload again any blob that was checked against theirs.
+5. Read each layout that you use by `GET /layouts`, since they could have loosened it, or marked a
+   value with `varies`. Send the right one again if they did, and then upload again any blob that was
+   checked against theirs.
 
 Every build, blob, report and revision stays as it was, including any that they sent. Starting with
 their name again doesn't bring them back.
@@ -195,10 +245,11 @@ Each node of a `tree` has an `offset` from the start of the blob, a `size` that 
 and a `type`: `value`, `group`, `gap`, or `trailing` for a gap after the blob's last record. A gap's
 `reason` is `padding` or a fault. A record has a `name` if its path is in the build's layout.
 
-In a comparison, each record is `added`, `removed`, `changed`, `moved` (the same bytes at another
-offset) or `same`. Among siblings, the nth record with a tag is paired with the nth with that tag in
-the other build. `identical` says whether the whole blobs are equal, gaps and all. Go by that and not
-by `totals`, which can show no change when two blobs differ only in gaps at the top level.
+In a comparison, each record is `added`, `removed`, `changed`, `varied` (different only on account of
+marked values), `moved` (the same bytes at another offset) or `same`, and `totals` has a count of each.
+Among siblings, the nth record with a tag is paired with the nth with that tag in the other build.
+`identical` says whether the whole blobs are equal, gaps and marked values and all, while `totals` can
+show no change when two blobs differ only in gaps at the top level.
 An entry's `name` is from the later build's layout, or from the earlier's if the record was removed.
 
 ## What's proved, and what's tested
@@ -208,7 +259,8 @@ The proofs take the word of Stet's libraries for CRC-32, SHA-256, JSON, forms an
 **The inspection.** Proved for every blob:
 - A child whose length runs past its parent's end is rejected, and nothing from there to that end is
   read as a record. A record is rejected only for a defect that it really has.
-- Each record's checksum and SHA-256 are worked out from exactly its own bytes.
+- Each record's checksum and SHA-256 are worked out from exactly its own bytes, and a group's hash of
+  its gaps from exactly those.
 - Every mismatch and every rejected record is reported with its offset, and no fault is made up.
   Each is listed once, and they come by offset.
 - Every byte belongs to exactly one record or gap. A group's payload counts as its children's.
@@ -224,15 +276,24 @@ the same tree and faults. Names are added to the tree as it's sent.
 - It counts the breaches exactly, and lists that many, up to 1,000.
 
 Which breaches are listed, with what names, offsets and paths, and in what order, is only tested,
-against a slow, plain check. So are which layouts are refused, and when one is a repeat.
+against a slow, plain check. So are which layouts are refused, when one is a repeat, and that a mark
+changes none of the breaches that are listed. The count, and so `ok`, is proved by rules that ignore marks.
 
-**Comparisons.** Proved for every two blobs, faulty ones too:
+**Comparisons.** Proved for every two blobs, faulty ones too, and every layout:
 - Each record of either blob, at any depth, is in exactly one entry, and none is made up. A rejected
   record counts as absent.
 - Siblings are paired as described above. They're listed in the later build's order, and then come
   those that were removed, in the earlier build's.
-- A pair is `changed` if, and only if, the two records' bytes have different SHA-256s. Otherwise
-  it's `same` or `moved`, by their offsets.
+- A pair is `changed` or `varied` if, and only if, the two records' bytes have different SHA-256s.
+  Otherwise it's `same` or `moved`, by their offsets.
+- Such a pair is `varied` if, and only if, it's two values whose entry is marked, or two groups of
+  which all this is true: a child has varied, and none was added, removed or changed; their tags and
+  gaps are in the same order; the gaps have the same sizes and hash; and their checksums are equal or
+  both right.
+- If the layout marks nothing, nothing is `varied`.
+
+That those conditions leave no other byte of a `varied` group free to differ is only tested, against a
+model that empties the marked values and compares the bytes that are left.
 
 **Replies.** Proved of the JSON, whenever one of these is sent:
 - An upload's reply shows the report on the file that was sent, and `build.ok` is true if, and only
@@ -241,8 +302,9 @@ against a slow, plain check. So are which layouts are refused, and when one is a
 - A report's `fault_count`, each fault's name and offset, and each node's `type`, `offset`, `size`,
   `tag`, `checksum`, `checksum_ok` and `reason` are true to the report. The top-level gaps that no
   record follows are `trailing`, and no others are.
-- A report that's read back is the saved one, and a comparison is of the two saved trees. It has
-  every entry, its `totals` count them, and `identical` says whether the blobs' saved SHA-256s match.
+- A report that's read back is the saved one, and a comparison is of the two saved trees, by the
+  marks of the later build's revision. It has every entry, its `totals` count them, and `identical`
+  says whether the blobs' saved SHA-256s match.
 - Both of those show each build's saved `layout_revision` and `breach_count`, and name each record
   from its build's own revision. The report shows the saved breaches.
 
@@ -283,6 +345,7 @@ These are only tested:
 - That checks, comparisons and replies finish without a panic, even for the largest blobs and layouts,
   which test/largest.py sends through the built server. It allows each check 10 seconds.
 - That builds from the release before layouts open as unchecked, by test/before_layouts.py.
+- That layouts and builds from the release before `varies` open and compare, by test/before_marks.py.
 - That a key is refused at its quota, which the test makes small, and that other keys aren't.
 
 The limit of 1,000 keys is left to Stet's libraries, and isn't tested here.
