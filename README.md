@@ -19,7 +19,8 @@ Sending the blob again doesn't repair it, so restore it from a backup.
 
 A build with the longest labels takes about 1.3 KB of memory, and a report can take several times as
 much of the disk as its blob. Once either is full, uploads get 507. Take a backup before you
-upgrade, since a release from before `varies` won't start on data that this one has written.
+upgrade, since a release from before `varies` may refuse the data once this one has saved a layout or
+a build.
 
 In another shell, make two blobs, the second with a stale checksum. Then log in, upload them and
 compare them:
@@ -277,7 +278,8 @@ the same tree and faults. Names are added to the tree as it's sent.
 
 Which breaches are listed, with what names, offsets and paths, and in what order, is only tested,
 against a slow, plain check. So are which layouts are refused, when one is a repeat, and that a mark
-changes none of the breaches that are listed. The count, and so `ok`, is proved by rules that ignore marks.
+changes none of the breaches that are listed. The rules that the count is proved by ignore marks, so a
+mark never changes whether a build is `ok`.
 
 **Comparisons.** Proved for every two blobs, faulty ones too, and every layout:
 - Each record of either blob, at any depth, is in exactly one entry, and none is made up. A rejected
