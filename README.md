@@ -257,11 +257,17 @@ An entry's `name` is from the later build's layout, or from the earlier's if the
 
 The proofs take the word of Stet's libraries for CRC-32, SHA-256, JSON, forms and the store.
 
+They don't follow a request all the way in, or a reply all the way out. So these are only tested:
+- That a build is saved with the board, the version, the blob and the report of the upload that made
+  it, and that a revision has the entries that were sent.
+- That a route acts on the builds that you name, in the order that you name them, and that its reply
+  reaches you.
+
 **The inspection.** Proved for every blob:
 - A child whose length runs past its parent's end is rejected, and nothing from there to that end is
   read as a record. A record is rejected only for a defect that it really has.
-- Each record's checksum and SHA-256 are worked out from exactly its own bytes, and a group's hash of
-  its gaps from exactly those.
+- Each record's checksum and SHA-256 cover exactly its own bytes. A group also keeps a hash of its
+  gaps, which covers exactly their bytes.
 - Every mismatch and every rejected record is reported with its offset, and no fault is made up.
   Each is listed once, and they come by offset.
 - Every byte belongs to exactly one record or gap. A group's payload counts as its children's.
@@ -276,10 +282,10 @@ the same tree and faults. Names are added to the tree as it's sent.
   every entry has as many records as it allows, at every level.
 - It counts the breaches exactly, and lists that many, up to 1,000.
 
-Which breaches are listed, with what names, offsets and paths, and in what order, is only tested,
-against a slow, plain check. So are which layouts are refused, when one is a repeat, and that a mark
-changes none of the breaches that are listed. The rules that the count is proved by ignore marks, so a
-mark never changes whether a build is `ok`.
+The count takes no notice of `varies`, so a mark never changes whether a build is `ok`. These are only
+tested:
+- Which breaches are listed, their names, offsets, paths and order, and that a mark changes none of that.
+- Which layouts are refused, and when one is a repeat.
 
 **Comparisons.** Proved for every two blobs, faulty ones too, and every layout:
 - Each record of either blob, at any depth, is in exactly one entry, and none is made up. A rejected
@@ -288,31 +294,35 @@ mark never changes whether a build is `ok`.
   those that were removed, in the earlier build's.
 - A pair is `changed` or `varied` if, and only if, the two records' bytes have different SHA-256s.
   Otherwise it's `same` or `moved`, by their offsets.
-- Such a pair is `varied` if, and only if, it's two values whose entry is marked, or two groups of
-  which all this is true: a child has varied, and none was added, removed or changed; their tags and
-  gaps are in the same order; the gaps have the same sizes and hash; and their checksums are equal or
-  both right.
+- Two values that differ are `varied` if, and only if, their entry is marked. A value and a group
+  never are.
+- Two groups that differ are `varied` if, and only if, all of this is true:
+  - A child has varied, and none was added, removed or changed.
+  - Their tags and gaps are in the same order, and the gaps have the same sizes and hash.
+  - Their checksums are equal, or both right.
 - If the layout marks nothing, nothing is `varied`.
 
-That those conditions leave no other byte of a `varied` group free to differ is only tested, against a
-model that empties the marked values and compares the bytes that are left.
+It's only tested that nothing else can differ in a `varied` group. The test empties the marked values,
+and compares the bytes that are left.
 
 **Replies.** Proved of the JSON, whenever one of these is sent:
-- An upload's reply shows the report on the file that was sent, and `build.ok` is true if, and only
-  if, that file is well formed and has a record, and `breach_count` is 0. This rests on a check that's
-  made for every report that's sent, which gives 500 if the build's count of faults isn't the report's.
-- A report's `fault_count`, each fault's name and offset, and each node's `type`, `offset`, `size`,
-  `tag`, `checksum`, `checksum_ok` and `reason` are true to the report. The top-level gaps that no
-  record follows are `trailing`, and no others are.
-- A report that's read back is the saved one, and a comparison is of the two saved trees, by the
-  marks of the later build's revision. It has every entry, its `totals` count them, and `identical`
-  says whether the blobs' saved SHA-256s match.
-- Both of those show each build's saved `layout_revision` and `breach_count`, and name each record
-  from its build's own revision. The report shows the saved breaches.
+- An upload's reply shows the tree and the faults of the file that was sent. `build.ok` is true if, and
+  only if, that file is well formed and has a record, and the reply's `breach_count` is 0. This rests
+  on a check of every report that's sent, which gives 500 if its count of faults isn't its build's.
+- A report that's read back is the saved one, with its breaches, and its own revision's names.
+- Either way, no fault or node is left out or altered as it's sent. A gap is `trailing` if, and only if,
+  it's at the top level and no record follows it.
+- A comparison is of the two saved trees, by the marks of the later build's revision. It has every
+  entry, named as described above, and its `totals` count them. `identical` says whether the blobs'
+  saved SHA-256s match.
+- A report that's read back, and a comparison, show each build's saved `layout_revision` and counts of
+  faults and breaches. `ok` is true if, and only if, both counts are 0.
 
-These stop at the text of the reply. That a route is handed the right id or form, and that its reply
-arrives, are only tested. So are the JSON's field names, each `message`, the list of builds, the
-replies about layouts, and that an upload's reply has its saved build's names, breaches and count.
+**That an upload's reply has the right `breach_count` is only tested,** and so are its breaches, names and
+`layout_revision`. So in that reply, `ok` is proved to catch every fault, but not every breach.
+
+Downloads, the list of builds, the replies about layouts, each `message` and the JSON's field names
+are only tested too.
 
 **Saved builds.** Proved for every route, and also checked on every write:
 - A saved build, report or revision is never changed or removed.
@@ -324,19 +334,16 @@ replies about layouts, and that an upload's reply has its saved build's names, b
 It's also proved that a saved build has no breaches if, and only if, it's unchecked or its saved tree
 follows its revision. An upload that repeats a build is checked again, and gets 500 if the count differs.
 
-That the saved report and the saved file are those of the blob that was sent is only tested, against
-a plain list of builds.
-
 **Access.** It's proved that every route but `POST /login` and `GET /healthz` needs a caller who has
 signed in. Signing in, and which routes an engineer, an admin and a key may use, are only tested. So
 is that a guest or a key can't tell that a build exists, except by uploading the same one.
 
 **Admins.** It's proved that the saved order puts a new admin after everyone else, whatever the clock
-says, that an admin's place in it never changes, and that no admin comes before themselves or both
-before and after another. The proofs about saved builds and reports also cover replacing an admin.
-These are only tested:
+says, and never changes a place that it has given. No admin comes before themselves, or both before and
+after another. The proofs about saved builds and reports also cover replacing an admin. These are only
+tested:
 - That a start adds its admin to that order, and that a removal goes by it, so the newest admin stays.
-  The tests include crashes, admins who act at once, and admins who were added in the old way.
+  The tests include crashes, admins who act at once, and admins from before there was an order.
 - That a removed admin's sessions, password and unfinished requests stop working, and that the blobs,
   engineers and keys stay.
 
