@@ -51,3 +51,47 @@ Each of these is a gap that README.md or NOTES.md names, and that could hurt.
 4. **A lost blob can't be put back by sending it.** The upload gets 200, as if the blob were kept, and
    only a backup repairs it.
 5. **Without a layout, a blob that's cut off between top-level records is `ok`,** as in the bug above.
+
+## 2027-01-07, at 2c90b98
+
+I found no new bug. The code is as it was for the review above, so its bug and its gaps are still open.
+I looked at what that review left out.
+
+### What I tried, on the built server
+- **A failing disk,** by a limit on file size and by injecting ENOSPC and EIO into writes and syncs.
+  Uploads got 507 or 503, and worked again once the fault was gone. After a kill, every acknowledged
+  build read back the same, and no refused one was listed.
+- **Full memory,** at limits of 96 to 512 MB, with up to 353,000 builds. A key's uploads got 507, and
+  every build was listed once. From 128 MB up, a new admin could still take the server back.
+- **The real quotas.** A key stored exactly 16,384 blobs of 1 MiB from 8 callers and then got 403, also
+  after a kill. Its repeats still got 200. The 1,001st key got 409, and 1,207 engineers were all listed.
+- **The data folder.** Five copies made during uploads each opened with all that had been acknowledged.
+  Folders linked through `MORE_DATA` worked, and so did putting one blob back from a copy. A start with
+  a lost table, or a journal that was cut or damaged, was refused.
+- **Damaged builds.** None of 4,604 bit flips, cuts, dropped bytes and erased ranges of one blob was `ok`
+  under its marked layout. In a race of 1,000 layouts and 3,000 uploads, each `ok` fitted its revision.
+- **Requests.** Resumed downloads, idempotency keys, chunked and slow uploads, forms in .NET's style,
+  labels such as `null` and `1.10`, paging across a restart, and README.md's examples of uploads,
+  layouts and marks. Also starts with a removed admin's name in another case, or an engineer's name.
+- **The clock,** in a simulated test that I didn't commit. Builds and revisions kept their order when it
+  moved by up to ten years either way, with power losses between uploads.
+
+I didn't fill a real disk, cut real power, or reach the quota of a million builds.
+
+### For the owner to decide
+None of these breaks a written rule, but each could hurt.
+1. **An empty `board` lists every board's builds.** Upload for `falcon` and then for `owl`. Then
+   `GET /builds?board=&limit=1` gives 200 and owl's build, and so does `?bord=falcon&limit=1`. A script
+   that fetches its board's newest build, and whose variable is unset, could flash another board's blob.
+   `GET /layouts` refuses an empty `board` with 400.
+2. **A `from` that isn't a page's `next` gives the first page again,** with 200. That goes for a build's
+   id, and for `null`, so a script that passes the last page's `next` on never ends.
+3. **A key can take about six times its quota of the disk,** since reports aren't counted, as NOTES.md
+   says. 100 blobs of 1 MiB, each with 80,000 padded values, added 99 MB of blobs and 508 MB to
+   `DATA/store`. At that rate one key's 16 GiB is nearly 100 GiB, and builds can't be deleted.
+4. **Short memory stops more than README.md says,** which is only that uploads get 507. Each of these
+   depends on a low `STET_MEMORY`, and README.md gives no minimum.
+   - At 96 MB, once builds had filled it, logins got 503, even a new admin's after a restart.
+   - At 256 or 512 MB, once builds had filled it, the densest blob's saved report (34 MB) got 503.
+   - Of 32 uploads of that blob, 16 at a time, 20 got 500 at 512 MB. At 1 GB, 5 got 413, which tells a
+     machine not to try again. Sent one at a time, it was saved at both limits.
