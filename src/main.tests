@@ -945,12 +945,17 @@ fn upload_owl(client: TestClient, console: Str, time: Str) -> Reply {
   upload(client, owl_blob(console, time), "owl")
 }
 
-// Returns each entry's change, and then the totals that aren't 0.
-fn changes_in(reply: Reply) -> Text {
-  totals = ["added", "removed", "changed", "varied", "moved", "same"]
+// Returns the totals that aren't 0.
+fn totals_in(reply: Reply) -> Text {
+  ["added", "removed", "changed", "varied", "moved", "same"]
     .filter(change => reply.int_at("totals.{change}") != 0)
     .map(change => "{change} {reply.int_at("totals.{change}")}")
-  "{outline(json.parse(reply.body).at("records"), "change")}: {totals.join(", ")}"
+    .join(", ")
+}
+
+// Returns each entry's change, and then the totals.
+fn changes_in(reply: Reply) -> Text {
+  "{outline(json.parse(reply.body).at("records"), "change")}: {totals_in(reply)}"
 }
 
 test "a timestamp has varied if the later build's revision marks it, and so have its groups" {
@@ -989,6 +994,68 @@ test "a timestamp has varied if the later build's revision marks it, and so have
     start([])
     expect compare(admin, nine, ten).body == unmarked.body
     expect compare(admin, nine, eleven).body == marked.body
+  })
+}
+
+const release_layout = `[{"tag":1,"name":"boot","type":"group","records":[`
+  + `{"tag":2,"name":"console","type":"value"},`
+  + `{"tag":5,"name":"time","type":"value","varies":true}]},`
+  + `{"tag":9,"name":"mac","type":"value"}]`
+
+fn boot_at(time: Str) -> List<u8> { group(1, [value(2, "ttyS0"), value(5, time)]) }
+
+fn padding(size: Size, byte: u8 = 0xff) -> List<u8> { List.filled(size, byte) }
+
+// Uploads two blobs that are ok. Returns their comparison's `change`, and the totals that aren't 0.
+fn change_between(client: TestClient, board: Str, before: [u8], after: [u8]) -> Text {
+  reply = compare(client, upload(client, before, board), upload(client, after, board))
+  expect reply.json_at("before.ok") == "true" and reply.json_at("after.ok") == "true"
+  expect reply.json_at("identical") == "{before == after}"
+  "{reply.text_at("change")}: {totals_in(reply)}"
+}
+
+test "a rebuild has varied only if its top level has the release's order and padding" {
+  with_server(() => {
+    admin = log_in("admin")
+    _ = send_owl(admin, release_layout)
+    mac = value(9, "ABCDEF")
+    release = concat([boot_at("0900"), mac, padding(100)])
+    for (rebuild, expected) in [
+      (release, "same: same 4"),
+      (concat([boot_at("1000"), mac, padding(100)]), "varied: varied 2, same 2"),
+      (concat([boot_at("1000"), mac, padding(5_000, 0x00)]), "changed: varied 2, same 2"),
+      (concat([boot_at("1000"), mac, padding(100, 0x00)]), "changed: varied 2, same 2"),
+      (concat([boot_at("1000"), mac, padding(101)]), "changed: varied 2, same 2"),
+      (concat([boot_at("1000"), mac]), "changed: varied 2, same 2"),
+      (concat([mac, boot_at("1000"), padding(100)]), "changed: varied 2, moved 2"),
+      (concat([boot_at("10:00"), mac, padding(100)]), "varied: varied 2, moved 1, same 1"),
+      (concat([boot_at("10:00"), mac, padding(99)]), "changed: varied 2, moved 1, same 1"),
+    ] {
+      expect change_between(admin, "owl", release, rebuild) == expected
+    }
+  })
+}
+
+test "a blob whose marked values trade places has changed" {
+  with_server(() => {
+    admin = log_in("admin")
+    layout = `[{"tag":9,"name":"mac","type":"value"},`
+      + `{"tag":5,"name":"time","type":"value","varies":true},`
+      + `{"tag":6,"name":"date","type":"value","varies":true}]`
+    _ = send_layout(admin, layout, "lark", "1")
+    (mac, time, date) = (value(9, ""), value(5, "2"), value(6, "2"))
+    release = concat([mac, value(5, "1"), value(6, "1")])
+    expect change_between(admin, "lark", release, concat([mac, time, date]))
+      == "varied: varied 2, same 1"
+    expect change_between(admin, "lark", release, concat([mac, date, time]))
+      == "changed: varied 2, same 1"
+  })
+}
+
+test "a blob that differs only in its padding has changed" {
+  with_server(() => {
+    mac = value(9, "ABCDEF")
+    expect change_between(log_in("admin"), "falcon", mac, mac + padding(1)) == "changed: same 1"
   })
 }
 
