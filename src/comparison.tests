@@ -1,5 +1,6 @@
-import ./blobs { Plan, RoughPlan, Tag, built, flipped, group, header, roughly_built, value }
+import ./blobs { Plan, RoughPlan, built, flipped, group, header, roughly_built, value }
 import ./layout_model { EntryPlan, planned }
+import ./rebuilds { Rebuild, blanked, entries_inside, rebuilt, stamps }
 
 fn entries_for(before: [u8], after: [u8], layout: Layout = no_rules) -> List<Entry> {
   compare(records.walk(before), records.walk(after), layout)
@@ -146,25 +147,6 @@ test "a group's checksum may differ only to stay right" {
 // A model that names each record by a path, and compares its bytes and not their hash.
 data Found { parent: Text, path: Text, tag: u16, span: Span, bytes: List<u8>, blanked: List<u8> }
 
-fn entries_inside(entries: [layouts.Entry], tag: u16) -> List<layouts.Entry> {
-  entries.first_where(entry => entry.tag == tag)?.records else []
-}
-
-// Builds the node again with each marked value empty. This gives groups the right checksums, which
-// is all that the generated ones have.
-fn blanked(blob: [u8], node: Node, entries: [layouts.Entry]) -> List<u8> {
-  bytes = blob[node.offset..][..node.size]
-  :record(record) = node.content else return bytes
-  if record.kind is :group {
-    inside = entries_inside(entries, record.tag)
-    if inside.is_empty() { return bytes }
-    return group(record.tag, [record.children.flat_map(child => blanked(blob, child, inside))])
-  }
-
-  is_marked = entries.any(entry => entry.tag == record.tag and entry.varies == true)
-  if is_marked { value(record.tag, "") } else { bytes }
-}
-
 fn all_records(blob: [u8], nodes: [Node], entries: [layouts.Entry], parent: Str) -> List<Found> {
   var found = List<Found>(), tags = List<u16>()
   for node in nodes {
@@ -235,37 +217,6 @@ test "a comparison of faulty blobs agrees with the model" (
   b: List<RoughPlan>,
 ) {
   check_against_model(built(common), roughly_built(a), roughly_built(b))
-}
-
-// A plan for part of a build and its rebuild, which are much more alike than two generated blobs.
-type Rebuild =
-  | stamp(List<u8>, List<u8>)
-  | stamped_group(List<Rebuild>)
-  | group(Tag, List<Rebuild>)
-  | kept(RoughPlan)
-  | replaced(RoughPlan?, RoughPlan?)
-  | swapped(RoughPlan, RoughPlan)
-  | repadded
-
-fn rebuilt(plans: [Rebuild], is_later: Bool) -> List<u8> {
-  plans.flat_map(plan => match plan {
-    :stamp(was, now) => value(1, if is_later { now } else { was })
-    :stamped_group(inner) => group(0, [value(1, "{is_later}"), rebuilt(inner, is_later)])
-    :group(tag, inner) => group(tag, [rebuilt(inner, is_later)])
-    :kept(part) => roughly_built([part])
-    :replaced(was, now) => (if is_later { now } else { was }).map(it => roughly_built([it])) else []
-    :swapped(a, b) => roughly_built(if is_later { [b, a] } else { [a, b] })
-    :repadded => built([if is_later { :erased } else { :zero }])
-  })
-}
-
-// Marks tag 1 at the top, and in groups with tag 0 down to this many levels.
-fn stamps(levels: Int) -> List<layouts.Entry> {
-  if levels == 0 { return [] }
-  [
-    layouts.Entry { tag: 0, name: "group", type: :group, records: stamps(levels - 1) },
-    layouts.Entry { tag: 1, name: "time", type: :value, varies: true },
-  ]
 }
 
 test "a comparison with a rebuild agrees with the model" (

@@ -12,6 +12,7 @@ import server/two_worlds
 import ./blobs { RoughPlan, flipped, group, header, nested, roughly_built, value }
 import ./layout_model { EntryPlan, all_breaches, planned }
 import ./layouts { Entry }
+import ./rebuilds { Rebuild, blanked, rebuilt, stamps }
 import ./records
 
 with scenarios
@@ -1056,6 +1057,41 @@ test "a blob that differs only in its padding has changed" {
   with_server(() => {
     mac = value(9, "ABCDEF")
     expect change_between(log_in("admin"), "falcon", mac, mac + padding(1)) == "changed: same 1"
+  })
+}
+
+fn without_marked_values(blob: [u8], entries: [Entry]) -> List<u8> {
+  records.walk(blob).flat_map(node => blanked(blob, node, entries))
+}
+
+type Rebuilds = List<Rebuild> where it.size <= 4
+
+test "two blobs have varied exactly if emptying their marked values makes them equal" (
+  plans: Rebuilds,
+) {
+  set_time_limit(5m)
+  with_server(() => {
+    (admin, entries) = (log_in("admin"), stamps(4))
+    _ = send_owl(admin, json.encode_deep(entries))
+
+    // Each part is also tried beside just a timestamp, where no other's change can cover for it.
+    time = Rebuild.stamp([9], [1, 0])
+    var tries: List<List<Rebuild>> = [plans]
+    for plan in plans { tries.append([[time, plan], [plan, time]]) }
+
+    for parts in tries {
+      (before, after) = (rebuilt(parts, false), rebuilt(parts, true))
+      expected = if before == after {
+        "same"
+      } else if without_marked_values(before, entries) == without_marked_values(after, entries) {
+        "varied"
+      } else {
+        "changed"
+      }
+
+      reply = compare(admin, upload(admin, before, "owl"), upload(admin, after, "owl"))
+      expect reply.text_at("change") == expected
+    }
   })
 }
 
