@@ -1,10 +1,7 @@
 # Notes
 
 ## Open questions
-- Should a group be `varied` if its padding grows or shrinks to make up for a timestamp's length?
-  Nothing shows why padding changed, so by rule 6 that group is `changed`.
-- Should `totals` count a change in the gaps at the top level? They never have, and `identical` is
-  false for any rebuild with a new timestamp, so nothing in its comparison gives such a change away.
+None.
 
 ## Rules that must always hold
 1. A child whose length runs past the end of its parent is rejected, and none of its bytes are read
@@ -26,6 +23,8 @@
 12. A new revision never changes an earlier revision, or anything that's shown of an earlier build.
 13. Marking a value never changes a blob's faults or breaches, or whether it's `ok`.
 14. If the later build's layout marks nothing, or it has none, nothing in a comparison is `varied`.
+15. A comparison's `change` is `varied` only if the blobs differ in nothing but marked values, and
+    the lengths and checksums that follow from those.
 
 ## Other rules
 - The byte format is the one in README.md, and a blob in any other is reported as faulty. The layout
@@ -72,8 +71,12 @@
 - A group has changed if any byte in it has, except on account of a `varied` value. So it's still
   `changed` if its records are in another order, if its gaps differ in their bytes or their places,
   or if its own checksum differs and is stale in either build.
+- Padding that grows or shrinks to make up for a timestamp's length leaves its group `changed`, and
+  the whole blob too.
+- A marked value's own checksum counts as part of that value. So a blob's `change` is `varied` even if
+  that checksum is stale, and it's the build's `ok` that gives it away.
 - Reports from before `varies` don't say what bytes a gap has. So a group that has a gap of its own
-  in such a build is never `varied`, and nor are those around it.
+  in such a build is never `varied`, and nor are those around it, or the whole blob.
 - Builds can't be deleted, and they stay when their uploader is removed or their key is revoked.
   `uploaded_by` is an engineer's id, or `key:` and a key's id.
 - Each engineer and each key may store 16 GiB of blobs (then 403), in at most a million builds

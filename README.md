@@ -19,8 +19,7 @@ Sending the blob again doesn't repair it, so restore it from a backup.
 
 A build with the longest labels takes about 1.3 KB of memory, and a report can take several times as
 much of the disk as its blob. Once either is full, uploads get 507. Take a backup before you
-upgrade, since a release from before `varies` may refuse the data once this one has saved a layout or
-a build.
+upgrade, since an earlier release may refuse the data once this one has saved a layout or a build.
 
 In another shell, make two blobs, the second with a stale checksum. Then log in, upload them and
 compare them:
@@ -133,10 +132,12 @@ for `owl`, and compare two builds that differ only in that:
     done
     curl -s -H "$AUTH" > compared.json \
       $URL/builds/$(get release.json '["build"]["id"]')/compare/$(get rebuild.json '["build"]["id"]')
+    get compared.json '["change"]'
     get compared.json '["totals"]'
 
-`time` and `boot` have varied, so the last line prints:
+`time` and `boot` have varied, and so has the whole blob, so the last two lines print:
 
+    varied
     {'added': 0, 'removed': 0, 'changed': 0, 'moved': 0, 'same': 1, 'varied': 2}
 
 The marks that count are those of the revision that the *later* build was checked against. So upload
@@ -147,14 +148,31 @@ A group is `varied` only if marked values account for all that differs in it. It
 another record in it has changed, or their order, or its gaps, or if its checksum differs and is stale
 in either build.
 
-**To go by `totals`,** see that `added`, `removed` and `changed` are 0, and that `after.ok` is true,
-since a timestamp with a stale checksum is `varied` too. A timestamp of another length makes the
-records after it `moved`, but so does another order at the top level. Gaps at the top level aren't
-counted at all. If everything is in one group, its `varied` covers the order and the gaps inside it.
+**A script should go by `change` and `after.ok`.** Take a build as a rebuild of your release only if
+`change` is `same` or `varied`, and `after.ok` is true, since a timestamp with a stale checksum is
+`varied` too. Don't go by `totals`, which can't show other padding or another order at the top level.
 
-A report that was saved before the server had `varies` doesn't say what bytes its gaps have, so a group
-with a gap in it stays `changed`. If the release that you signed off is one of those, download its blob
-and upload it again under the marked layout, and compare with that new build.
+| `change` | The two blobs, as wholes |
+|-|-|
+| `same` | Are identical |
+| `varied` | Differ on account of marked values alone. A record has varied, none was added, removed or changed, the records and gaps are in the same order, and each gap has the same bytes |
+| `changed` | Differ in any other way |
+
+### Builds from an earlier release
+
+A report that was saved before the server had `change` doesn't say what bytes the gaps at its top level
+have. If there are any, its comparisons give `changed` in place of `varied`. One from before `varies`
+doesn't say that of its groups' gaps either, so a group with a gap in it stays `changed` too.
+
+Such a build needs a new report. Sending its blob again under the same revision only returns the same
+build, so use another version:
+
+1. Read the marked layout by `GET /layouts`, and send its `records` to `POST /layouts` for the same
+   board, under a `layout_version` that you don't use, such as `1-again`.
+2. Download the build's blob, and upload it for that board under that version.
+3. Compare with the new build in place of the old one. Rebuilds keep their usual version.
+
+The new build is then the board's newest, so mind any script that fetches that one.
 
 ## Taking a server back
 
@@ -230,7 +248,7 @@ upload are JSON. An admin is also an engineer.
 | `GET /builds` | engineer | Lists builds, newest first. It takes `board`, `limit` (50, up to 200) and `from`, which is the last page's `next` |
 | `GET /builds/:id` | engineer | The report: `build`, `faults`, `breaches` and `tree` |
 | `GET /builds/:id/blob` | engineer | The blob, as it was sent |
-| `GET /builds/:id/compare/:later_id` | engineer | `before`, `after`, `identical`, `totals` and `records` |
+| `GET /builds/:id/compare/:later_id` | engineer | `before`, `after`, `identical`, `change`, `totals` and `records` |
 | `POST /layouts` | engineer | Takes `board`, `layout_version` and `records`, in at most 1 MiB, and returns them with their `revision`. It's 201 for a new one, or 200 if it's the newest again |
 | `GET /layouts` | engineer | Takes `board` and `layout_version`, and returns the newest revision, or the one that `revision` names |
 | `POST /login` | anyone | Takes `name` and `password`, and returns a `token` |
@@ -249,8 +267,8 @@ and a `type`: `value`, `group`, `gap`, or `trailing` for a gap after the blob's 
 In a comparison, each record is `added`, `removed`, `changed`, `varied` (different only on account of
 marked values), `moved` (the same bytes at another offset) or `same`, and `totals` has a count of each.
 Among siblings, the nth record with a tag is paired with the nth with that tag in the other build.
-`identical` says whether the whole blobs are equal, gaps and marked values and all, while `totals` can
-show no change when two blobs differ only in gaps at the top level.
+`identical` says whether the whole blobs are equal, gaps and marked values and all, and the comparison's
+own `change` says how they differ. `totals` takes no notice of gaps at the top level.
 An entry's `name` is from the later build's layout, or from the earlier's if the record was removed.
 
 ## What's proved, and what's tested
@@ -355,6 +373,8 @@ tested:
   which test/largest.py sends through the built server. It allows each check 10 seconds.
 - That builds from the release before layouts open as unchecked, by test/before_layouts.py.
 - That layouts and builds from the release before `varies` open and compare, by test/before_marks.py.
+- That builds from the release before `change` compare as described above, and that the way around
+  that works, by test/before_change.py.
 - That a key is refused at its quota, which the test makes small, and that other keys aren't.
 
 The limit of 1,000 keys is left to Stet's libraries, and isn't tested here.

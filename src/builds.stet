@@ -239,10 +239,12 @@ fn saved_comparison(state: State, id: Str, later_id: Str) -> Text {
   }
 
   layout = state.layout_of(after)
-  entries = comparison.compare(state.report_of(id).tree, state.report_of(later_id).tree, layout)
+  (report, later_report) = (state.report_of(id), state.report_of(later_id))
+  entries = comparison.compare(report.tree, later_report.tree, layout)
   views.comparison_json(
     views.summary_of(id, before),
     views.summary_of(later_id, after),
+    comparison.has_blob_varied(report, later_report, entries),
     entries,
     state.layout_of(before),
     layout,

@@ -3,6 +3,7 @@ import ./comparison_rules {
   is_addition, is_comparison_of, is_entry_at, is_pair, is_removal, is_span_of, records_of, tags_of,
   total,
 }
+import ./inspection { Report }
 import ./layouts { Layout, no_rules }
 import ./pairing { Pairing }
 import ./records { Node, Record }
@@ -90,11 +91,26 @@ fn paired(before: Placed, after: Placed, layout: Layout) -> Entry {
 fn has_only_varied(before: Record, after: Record, children: [Entry], layout: Layout) -> Bool {
   match (before.kind, after.kind) {
     (:value, :value) => layout.rule_for(after.tag) is some(rule) and rule.varies
-    (:group, :group) => children.any(child => child.change is :varied)
-      and children.all(child => child.change is :varied | :moved | :same)
-      and have_same_frame(before, after)
+    (:group, :group) => differ_only_by_marks(children) and have_same_frame(before, after)
     else => false
   }
+}
+
+// Whether two blobs differ on account of marked values alone. It's the rule for a group, but the
+// top level has no checksum. `entries` is the comparison of their trees.
+pub fn has_blob_varied(before: Report, after: Report, entries: [Entry]) -> Bool {
+  // Two reports that both lack the hash of their gaps mustn't pass as having the same one.
+  are_gaps_known =
+    after.gaps_sha256 is not none or after.tree.all(node => node.content is :record(_))
+  differ_only_by_marks(entries)
+    and before.tree.map(slot_of) == after.tree.map(slot_of)
+    and are_gaps_known
+    and before.gaps_sha256 == after.gaps_sha256
+}
+
+fn differ_only_by_marks(siblings: [Entry]) -> Bool {
+  siblings.any(entry => entry.change is :varied)
+    and siblings.all(entry => entry.change is :varied | :moved | :same)
 }
 
 // Whether two groups are alike in all that their children's entries don't show: the order of those,

@@ -144,6 +144,20 @@ test "a group's checksum may differ only to stay right" {
   expect with_marks(before, before.replace("0900", "1000")) == "1 varied [5 varied]"
 }
 
+// A report has no hash of its top-level gaps if it was saved before there was one.
+test "a blob with a gap hasn't varied if either report lacks the hash of its gaps" {
+  (gap, is_before_old, is_after_old) = (each(0, 1), each(true, false), each(true, false))
+  var before = inspection.inspect(nine() + List.filled(gap, u8(0xff)))
+  var after = inspection.inspect(ten() + List.filled(gap, u8(0xff)))
+  if is_before_old { before.gaps_sha256 = none }
+  if is_after_old { after.gaps_sha256 = none }
+
+  time = layouts.Entry { tag: 5, name: "time", type: :value, varies: true }
+  entries = compare(before.tree, after.tree, Layout.of([time]))
+  expect has_blob_varied(before, after, entries)
+    == (gap == 0 or not (is_before_old or is_after_old))
+}
+
 // A model that names each record by a path, and compares its bytes and not their hash.
 data Found { parent: Text, path: Text, tag: u16, span: Span, bytes: List<u8>, blanked: List<u8> }
 

@@ -4,8 +4,14 @@ import ./fault_rules { has_fault, holds_its_faults, is_faultless, is_in_order, i
 import ./record_rules { is_tree_of }
 import ./records { Defect, Node }
 
-// `breaches` are added once the tree has been checked against a layout.
-pub data Report { tree: List<Node>, faults: List<Fault>, breaches: List<Breach> = [] }
+pub data Report {
+  tree: List<Node>,
+  faults: List<Fault>,
+  breaches: List<Breach> = [],  // added once the tree has been checked against a layout
+  // Of the gaps at the top level, end to end. It's none if there are no gaps, or if the report was
+  // saved before these were hashed.
+  gaps_sha256: [u8; 32]? = none,
+}
 
 // `offset` is where the faulty record starts.
 pub data Fault { offset: Size, problem: Problem }
@@ -46,7 +52,8 @@ pub fn inspect(blob: [u8]) -> Report uses nothing {
   }
 
   faults.append(faults_in(tree))
-  Report { tree, faults }
+  gaps_sha256 = records.hash_of_gaps(blob, tree)
+  Report { tree, faults, gaps_sha256 }
 }
 
 fn faults_in(nodes: [Node]) -> List<Fault> {

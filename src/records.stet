@@ -130,7 +130,7 @@ fn checksum_of(record: [u8]) -> u32 {
   crc.crc32(0, summed)
 }
 
-fn hash_of_gaps(blob: [u8], nodes: [Node]) -> [u8; 32]? {
+pub fn hash_of_gaps(blob: [u8], nodes: [Node]) -> [u8; 32]? {
   proved require every node in nodes { node.offset + node.size <= blob.size }
   claim is_hash_of_gaps(result, blob, nodes)
 

@@ -179,10 +179,13 @@ fn node_view(node: Node, gap_type: NodeType, layout: Layout) -> NodeView {
   }
 }
 
+pub type BlobChange = same | varied | changed
+
 pub data ComparisonView {
   before: Summary,
   after: Summary,
   identical: Bool,  // This covers the bytes between records too.
+  change: BlobChange,
   totals: Map<Text, Int>,
   records: List<EntryView>,
 }
@@ -192,6 +195,7 @@ pub ComparisonView is Json
 pub fn comparison_json(
   take before: Summary,
   take after: Summary,
+  has_varied: Bool,
   entries: [Entry],
   earlier: Layout,
   later: Layout,
@@ -205,9 +209,10 @@ pub fn comparison_json(
   }
 
   identical = before.sha256 == after.sha256
-  totals = Map.of(Change.all, change => ("{change}", comparison.count(entries, change)))
+  change: BlobChange = if identical { :same } else if has_varied { :varied } else { :changed }
+  totals = Map.of(Change.all, kind => ("{kind}", comparison.count(entries, kind)))
   entry_views = entries.map(entry => entry_view(entry, earlier, later))
-  view = ComparisonView { before, after, identical, totals, records: entry_views }
+  view = ComparisonView { before, after, identical, change, totals, records: entry_views }
   prove has_totals_of(view.totals, entries)
   prove shows_entries(view.records, entries)
   encode_tree(view)

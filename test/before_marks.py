@@ -71,7 +71,7 @@ try:
     token = call("/login", None, b'{"name": "admin", "password": "admin password"}')["token"]
     assert send_layout(token, LAYOUT) == layout == call("/layouts?board=owl&layout_version=1", token)
     assert upload(token, b"0900") == plain and upload(token, b"0900", b"\xff") == padded
-    assert compare(token, plain, padded) == comparison | {"totals": comparison["totals"] | {"varied": 0}}
+    assert compare(token, plain, padded) == comparison | {"change": "changed", "totals": comparison["totals"] | {"varied": 0}}
 
     marked = copy.deepcopy(LAYOUT)
     marked[0]["records"][1]["records"][0]["varies"] = True

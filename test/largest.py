@@ -156,7 +156,7 @@ def check_layouts(token, key):
 
 
 def check_marks(token, key):
-    """Compares rebuilds that have the most marked values, the most groups with gaps, and the deepest."""
+    """Compares rebuilds that have the most marked values, gaps and groups with gaps, and the deepest."""
     def stamps(count, stamp):
         return b"".join(record(b"V", i % 15_000, stamp) for i in range(count))
 
@@ -167,15 +167,18 @@ def check_marks(token, key):
 
     many = values(range(15_000), varies=True)
     flat, grouped, nested = MAX_BLOB // (HEADER + 1), MAX_BLOB // (2 * HEADER + 2), MAX_BLOB // (HEADER + 2) - 15
+    spaced = MAX_BLOB // (HEADER + 2)
     for version, (entries, build, varied) in enumerate([
         (many, lambda stamp: stamps(flat, stamp), flat),
+        (many, lambda stamp: (stamps(1, stamp) + b"\0") * spaced, spaced),
         (groups(1, many), lambda stamp: record(b"G", 1, stamps(1, stamp) + b"\0") * grouped, 2 * grouped),
         (deep(many), lambda stamp: in_groups(15, (stamps(1, stamp) + b"\0") * nested), nested + 15),
     ]):
         send_layout(token, f"marked-{version}", entries)
         before, after = [upload(key, padded(build(stamp)), f"marked-{version}", "big")["build"] for stamp in [b"a", b"b"]]
-        totals = json.loads(call(f"/builds/{before['id']}/compare/{after['id']}", token))["totals"]
-        assert totals["varied"] == sum(totals.values()) == varied
+        comparison = json.loads(call(f"/builds/{before['id']}/compare/{after['id']}", token))
+        totals = comparison["totals"]
+        assert totals["varied"] == sum(totals.values()) == varied and comparison["change"] == "varied"
 
 
 server = start()
