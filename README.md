@@ -285,7 +285,7 @@ They don't follow a request all the way in, or a reply all the way out. So these
 - A child whose length runs past its parent's end is rejected, and nothing from there to that end is
   read as a record. A record is rejected only for a defect that it really has.
 - Each record's checksum and SHA-256 cover exactly its own bytes. A group also keeps a hash of its
-  gaps, which covers exactly their bytes.
+  gaps, which covers exactly their bytes, and so does the top level.
 - Every mismatch and every rejected record is reported with its offset, and no fault is made up.
   Each is listed once, and they come by offset.
 - Every byte belongs to exactly one record or gap. A group's payload counts as its children's.
@@ -318,10 +318,13 @@ tested:
   - A child has varied, and none was added, removed or changed.
   - Their tags and gaps are in the same order, and the gaps have the same sizes and hash.
   - Their checksums are equal, or both right.
+- Two blobs that differ are `varied` if, and only if, the first two of those are true of their top
+  levels, and neither has a gap there whose hash wasn't saved. So their gaps there always have the same
+  SHA-256, however old the reports are.
 - If the layout marks nothing, nothing is `varied`.
 
-It's only tested that nothing else can differ in a `varied` group. The test empties the marked values,
-and compares the bytes that are left.
+It's only tested that nothing else can differ in a `varied` group or blob. The tests empty the marked
+values, and compare the bytes that are left.
 
 **Replies.** Proved of the JSON, whenever one of these is sent:
 - An upload's reply shows the tree and the faults of the file that was sent. `build.ok` is true if, and
@@ -332,7 +335,7 @@ and compares the bytes that are left.
   it's at the top level and no record follows it.
 - A comparison is of the two saved trees, by the marks of the later build's revision. It has every
   entry, named as described above, and its `totals` count them. `identical` says whether the blobs'
-  saved SHA-256s match.
+  saved SHA-256s match. `change` is `same` if they do, and otherwise `varied` or `changed` as above.
 - A report that's read back, and a comparison, show each build's saved `layout_revision` and counts of
   faults and breaches. `ok` is true if, and only if, both counts are 0.
 

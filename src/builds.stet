@@ -9,12 +9,14 @@ import server/verbs { Verbs }
 import ./accounts { refuse_if_removed }
 import ./breaches { Breach, Findings }
 import ./comparison
+import ./comparison_rules { is_blob_excused }
 import ./fault_rules { is_sound }
 import ./inspection { Report }
 import ./layouts { Layout }
 import ./state { Build, Label, RevisionNumber, State, database }
 import ./view_rules {
-  is_entry_named, is_node_named, shows_breaches, shows_build, shows_comparison, shows_report,
+  is_entry_named, is_node_named, shows_breaches, shows_build, shows_change, shows_comparison,
+  shows_report,
 }
 import ./views { ComparisonView, ReportView, Summary }
 import ./layout_rules { are_rules_of }
@@ -223,6 +225,14 @@ fn saved_comparison(state: State, id: Str, later_id: Str) -> Text {
                 and shows_comparison(
                   view,
                   comparison.compare(report.tree, later_report.tree, later),
+                )
+                and shows_change(
+                  view,
+                  is_blob_excused(
+                    report,
+                    later_report,
+                    comparison.compare(report.tree, later_report.tree, later),
+                  ),
                 )
                 and every entry in view.records {
                   is_entry_named(entry, earlier.rules, later.rules)

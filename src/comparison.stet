@@ -1,7 +1,7 @@
 // Compares two builds' trees, record by record.
 import ./comparison_rules {
-  is_addition, is_comparison_of, is_entry_at, is_pair, is_removal, is_span_of, records_of, tags_of,
-  total,
+  is_addition, is_blob_excused, is_comparison_of, is_entry_at, is_pair, is_removal, is_span_of,
+  records_of, tags_of, total,
 }
 import ./inspection { Report }
 import ./layouts { Layout, no_rules }
@@ -99,6 +99,8 @@ fn has_only_varied(before: Record, after: Record, children: [Entry], layout: Lay
 // Whether two blobs differ on account of marked values alone. It's the rule for a group, but the
 // top level has no checksum. `entries` is the comparison of their trees.
 pub fn has_blob_varied(before: Report, after: Report, entries: [Entry]) -> Bool {
+  claim result == is_blob_excused(before, after, entries)
+
   // Two reports that both lack the hash of their gaps mustn't pass as having the same one.
   are_gaps_known =
     after.gaps_sha256 is not none or after.tree.all(node => node.content is :record(_))

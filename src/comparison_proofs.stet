@@ -6,9 +6,10 @@ import ./comparison_rules {
   are_partners, children_of, is_alone, is_comparison_of, is_span_of, left_alone, records_of,
   tags_of, total, is_entry_at, is_addition, is_removal, is_pair,
 }
+import ./inspection { Report }
 import ./layout_rules { rules_inside }
 import ./layouts { Layout, Rule }
-import ./record_rules { is_node_of }
+import ./record_rules { gap_bytes, is_hash_of_gaps, is_node_of }
 import ./records { Node }
 import ./pairing
 
@@ -42,6 +43,23 @@ pub proof fn only_marks_vary(before: [Node], after: [Node], layout: Layout) {
 
   claim if marks_nothing(layout.rules) { total(entries, :varied) == 0 } by {
     nothing_varies_unmarked(entries, layout.rules)
+  }
+}
+
+// Two blobs never pass as varied if their top-level gaps differ, even if a report is too old to
+// say.
+pub proof fn no_gap_is_hidden(
+  old_blob: [u8],
+  new_blob: [u8],
+  before: Report,
+  after: Report,
+  entries: [Entry],
+) {
+  require before.gaps_sha256 is none or is_hash_of_gaps(before.gaps_sha256, old_blob, before.tree)
+  require after.gaps_sha256 is none or is_hash_of_gaps(after.gaps_sha256, new_blob, after.tree)
+  claim if comparison.has_blob_varied(before, after, entries) {
+    sha256.sha256_of(gap_bytes(old_blob, before.tree))
+      == sha256.sha256_of(gap_bytes(new_blob, after.tree))
   }
 }
 

@@ -1,6 +1,7 @@
 // What it means for a comparison to be right. Only claims use this. It's written from README.md
 // and NOTES.md, and shares no code with the comparison that it judges.
 import ./comparison { Change, Entry, Span }
+import ./inspection { Report }
 import ./layout_rules { rule_with, rules_inside }
 import ./layouts { Rule }
 import ./records { Node, Record }
@@ -123,6 +124,17 @@ pub spec fn is_excused(was: Node, new: Node, rules: [Rule], children: [Entry]) -
       and first.gaps_sha256 == second.gaps_sha256
       and if is_stale(first) or is_stale(second) { first.stored_checksum == second.stored_checksum }
   }
+}
+
+// The same for two whole blobs. A report that has a gap, and no hash of it, excuses nothing.
+pub spec fn is_blob_excused(was: Report, new: Report, entries: [Entry]) -> Bool {
+  (any entry in entries { entry.change is :varied })
+    and (every entry in entries { entry.change is not :added | :removed | :changed })
+    and are_in_step(was.tree, new.tree)
+    and was.gaps_sha256 == new.gaps_sha256
+    and if was.gaps_sha256 is none {
+      every node in was.tree { node.content is :record(_) }
+    }
 }
 
 pub spec fn is_stale(record: Record) -> Bool { record.stored_checksum != record.computed_checksum }

@@ -1,7 +1,7 @@
 // A blob's report, which is its tree and every fault in it.
 import ./breaches { Breach }
 import ./fault_rules { has_fault, holds_its_faults, is_faultless, is_in_order, is_nested, is_sound }
-import ./record_rules { is_tree_of }
+import ./record_rules { is_hash_of_gaps, is_tree_of }
 import ./records { Defect, Node }
 
 pub data Report {
@@ -20,6 +20,7 @@ pub type Problem = checksum_mismatch(stored: u32, computed: u32) | rejected(Defe
 
 pub fn inspect(blob: [u8]) -> Report uses nothing {
   claim is_tree_of(blob, result.tree, 0, blob.size, 32)
+  claim is_hash_of_gaps(result.gaps_sha256, blob, result.tree)
 
   // Every fault in the tree is reported, and none is made up.
   claim every fault: Fault {

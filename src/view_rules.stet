@@ -120,6 +120,14 @@ pub spec fn shows_comparison(view: ComparisonView, entries: [Entry]) -> Bool {
     and shows_entries(view.records, entries)
 }
 
+pub spec fn shows_change(view: ComparisonView, has_varied: Bool) -> Bool {
+  match view.change {
+    :same => view.identical
+    :varied => not view.identical and has_varied
+    :changed => not view.identical and not has_varied
+  }
+}
+
 pub spec fn has_totals_of(totals: Map<Text, Int>, entries: [Entry]) -> Bool {
   every change: Change { totals.get(change.name) == total(entries, change) }
 }

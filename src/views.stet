@@ -9,7 +9,7 @@ import ./records { Defect, Node }
 import ./state { Build }
 import ./view_rules {
   has_totals_of, is_entry_named, is_node_named, shows_breach, shows_breaches, shows_build,
-  shows_comparison, shows_entries, shows_entry, shows_fault, shows_node, shows_report,
+  shows_change, shows_comparison, shows_entries, shows_entry, shows_fault, shows_node, shows_report,
 }
 
 pub data Summary {
@@ -205,6 +205,7 @@ pub fn comparison_json(
       and view.before == old before
       and view.after == old after
       and shows_comparison(view, entries)
+      and shows_change(view, has_varied)
       and every entry in view.records { is_entry_named(entry, earlier.rules, later.rules) }
   }
 
