@@ -244,6 +244,36 @@ test "builds are listed newest first, by board and in pages" {
   })
 }
 
+// Returns the `field` of a reply that has to be a 400.
+fn refused_field(reply: Reply) -> Text {
+  expect reply.status() == 400
+  reply.text_at("field")
+}
+
+test "an empty board or an unknown parameter is refused, and the reply names it" {
+  with_server(() => {
+    admin = log_in("admin")
+    mac = value(9, "ABCDEF")
+    ids = [mac, mac + padding(1)].map(blob => upload(admin, blob).text_at("build.id"))
+    _ = send_owl(admin, release_layout)
+    _ = upload(admin, mac, "owl")
+    expect listed_ids(admin.get("/builds?board=falcon")) == ids.reversed()
+    expect listed_ids(admin.get("/builds?board=wren")).is_empty()
+
+    for (path, field) in [
+      ("/builds?board=", "board"),
+      ("/builds?board", "board"),
+      ("/builds?board=&limit=1", "board"),
+      ("/builds?bord=falcon", "bord"),
+      ("/builds?board=falcon&ok=true", "ok"),
+      ("/layouts?board=owl&layout_version=1&revison=1", "revison"),
+      ("/layouts?bord=owl&layout_version=1", "bord"),
+    ] {
+      expect refused_field(admin.get(path)) == field
+    }
+  })
+}
+
 test "a blob downloads just as it was sent" {
   with_server(() => {
     admin = log_in("admin")
