@@ -274,6 +274,77 @@ test "an empty board or an unknown parameter is refused, and the reply names it"
   })
 }
 
+table Parameter  | spelling: Str    | meaning: Str     | value: Str {
+  board          | "board"          | "board"          | "falcon"
+  escaped_board  | "%62oard"        | "board"          | "falcon"
+  capital_board  | "Board"          | "Board"          | "falcon"
+  listed_board   | "board%5B%5D"    | "board[]"        | "falcon"
+  spaced_board   | "+board"         | " board"         | "falcon"
+  limit          | "limit"          | "limit"          | "1"
+  layout_version | "layout_version" | "layout_version" | "3"
+  revision       | "revision"       | "revision"       | "1"
+  ok             | "ok"             | "ok"             | "true"
+}
+
+type Filling = filled | empty | bare
+type Query = List<(Parameter, Filling)> where it.size <= 4
+
+fn query_text(query: [(Parameter, Filling)]) -> Text {
+  pairs = query.map(((parameter, filling)) => match filling {
+    :filled => "{parameter.spelling}={parameter.value}"
+    :empty => "{parameter.spelling}="
+    :bare => "{parameter.spelling}"
+  })
+
+  pairs.join("&")
+}
+
+// Returns the names that a route can't act on: those it doesn't take, and the empty or repeated.
+fn unusable_names(query: [(Parameter, Filling)], taken: [Str]) -> List<Text> {
+  query
+    .filter(
+      ((parameter, filling)) => not taken.has(parameter.meaning)
+        or filling is not :filled
+        or query.count(other => other.0.meaning == parameter.meaning) > 1
+    )
+    .map(((parameter, _)) => Text(parameter.meaning))
+}
+
+test "a route acts on every parameter of its query, or else names one that it can't" (
+  query: Query,
+) {
+  set_time_limit(5m)
+  with_server(() => {
+    admin = log_in("admin")
+    boards = ["falcon", "falcon", "owl"]
+    ids = List.filled_by(3, i => upload(admin, value(u16(i), ""), boards[i]).text_at("build.id"))
+    for records in [falcon_layout, "[]"] { _ = send_layout(admin, records) }
+
+    // Each parameter is also tried alone, where no other's refusal can cover for it.
+    for sent in query.map(it => List.filled(1, it)) + [query] {
+      names = sent.map(it => it.0.meaning)
+      list = admin.get("/builds?{query_text(sent)}")
+      unusable = unusable_names(sent, ["board", "limit"])
+      if unusable.is_empty() {
+        wanted = if names.has("board") { ids[..2].reversed() } else { ids.reversed() }
+        expect listed_ids(list) == wanted.first_items(if names.has("limit") { 1 } else { 50 })
+      } else {
+        expect unusable.has(refused_field(list))
+      }
+
+      needed: List<(Parameter, Filling)> = [(:board, :filled), (:layout_version, :filled)]
+      whole = needed.filter(it => not names.has(it.0.meaning)) + sent
+      layout = admin.get("/layouts?{query_text(whole)}")
+      refusable = unusable_names(whole, ["board", "layout_version", "revision"])
+      if refusable.is_empty() {
+        expect layout.int_at("revision") == if names.has("revision") { 1 } else { 2 }
+      } else {
+        expect refusable.has(refused_field(layout))
+      }
+    }
+  })
+}
+
 test "a blob downloads just as it was sent" {
   with_server(() => {
     admin = log_in("admin")
