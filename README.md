@@ -260,6 +260,9 @@ upload are JSON. An admin is also an engineer.
 | `GET /keys`, `DELETE /keys/:id` | admin | Lists the keys, or revokes one |
 | `GET /healthz` | anyone | Whether the server is up |
 
+`GET /builds` and `GET /layouts` give 400 for an empty `board`, or for any parameter that they don't
+take, and the reply's `field` names it. To list every board's builds, leave `board` out.
+
 Each node of a `tree` has an `offset` from the start of the blob, a `size` that includes its header,
 and a `type`: `value`, `group`, `gap`, or `trailing` for a gap after the blob's last record. A gap's
 `reason` is `padding` or a fault. A record has a `name` if its path is in the build's layout.

@@ -13,6 +13,7 @@ import ./comparison_rules { is_blob_excused }
 import ./fault_rules { is_sound }
 import ./inspection { Report }
 import ./layouts { Layout }
+import ./queries
 import ./state { Build, Label, RevisionNumber, State, database }
 import ./view_rules {
   is_entry_named, is_node_named, shows_breaches, shows_build, shows_change, shows_comparison,
@@ -140,14 +141,19 @@ fn revision_for_upload(state: State, board: Str, layout_version: Str) -> Revisio
 }
 
 type PageSize = Int where 1 <= it <= 200
-data Wanted is http.Query { board: Label?, from: Text = "", limit: PageSize = 50 }
+data Wanted { board: Label?, from: Text = "", limit: PageSize = 50 }
+
+// A script whose `board` came out empty shouldn't be given every board's builds.
+Wanted is http.Query { null_is_none = false }
 
 data BuildList { builds: List<Summary>, next: Text? }
 BuildList is Json { writes_null = true }
 
 // Ids increase with time, so this is newest first.
-fn list(caller: SignedIn<Text>, request: Request, wanted: Wanted) -> BuildList {
+fn list(caller: SignedIn<Text>, request: Request, query: http.Later<Wanted>) -> BuildList {
   refuse_if_removed(caller.id)
+  queries.refuse_unknown(request, ["board", "from", "limit"])
+  wanted = query.read()
   database.read(request, state => {
     page = if wanted.board is some(board) {
       state.builds

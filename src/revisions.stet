@@ -5,6 +5,7 @@ import server/http { Request, Response, SignedIn }
 import server/verbs { Verbs }
 import ./accounts { refuse_if_removed }
 import ./layouts { Entry, Layout }
+import ./queries
 import ./state { Label, database }
 
 // A layout of a thousand entries can be larger than the server's usual limit on a body.
@@ -47,8 +48,10 @@ data Wanted { board: Label, layout_version: Label, revision: Int? }
 // A script whose `revision` came out empty shouldn't be given the newest.
 Wanted is http.Query { null_is_none = false }
 
-fn show(caller: SignedIn<Text>, request: Request, wanted: Wanted) -> Response {
+fn show(caller: SignedIn<Text>, request: Request, query: http.Later<Wanted>) -> Response {
   refuse_if_removed(caller.id)
+  queries.refuse_unknown(request, ["board", "layout_version", "revision"])
+  wanted = query.read()
   Wanted { board, layout_version, .. } = wanted
   database.read(request, state => {
     revision = error.found(wanted.revision else state.newest_revision(board, layout_version))
