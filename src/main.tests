@@ -6,7 +6,8 @@ import tasks
 import server/access_test { Customer }
 import server/request_search
 import server/scenarios {
-  Reply, TestClient, anonymous, as_user, move_clock, power_loss, start, wait, write,
+  Reply, TestClient, anonymous, as_user, main_host, move_clock, power_loss, start, wait, write,
+  write_file,
 }
 import server/two_worlds
 import ./blobs { RoughPlan, flipped, group, header, nested, roughly_built, value }
@@ -354,6 +355,35 @@ test "a blob downloads just as it was sent" {
     start([])
     expect admin.get("/builds/{id}/blob").bytes() == blob
     expect admin.get("/builds/nothing/blob").status() == 404
+  })
+}
+
+// Returns the path and the contents of the file that holds this blob, which begins with its bytes.
+fn saved_file(blob: [u8]) -> (Text, List<u8>) {
+  files = main_host().edit_disk(disk => disk.files.map((path, contents) => (path, contents)))
+  files.first_where(((path, contents)) => path.contains("blobs/") and contents.starts_with(blob))
+    else panic("the blob wasn't saved")
+}
+
+test "a blob with a flipped bit gets 503 wherever that is, until it's put back" {
+  with_server(() => {
+    admin = log_in("admin")
+    (first, last) = (group(1, [value(2, "console=ttyS0")]), value(9, "00100000"))
+    blob = concat([first, padding(131_072 - first.size - last.size), last])
+    path = "/builds/{upload(admin, blob).text_at("build.id")}"
+    whole = admin.get("{path}/blob")
+    expect whole.status() == 200 and whole.bytes() == blob
+
+    (file, saved) = saved_file(blob)
+    for at in [10, 100_000, 131_071] {
+      write_file(file, flipped(saved, at))
+      expect admin.get("{path}/blob").status() == 503
+      expect admin.get(path).status() == 200
+    }
+
+    write_file(file, saved)
+    again = admin.get("{path}/blob")
+    expect again.status() == 200 and again.bytes() == blob
   })
 }
 
