@@ -6,8 +6,8 @@ import tasks
 import server/access_test { Customer }
 import server/request_search
 import server/scenarios {
-  Reply, TestClient, anonymous, as_user, main_host, move_clock, power_loss, start, wait, write,
-  write_file,
+  Reply, TestClient, anonymous, as_user, main_host, move_clock, power_loss, remove_file, start,
+  wait, write, write_file,
 }
 import server/two_worlds
 import ./blobs { RoughPlan, flipped, group, header, nested, roughly_built, value }
@@ -384,6 +384,45 @@ test "a blob with a flipped bit gets 503 wherever that is, until it's put back" 
     write_file(file, saved)
     again = admin.get("{path}/blob")
     expect again.status() == 200 and again.bytes() == blob
+  })
+}
+
+// Returns evenly spaced offsets, from the first byte's to the last's.
+fn places_in(bytes: [u8], count: Size) -> List<Int> {
+  List.filled_by(count, i => (bytes.size - 1) * i / (count - 1))
+}
+
+test "a download, whole or resumed, has the blob's bytes if its file is sound, and is 503 if not" {
+  set_time_limit(5m)
+  size = each(1, 65_536, 65_537, 200_000)
+  with_server(() => {
+    admin = log_in("admin")
+    (blob, other) = (List.filled_by(size, i => u8(i % 251)), padding(size))
+    path = "/builds/{upload(admin, blob).text_at("build.id")}/blob"
+    whole = admin.get(path)
+    expect whole.status() == 200 and whole.bytes() == blob
+
+    var clients: List<TestClient> = [admin]
+    for from in places_in(blob, 3) {
+      resumer =
+        admin.with_header("range", "bytes={from}-").with_header("if-range", whole.header("etag"))
+      rest = resumer.get(path)
+      expect rest.status() == 206 and rest.bytes() == blob[from..]
+      clients.push(resumer)
+    }
+
+    _ = upload(admin, other)
+    (file, saved) = saved_file(blob)
+    var damaged: List<List<u8>> = [saved + padding(1), saved_file(other).1]
+    for at in places_in(saved, 9) { damaged.append([flipped(saved, at), copy saved[..at]]) }
+
+    for contents in damaged {
+      write_file(file, contents)
+      for client in clients { expect client.get(path).status() == 503 }
+    }
+
+    remove_file(file)
+    for client in clients { expect client.get(path).status() == 503 }
   })
 }
 
