@@ -25,6 +25,7 @@ None.
 14. If the later build's layout marks nothing, or it has none, nothing in a comparison is `varied`.
 15. A comparison's `change` is `varied` only if the blobs differ in nothing but marked values, and
     the lengths and checksums that follow from those.
+16. A download of a damaged blob never gets 200.
 
 ## Other rules
 - The byte format is the one in README.md, and a blob in any other is reported as faulty. The layout
@@ -53,8 +54,10 @@ None.
 - A record whose path is in the layout has its name even if it has a breach, or is inside a record
   that has one. A key sees those names, and the breaches, in the reply to its upload.
 - Builds from before there were layouts are unchecked.
-- If the disk has damaged or lost a saved blob, its download gets 503. Sending it again gets 200 and
-  doesn't repair it, which is a job for a backup.
+- If the disk has damaged or lost a saved blob, its download gets 503, even if it resumes past the
+  damage. Sending it again gets 200 and doesn't repair it, which is a job for a backup.
+- A blob is checked just before its download starts. If the disk fails after that, the status has
+  been sent, and the body stops short of its `content-length`.
 - A saved report is never rewritten. A change that finds new kinds of fault or breach has to say
   what a repeated upload gets, since today that's 500 if either count isn't the saved one.
 - A form that's cut short, or has more than one `board`, `layout_version` or `blob`, gets 400,

@@ -14,8 +14,9 @@ It listens on `HOST` (127.0.0.1) and `PORT` (8080), and keeps its data in the fo
 A start with an `ADMIN_NAME` that hasn't been used adds an admin. If you deploy it, set `HOSTS` to the
 names that it's called by.
 
-Keep backups of `DATA` (`stet doc BACKUPS`). If the disk damages a saved blob, its download gets 503.
-Sending the blob again doesn't repair it, so restore it from a backup.
+Keep backups of `DATA` (`stet doc BACKUPS`). Every download, even a resumed one, first checks the whole
+blob against its SHA-256, and gets 503 if the disk has damaged it. Sending the blob again doesn't repair
+it, so restore it from a backup.
 
 A build with the longest labels takes about 1.3 KB of memory, and a report can take several times as
 much of the disk as its blob. Once either is full, uploads get 507. Take a backup before you
@@ -375,6 +376,7 @@ tested:
 - That a valid upload is accepted, and that a form that's cut short or repeats a field is refused.
 - That an accepted build or revision survives crashes, power losses and a full disk, and that a retry
   doesn't save it twice.
+- That a damaged blob's download gets 503, wherever the damage is and wherever it resumes.
 - That checks, comparisons and replies finish without a panic, even for the largest blobs and layouts,
   which test/largest.py sends through the built server. It allows each check 10 seconds.
 - That builds from the release before layouts open as unchecked, by test/before_layouts.py.

@@ -1,8 +1,11 @@
 // The routes for uploading builds and reading them back.
+import codec
 import error
 import json { Json }
 import multipart
+import sha256 { Sha256 }
 import server/attachments
+import server/blobs
 import server/http { Request, Response, SignedIn }
 import server/rules
 import server/verbs { Verbs }
@@ -199,6 +202,7 @@ fn saved_report(state: State, id: Str) -> Text {
 fn download(caller: SignedIn<Text>, edit out: http.Stream, request: Request, id: Str) {
   refuse_if_removed(caller.id)
   build = database.read(request, state => error.found(state.builds.get(id)))
+  refuse_if_damaged(build.blob)
   name = "{build.board}-{id}.bin"
   attachments.send(
     request,
@@ -208,6 +212,13 @@ fn download(caller: SignedIn<Text>, edit out: http.Stream, request: Request, id:
     name,
     edit out,
   )
+}
+
+// `attachments.send` only finds damage when it gets there, which may be after it has sent its 200.
+fn refuse_if_damaged(file: attachments.File) {
+  var hash = Sha256.new()
+  blobs.read(database.upload_folder(), file.blob, 0, file.blob.size, chunk => hash.add(chunk))
+  if codec.hex(hash.digest()) != file.sha256 { fail error.unavailable("a saved blob is damaged") }
 }
 
 fn compare(caller: SignedIn<Text>, request: Request, id: Str, later_id: Str) -> Response {

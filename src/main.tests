@@ -355,6 +355,9 @@ test "a blob downloads just as it was sent" {
     start([])
     expect admin.get("/builds/{id}/blob").bytes() == blob
     expect admin.get("/builds/nothing/blob").status() == 404
+
+    empty = admin.get("/builds/{upload(admin, "").text_at("build.id")}/blob")
+    expect empty.status() == 200 and empty.bytes().is_empty()
   })
 }
 
@@ -384,6 +387,20 @@ test "a blob with a flipped bit gets 503 wherever that is, until it's put back" 
     write_file(file, saved)
     again = admin.get("{path}/blob")
     expect again.status() == 200 and again.bytes() == blob
+  })
+}
+
+test "a blob gets 503 even if its damage leaves the file's own checksum right" {
+  with_server(() => {
+    (admin, blob) = (log_in("admin"), value(1, "ABCDEF"))
+    path = "/builds/{upload(admin, blob).text_at("build.id")}/blob"
+    (file, saved) = saved_file(blob)
+
+    // These bits are the polynomial of CRC-32C, which is what the library keeps.
+    var damaged = copy saved
+    for i, bits in [u8(0xf1), 0x76, 0xec, 0x05, 0x01] { damaged[11 + i] ^= bits }
+    write_file(file, damaged)
+    expect admin.get(path).status() == 503
   })
 }
 
