@@ -346,6 +346,31 @@ test "a route acts on every parameter of its query, or else names one that it ca
   })
 }
 
+test "a `from` that isn't one of the list's own is refused, and one that is outlasts a restart" {
+  with_server(() => {
+    admin = log_in("admin")
+    mac = value(9, "ABCDEF")
+    ids = [mac, mac + padding(1)].map(blob => upload(admin, blob).text_at("build.id"))
+    for tag in 1..=2 { _ = upload(admin, value(u16(tag), ""), "owl") }
+
+    path = "/builds?board=falcon&limit=1"
+    first = admin.get(path)
+    next = first.text_at("next")
+    expect listed_ids(first) == [ids[1]] and admin.get("{path}&from=").body == first.body
+    for from in ["null", "zzz"] {
+      expect refused_field(admin.get("{path}&from={from}")) == "from"
+    }
+
+    expect refused_field(admin.get("/builds?board=owl&limit=1&from={next}")) == "from"
+
+    _ = upload(admin, value(9, "UVWXYZ"))
+    power_loss()
+    start([])
+    last = admin.get("{path}&from={next}")
+    expect listed_ids(last) == [ids[0]] and last.json_at("next") == "null"
+  })
+}
+
 test "a blob downloads just as it was sent" {
   with_server(() => {
     admin = log_in("admin")
