@@ -371,6 +371,74 @@ test "a `from` that isn't one of the list's own is refused, and one that is outl
   })
 }
 
+data Listed { board: Text, id: Text }
+
+// A page's `next`, the query of the list that gave it, and the last build on that page.
+data Bookmark { list: Text, next: Text, id: Text }
+
+const lists: List<Text> = ["", "board=falcon", "board=heron", "board=wren"]
+
+fn ids_in(list: Str, builds: [Listed]) -> List<Text> {
+  builds.filter(it => list.is_empty() or list == "board={it.board}").map(it => it.id).reversed()
+}
+
+// Follows each list to its end, a build at a time, and returns every `next` that it can give.
+fn page_through(client: TestClient, builds: [Listed]) -> List<Bookmark> {
+  var bookmarks = List<Bookmark>()
+  for list in lists {
+    var page = client.get("/builds?{list}&limit=1")
+    ids = ids_in(list, builds)
+    for at in 1..ids.size {
+      expect listed_ids(page) == [ids[at - 1]]
+      next = page.text_at("next")
+      bookmarks.push(Bookmark { list, next, id: ids[at - 1] })
+      page = client.get("/builds?{list}&limit=1&from={next}")
+    }
+
+    expect listed_ids(page) == ids.last_items(1) and page.json_at("next") == "null"
+  }
+
+  bookmarks
+}
+
+type FewBoards = List<Board> where it.size <= 3
+
+test "a list takes just the `from`s that its pages give, and goes on from there" (
+  earlier: FewBoards,
+  later: FewBoards,
+  turns_clock_back: Bool,
+) {
+  set_time_limit(5m)
+  with_server(() => {
+    admin = log_in("admin")
+    var builds = List<Listed>(), bookmarks = List<Bookmark>()
+    for boards in [earlier + [Board.falcon, Board.heron, Board.falcon], later] {
+      for board in boards {
+        id = upload(admin, value(u16(builds.size), ""), board.name).text_at("build.id")
+        builds.push(Listed { board: board.name, id })
+      }
+
+      for bookmark in page_through(admin, builds) { bookmarks.push_unique(bookmark) }
+      if turns_clock_back { move_clock(-1h) }
+      power_loss()
+      start([])
+    }
+
+    next = bookmarks[0].next
+    made_up: List<Text> = ["null", next[1..], next[..next.size - 1], "{next}A", "{next}%3D", "+"]
+    for from in bookmarks.map(it => it.next) + builds.map(it => it.id) + made_up {
+      for list in lists {
+        reply = admin.get("/builds?{list}&from={from}")
+        if bookmarks.first_where(it => it.list == list and it.next == from) is some(bookmark) {
+          expect listed_ids(reply) == ids_in(list, builds).filter(id => id < bookmark.id)
+        } else {
+          expect refused_field(reply) == "from"
+        }
+      }
+    }
+  })
+}
+
 test "a blob downloads just as it was sent" {
   with_server(() => {
     admin = log_in("admin")
