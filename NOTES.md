@@ -26,6 +26,8 @@ None.
 15. A comparison's `change` is `varied` only if the blobs differ in nothing but marked values, and
     the lengths and checksums that follow from those.
 16. A download of a damaged blob never gets 200.
+17. A list that's asked for with `board` has no other board's build, and following its `next` gives
+    no build twice.
 
 ## Other rules
 - The byte format is the one in README.md, and a blob in any other is reported as faulty. The layout

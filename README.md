@@ -246,7 +246,7 @@ upload are JSON. An admin is also an engineer.
 | Route | Who | What |
 |-|-|-|
 | `POST /builds` | engineer, key | Takes a multipart form with `board`, `layout_version` and the file `blob`, of at most 1 MiB. Returns the report |
-| `GET /builds` | engineer | Lists builds, newest first. It takes `board`, `limit` (50, up to 200) and `from`, which is the last page's `next` |
+| `GET /builds` | engineer | Lists builds, newest first. It takes `board`, `limit` (50, up to 200) and `from`, which is the previous page's `next` |
 | `GET /builds/:id` | engineer | The report: `build`, `faults`, `breaches` and `tree` |
 | `GET /builds/:id/blob` | engineer | The blob, as it was sent |
 | `GET /builds/:id/compare/:later_id` | engineer | `before`, `after`, `identical`, `change`, `totals` and `records` |
@@ -263,6 +263,10 @@ upload are JSON. An admin is also an engineer.
 
 `GET /builds` and `GET /layouts` give 400 for an empty `board`, or for any parameter that they don't
 take, and the reply's `field` names it. To list every board's builds, leave `board` out.
+
+The last page's `next` is null, so stop there. A `from` that no page of that list could have given gets
+400, with `field` `from`, and an empty one gives the first page. A `next` still works after more uploads,
+or a restart.
 
 Each node of a `tree` has an `offset` from the start of the blob, a `size` that includes its header,
 and a `type`: `value`, `group`, `gap`, or `trailing` for a gap after the blob's last record. A gap's
@@ -381,8 +385,8 @@ tested:
   which test/largest.py sends through the built server. It allows each check 10 seconds.
 - That builds from the release before layouts open as unchecked, by test/before_layouts.py.
 - That layouts and builds from the release before `varies` open and compare, by test/before_marks.py.
-- That builds from the release before `change` compare as described above, and that the way around
-  that works, by test/before_change.py.
+- That builds from the release before `change` compare as described above, that the way around that
+  works, and that its `next` still does, by test/before_change.py.
 - That a key is refused at its quota, which the test makes small, and that other keys aren't.
 
 The limit of 1,000 keys is left to Stet's libraries, and isn't tested here.

@@ -77,6 +77,8 @@ try:
     assert change(token, sent_again, rebuild) == change(token, rebuild, sent_again) == "varied"
     assert change(token, sent_again, upload(token, blob_at(b"1100", b"\0" * 100))) == "changed"
 
+    rest = call_json(f"/builds?board=owl&from={replies['page']['next']}", token)
+    assert rest == {"builds": [release["build"], unpadded["build"]], "next": None}
     for report in replies["uploads"]:
         assert call_json(f"/builds/{report['build']['id']}", token) == report
 
