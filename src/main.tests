@@ -1899,7 +1899,7 @@ fn set_up_customer(name: Str) -> Customer {
     upload(engineer, value(1, name), name),
     upload(machine, value(2, name), name),
   )
-  page = "/builds?board={name}&limit=1"
+  page = "/builds?limit=1"
   _ = engineer.get("{page}&from={engineer.get(page).text_at("next")}")
   _ = send_layout(engineer, falcon_layout, name, "1")
   _ = engineer.get("/layouts?board={name}&layout_version=1&revision=1")
