@@ -350,8 +350,12 @@ values, and compare the bytes that are left.
 **That an upload's reply has the right `breach_count` is only tested,** and so are its breaches, names and
 `layout_revision`. So in that reply, `ok` is proved to catch every fault, but not every breach.
 
-Downloads, the list of builds, the replies about layouts, each `message` and the JSON's field names
-are only tested too.
+Downloads, the replies about layouts, each `message` and the JSON's field names are only tested too.
+
+**Lists.** It's proved that a page that's made for a board has only that board's builds. These are only
+tested:
+- That the board is the one in the query, and which queries and which `from`s are refused.
+- That following `next` gives each of the list's builds once, newest first.
 
 **Saved builds.** Proved for every route, and also checked on every write:
 - A saved build, report or revision is never changed or removed.

@@ -161,6 +161,10 @@ fn list(caller: SignedIn<Text>, request: Request, query: http.Later<Wanted>) -> 
 
 // Ids increase with time, so this is newest first.
 fn saved_page(state: State, wanted: Wanted) -> BuildList {
+  claim if succeeds and wanted.board is some(board) {
+    every summary in result.builds { summary.board == board }
+  }
+
   page = if wanted.board is some(board) {
     state.builds
       .all_with_key(it => it.board, board)
