@@ -526,6 +526,9 @@ test "a download, whole or resumed, has the blob's bytes if its file is sound, a
     var damaged: List<List<u8>> = [saved + padding(1), saved_file(other).1]
     for at in places_in(saved, 9) { damaged.append([flipped(saved, at), copy saved[..at]]) }
 
+    // The file's own checksums follow the blob.
+    for at in blob.size..saved.size { damaged.push(flipped(saved, at)) }
+
     for contents in damaged {
       write_file(file, contents)
       for client in clients { expect client.get(path).status() == 503 }
