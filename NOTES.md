@@ -1,7 +1,8 @@
 # Notes
 
 ## Open questions
-None.
+- Should a blob's `change` be `varied` if a marked value's own checksum is stale? That checksum doesn't
+  follow from the payload, as rule 15 might ask. But the value's entry is `varied`, so the blob is too.
 
 ## Rules that must always hold
 1. A child whose length runs past the end of its parent is rejected, and none of its bytes are read

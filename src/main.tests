@@ -1336,6 +1336,16 @@ test "a blob whose marked values trade places has changed" {
   })
 }
 
+test "a blob whose marked value has a stale checksum has varied, but isn't ok" {
+  with_server(() => {
+    admin = log_in("admin")
+    _ = send_owl(admin, `[{"tag":5,"name":"time","type":"value","varies":true}]`)
+    (release, stale) = (value(5, "0900"), flipped(value(5, "1000"), 7))
+    reply = compare(admin, upload(admin, release, "owl"), upload(admin, stale, "owl"))
+    expect reply.text_at("change") == "varied" and reply.json_at("after.ok") == "false"
+  })
+}
+
 test "a blob that differs only in its padding has changed" {
   with_server(() => {
     mac = value(9, "ABCDEF")
