@@ -27,33 +27,41 @@ fn log_in(name: Str) -> TestClient {
     .with_login(anonymous().post("/login", "name={name}&password={name}+password", :form))
 }
 
-// Writes one part of a form as `curl -F` does. The boundary is in none of the tests' blobs.
-fn form_part(name: Str, content: [u8], file_name: Str? = none) -> List<u8> {
+const usual_boundary = "form-boundary"
+
+// Writes one part of a form as `curl -F` does.
+fn form_part(
+  name: Str,
+  content: [u8],
+  file_name: Str? = none,
+  boundary: Str = usual_boundary,
+) -> List<u8> {
   suffix: Text = if file_name is some(given) { "; filename=\"{given}\"" } else { "" }
-  head = "--form-boundary\r\ncontent-disposition: form-data; name=\"{name}\"{suffix}\r\n\r\n"
+  head = "--{boundary}\r\ncontent-disposition: form-data; name=\"{name}\"{suffix}\r\n\r\n"
   concat([head, content, "\r\n"])
 }
 
-const form_end = "--form-boundary--\r\n"
+fn form_end(boundary: Str = usual_boundary) -> Text { "--{boundary}--\r\n" }
 
-fn form_body(fields: [(Str, Str)], blobs: [[u8]]) -> List<u8> {
+fn form_body(fields: [(Str, Str)], blobs: [[u8]], boundary: Str = usual_boundary) -> List<u8> {
   concat([
-    fields.flat_map(((name, text)) => form_part(name, text)),
-    blobs.flat_map(blob => form_part("blob", blob, "boot.bin")),
-    form_end,
+    fields.flat_map(((name, text)) => form_part(name, text, none, boundary)),
+    blobs.flat_map(blob => form_part("blob", blob, "boot.bin", boundary)),
+    form_end(boundary),
   ])
 }
 
-fn send_body(client: TestClient, body: [u8]) -> Reply {
-  client.with_header("content-type", "multipart/form-data; boundary=form-boundary")
+fn send_body(client: TestClient, body: [u8], boundary: Str = usual_boundary) -> Reply {
+  client.with_header("content-type", "multipart/form-data; boundary={boundary}")
     .call_with_bytes("POST", "/builds", body)
 }
 
+// A sender has to choose a boundary that isn't in the blob, and a generated blob may have any.
 fn send_form(client: TestClient, fields: [(Str, Str)], blob: [u8]?) -> Reply {
-  send_body(
-    client,
-    if blob is some(bytes) { form_body(fields, [bytes]) } else { form_body(fields, []) },
-  )
+  bytes = blob else return send_body(client, form_body(fields, []))
+  var boundary = Text(usual_boundary)
+  while bytes.contains(boundary) { boundary += "x" }
+  send_body(client, form_body(fields, [bytes], boundary), boundary)
 }
 
 fn upload(client: TestClient, blob: [u8], board: Str = "falcon", version: Str = "1") -> Reply {
@@ -147,7 +155,7 @@ test "one more part, of any shape and in any place, is refused if the form alrea
       for at in 0..=parts.size {
         var sent = copy parts
         sent.insert(at, shaped_part(name, shape))
-        reply = send_body(admin, concat([sent.join([]), form_end]))
+        reply = send_body(admin, concat([sent.join([]), form_end()]))
         if name is :comment {
           expect reply.status() == 200 and reply.text_at("build.id") == id
         } else {
@@ -442,7 +450,7 @@ test "a list takes just the `from`s that its pages give, and goes on from there"
 test "a blob downloads just as it was sent" {
   with_server(() => {
     admin = log_in("admin")
-    blob = concat([List.filled_by(256, i => u8(i)), "\r\n--\r\n"])
+    blob = concat([List.filled_by(256, i => u8(i)), "\r\n--\r\n", "\n--form-boundary"])
     id = upload(admin, blob).text_at("build.id")
     power_loss()
     start([])
