@@ -1,9 +1,5 @@
 # Notes
 
-## Open questions
-- Should a blob's `change` be `varied` if a marked value's own checksum is stale? That checksum doesn't
-  follow from the payload, as rule 15 might ask. But the value's entry is `varied`, so the blob is too.
-
 ## Rules that must always hold
 1. A child whose length runs past the end of its parent is rejected, and none of its bytes are read
    as records.
@@ -25,7 +21,8 @@
 13. Marking a value never changes a blob's faults or breaches, or whether it's `ok`.
 14. If the later build's layout marks nothing, or it has none, nothing in a comparison is `varied`.
 15. A comparison's `change` is `varied` only if the blobs differ in nothing but marked values, and
-    the lengths and checksums that follow from those.
+    the lengths and checksums that follow from those. A marked value's own checksum is part of that
+    value, and `after.ok` shows when it's stale.
 16. A download of a damaged blob never gets 200.
 17. A list that's asked for with `board` has no other board's build, and following its `next` gives
     no build twice.
@@ -79,8 +76,6 @@
   or if its own checksum differs and is stale in either build.
 - Padding that grows or shrinks to make up for a timestamp's length leaves its group `changed`, and
   the whole blob too.
-- A marked value's own checksum counts as part of that value. So a blob's `change` is `varied` even if
-  that checksum is stale, and it's the build's `ok` that gives it away.
 - Reports from before `varies` don't say what bytes a gap has. So a group that has a gap of its own
   in such a build is never `varied`, and nor are those around it, or the whole blob.
 - Builds can't be deleted, and they stay when their uploader is removed or their key is revoked.
