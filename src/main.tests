@@ -18,14 +18,20 @@ import ./records
 
 with scenarios
 
-const admin_settings = ["ADMIN_NAME=admin", "ADMIN_PASSWORD=admin password"]
+// Everyone's first password is their name and then " password".
+fn settings_for(name: Str) -> List<Text> { ["ADMIN_NAME={name}", "ADMIN_PASSWORD={name} password"] }
 
-fn with_server(scene: fn()) { scenarios.run(main, settings: admin_settings, scene) }
-
-fn log_in(name: Str) -> TestClient {
-  as_user(name)
-    .with_login(anonymous().post("/login", "name={name}&password={name}+password", :form))
+fn with_program(program: concurrent fn() -> u8, admin: Str = "admin", scene: fn()) {
+  scenarios.run(program, settings: settings_for(admin).map(setting => setting[..]), scene)
 }
+
+fn with_server(admin: Str = "admin", scene: fn()) { with_program(main, admin, scene) }
+
+fn try_login(name: Str, password: Str) -> Reply {
+  anonymous().post("/login", json.object().put("name", name).put("password", password).finish())
+}
+
+fn log_in(name: Str) -> TestClient { as_user(name).with_login(try_login(name, "{name} password")) }
 
 const usual_boundary = "form-boundary"
 
@@ -51,9 +57,10 @@ fn form_body(fields: [(Str, Str)], blobs: [[u8]], boundary: Str = usual_boundary
   ])
 }
 
+fn form_type(boundary: Str = usual_boundary) -> Text { "multipart/form-data; boundary={boundary}" }
+
 fn send_body(client: TestClient, body: [u8], boundary: Str = usual_boundary) -> Reply {
-  client.with_header("content-type", "multipart/form-data; boundary={boundary}")
-    .call_with_bytes("POST", "/builds", body)
+  client.with_header("content-type", form_type(boundary)).call_with_bytes("POST", "/builds", body)
 }
 
 // A sender has to choose a boundary that isn't in the blob, and a generated blob may have any.
@@ -67,6 +74,18 @@ fn send_form(client: TestClient, fields: [(Str, Str)], blob: [u8]?) -> Reply {
 fn upload(client: TestClient, blob: [u8], board: Str = "falcon", version: Str = "1") -> Reply {
   send_form(client, [("board", board), ("layout_version", version)], blob)
 }
+
+// A request that has been sent on a connection of its own, all but the last byte of its body.
+type HeldRequest { connection: Text, last_byte: Text }
+
+fn hold_back(route: Str, token: Str, content_type: Str, body: Str) -> HeldRequest {
+  head = "{route} HTTP/1.1\r\nhost: 127.0.0.1\r\nauthorization: Bearer {token}\r\n"
+    + "content-type: {content_type}\r\ncontent-length: {body.size}\r\n\r\n"
+  expect write(route, head + body[..body.size - 1], 100ms)[0].end is :gave_up
+  HeldRequest { connection: route, last_byte: body[body.size - 1..] }
+}
+
+fn HeldRequest.finish(self) -> Reply { write(@connection, @last_byte, 5s)[0] }
 
 test "an upload is saved with its board and layout version" {
   with_server(() => {
@@ -681,7 +700,15 @@ test "an engineer can replace the password that the admin gave them" {
     right = ann.post("/password", `{"old_password":"ann password","new_password":"only ann knows"}`)
     expect ann.get("/builds").status() == 401
     expect as_user("ann").with_login(right).get("/builds").status() == 200
-    expect anonymous().post("/login", "name=ann&password=ann+password", :form).status() == 401
+    expect try_login("ann", "ann password").status() == 401
+  })
+}
+
+test "a login can also be sent as a form" {
+  with_server(() => {
+    right = anonymous().post("/login", "name=admin&password=admin+password", :form)
+    expect as_user("admin").with_login(right).get("/builds").status() == 200
+    expect anonymous().post("/login", "name=admin&password=a+wrong+guess", :form).status() == 401
   })
 }
 
@@ -1138,13 +1165,10 @@ test "an upload that was still arriving when a layout was saved is checked again
   with_server(() => {
     token = try_login("admin", "admin password").text_at("token")
     form = form_body([("board", "falcon"), ("layout_version", "3")], [""]).utf8_lossy()
-    head = "POST /builds HTTP/1.1\r\nhost: 127.0.0.1\r\nauthorization: Bearer {token}\r\n"
-      + "content-type: multipart/form-data; boundary=form-boundary\r\n"
-      + "content-length: {form.size}\r\n\r\n"
-    expect write("slow", head + form[..form.size - 1], 100ms)[0].end is :gave_up
+    slow = hold_back("POST /builds", token, form_type(), form)
 
     _ = send_layout(log_in("admin"), falcon_layout)
-    expect verdict(write("slow", form[form.size - 1..], 5s)[0]) == "false 1 1 2"
+    expect verdict(slow.finish()) == "false 1 1 2"
   })
 }
 
@@ -1396,20 +1420,10 @@ test "two blobs have varied exactly if emptying their marked values makes them e
   })
 }
 
-fn settings_for(name: Str) -> List<Text> { ["ADMIN_NAME={name}", "ADMIN_PASSWORD={name} password"] }
-
-fn with_admin(name: Str, scene: fn()) {
-  scenarios.run(main, settings: settings_for(name).map(setting => setting[..]), scene)
-}
-
 // Starts the server again with this ADMIN_NAME, and logs in with it.
 fn add_admin(name: Str) -> TestClient {
   start(settings_for(name))
   log_in(name)
-}
-
-fn try_login(name: Str, password: Str) -> Reply {
-  anonymous().post("/login", json.object().put("name", name).put("password", password).finish())
 }
 
 fn engineers(client: TestClient, field: Str) -> List<Text> {
@@ -1426,7 +1440,7 @@ fn remove(client: TestClient, name: Str) -> Reply {
 }
 
 test "a new admin takes the server back, with its builds, engineers and keys" {
-  with_admin("ann", () => {
+  with_server(admin: "ann", () => {
     before_theft = log_in("ann")
     expect add_engineer(before_theft, "eve").status() == 201
     (key, uploaded) =
@@ -1478,7 +1492,7 @@ test "a new admin takes the server back, with its builds, engineers and keys" {
 }
 
 test "an admin who is added after the clock went back is still the later one" {
-  with_admin("zed", () => {
+  with_server(admin: "zed", () => {
     move_clock(each(-1s, -1h, -24h * 3_650))
     (ann, zed) = (add_admin("ann"), log_in("zed"))
     expect remove(zed, "ann").status() == 403 and remove(ann, "zed").status() == 204
@@ -1505,29 +1519,25 @@ fn serve_with_old_admins() -> u8 {
 }
 
 test "admins in older data can be removed, by a new admin or by the later of them" {
-  scenarios.run(
-    serve_with_old_admins,
-    settings: ["ADMIN_NAME=old-zed", "ADMIN_PASSWORD=old-zed password"],
-    () => {
-      (zed, ann) = (log_in("old-zed"), add_admin("old-ann"))
-      expect remove(zed, "old-ann").status() == 403 and remove(ann, "old-ann").status() == 403
-      if each(true, false) {
-        expect remove(ann, "old-zed").status() == 204
-      } else {
-        move_clock(-1h)
-        cy = add_admin("cy")
-        expect remove(log_in("old-zed"), "cy").status() == 403
-        expect remove(log_in("old-ann"), "cy").status() == 403
-        expect remove(cy, "old-ann").status() == 204 and remove(cy, "old-zed").status() == 204
-      }
+  with_program(serve_with_old_admins, admin: "old-zed", () => {
+    (zed, ann) = (log_in("old-zed"), add_admin("old-ann"))
+    expect remove(zed, "old-ann").status() == 403 and remove(ann, "old-ann").status() == 403
+    if each(true, false) {
+      expect remove(ann, "old-zed").status() == 204
+    } else {
+      move_clock(-1h)
+      cy = add_admin("cy")
+      expect remove(log_in("old-zed"), "cy").status() == 403
+      expect remove(log_in("old-ann"), "cy").status() == 403
+      expect remove(cy, "old-ann").status() == 204 and remove(cy, "old-zed").status() == 204
+    }
 
-      expect zed.get("/builds").status() == 401
-    },
-  )
+    expect zed.get("/builds").status() == 401
+  })
 }
 
 test "an earlier admin keeps their rights until they're removed" {
-  with_admin("ann", () => {
+  with_server(admin: "ann", () => {
     (ann, bob) = (log_in("ann"), add_admin("bob"))
     expect add_engineer(bob, "eve").status() == 201 and remove(ann, "eve").status() == 204
     expect add_engineer(ann, "flo").status() == 201
@@ -1538,7 +1548,7 @@ test "an earlier admin keeps their rights until they're removed" {
 }
 
 test "a later admin can't be removed by another spelling of their id" {
-  with_admin("ann", () => {
+  with_server(admin: "ann", () => {
     (ann, bob) = (log_in("ann"), add_admin("bob"))
     id = id_of(bob, "bob")
     for other in [id.upper_ascii(), "%20{id}", "0", "bob"] {
@@ -1553,7 +1563,7 @@ test "a later admin can't be removed by another spelling of their id" {
 // The server signs a caller in when the headers arrive, and runs the handler once it has the body.
 // A thief can hold back a body's last byte, even a GET's, for as long as they like.
 test "a request that an admin began before their removal does nothing after it" {
-  with_admin("ann", () => {
+  with_server(admin: "ann", () => {
     bob = add_admin("bob")
     token = try_login("ann", "ann password").text_at("token")
     _ = add_engineer(bob, "eve")
@@ -1577,21 +1587,12 @@ test "a request that an admin began before their removal does nothing after it" 
       ("DELETE /keys/{key.text_at("id")}", "x"),
     ]
 
-    for (route, body) in requests {
-      content_type = if body == form {
-        "multipart/form-data; boundary=form-boundary"
-      } else {
-        "application/json"
-      }
-
-      head = "{route} HTTP/1.1\r\nhost: 127.0.0.1\r\nauthorization: Bearer {token}\r\n"
-        + "content-type: {content_type}\r\ncontent-length: {body.size}\r\n\r\n"
-      expect write(route, head + body[..body.size - 1], 100ms)[0].end is :gave_up
-    }
+    held = requests.map(((route, body)) => {
+      hold_back(route, token, if body == form { form_type() } else { "application/json" }, body)
+    })
 
     expect remove(bob, "ann").status() == 204
-    statuses = requests.map(((route, body)) => write(route, body[body.size - 1..], 5s)[0].status())
-    expect statuses == List.filled(requests.size, 401)
+    expect held.map(request => request.finish().status()) == List.filled(requests.size, 401)
     expect engineers(bob, "name") == ["bob", "eve"] and listed_ids(bob.get("/builds")) == [id]
     expect bob.get("/keys").int_at("keys.size") == 1
     expect upload(machine_with(key), "b").status() == 201
@@ -1600,7 +1601,7 @@ test "a request that an admin began before their removal does nothing after it" 
 
 test "admins who act at once leave only the newest, and no session of the others" {
   set_time_limit(5m)
-  with_admin("ann", () => {
+  with_server(admin: "ann", () => {
     (ann, bob, cy) = (log_in("ann"), add_admin("bob"), add_admin("cy"))
     paths = engineers(cy, "id").map(id => "/engineers/{id}")
     replies = simulate(only: [], () => tasks.map_index(7, i => match i {
@@ -1626,7 +1627,7 @@ test "admins who act at once leave only the newest, and no session of the others
 
 test "a login or a new password that races with the removal leaves no session" {
   set_time_limit(5m)
-  with_admin("ann", () => {
+  with_server(admin: "ann", () => {
     (ann, bob) = (log_in("ann"), add_admin("bob"))
     (path, is_login) = ("/engineers/{id_of(bob, "ann")}", each(true, false))
     change = `{"old_password":"ann password","new_password":"only a thief knows"}`
@@ -1651,7 +1652,7 @@ test "a login or a new password that races with the removal leaves no session" {
 
 test "whatever fails, a new admin is the later one, and an acknowledged removal holds" {
   set_time_limit(5m)
-  with_admin("ann", () => {
+  with_server(admin: "ann", () => {
     ann = log_in("ann")
     path = "/engineers/{id_of(ann, "ann")}"
     if each(true, false) {
@@ -1686,7 +1687,7 @@ fn added_admin(name: AdminName) -> Added {
 
 test "the server agrees with a plain list of admins" (actions: AdminActions) {
   set_time_limit(5m)
-  with_admin("ann", () => {
+  with_server(admin: "ann", () => {
     var admins: List<Added> = [added_admin(:ann), added_admin(:bob)]
     for action in actions {
       match action {
@@ -1735,7 +1736,7 @@ fn serve_with_small_quota() -> u8 {
 test "a key that has used its quota can still retry, and doesn't stop other keys" {
   // Two of the larger blobs use all the bytes, and three of the smaller use all the builds.
   (blob, room, refusal) = each((value(1, "x".repeat(39)), 2, 403), (value(1, ""), 3, 507))
-  scenarios.run(serve_with_small_quota, settings: admin_settings, () => {
+  with_program(serve_with_small_quota, () => {
     admin = log_in("admin")
     (full, other) = (machine_with(create_key(admin)), machine_with(create_key(admin)))
     for version in 0..room {
