@@ -283,7 +283,7 @@ test "an empty board or an unknown parameter is refused, and the reply names it"
     admin = log_in("admin")
     mac = value(9, "ABCDEF")
     ids = [mac, mac + padding(1)].map(blob => upload(admin, blob).text_at("build.id"))
-    _ = send_owl(admin, release_layout)
+    _ = send_layout(admin, release_layout, "owl")
     _ = upload(admin, mac, "owl")
     expect listed_ids(admin.get("/builds?board=falcon")) == ids.reversed()
     expect listed_ids(admin.get("/builds?board=wren")).is_empty()
@@ -346,7 +346,7 @@ test "a route acts on every parameter of its query, or else names one that it ca
     admin = log_in("admin")
     boards = ["falcon", "falcon", "owl"]
     ids = List.filled_by(3, i => upload(admin, value(u16(i), ""), boards[i]).text_at("build.id"))
-    for records in [falcon_layout, "[]"] { _ = send_layout(admin, records) }
+    for records in [falcon_layout, "[]"] { _ = send_layout(admin, records, version: "3") }
 
     // Each parameter is also tried alone, where no other's refusal can cover for it.
     for sent in query.map(it => List.filled(1, it)) + [query] {
@@ -784,7 +784,7 @@ fn with_mac_fields(fields: Str) -> Text {
   falcon_layout.replace(`"min_length":6`, fields + `,"min_length":6`)
 }
 
-fn layout_body(records: Str, board: Str = "falcon", version: Str = "3") -> Text {
+fn layout_body(records: Str, board: Str = "falcon", version: Str = "1") -> Text {
   "\{\"board\":\"{board}\",\"layout_version\":\"{version}\",\"records\":{records}}"
 }
 
@@ -792,12 +792,12 @@ fn send_layout(
   client: TestClient,
   records: Str,
   board: Str = "falcon",
-  version: Str = "3",
+  version: Str = "1",
 ) -> Reply {
   client.post("/layouts", layout_body(records, board, version))
 }
 
-const layout_path = "/layouts?board=falcon&layout_version=3"
+const layout_path = "/layouts?board=falcon&layout_version=1"
 
 test "any engineer sends a layout and reads it back, and a key does neither" {
   with_server(() => {
@@ -809,7 +809,7 @@ test "any engineer sends a layout and reads it back, and a key does neither" {
     (first, again) = (send_layout(ann, falcon_layout), send_layout(ann, falcon_layout))
     expect first.status() == 201 and again.status() == 200 and again.body == first.body
     expect first.body
-      == `{"board":"falcon","layout_version":"3","revision":1,"records":` + falcon_layout + "}"
+      == `{"board":"falcon","layout_version":"1","revision":1,"records":` + falcon_layout + "}"
 
     for outsider in [machine_with(create_key(admin)), anonymous()] {
       expect send_layout(outsider, "[]").status() == 401
@@ -824,7 +824,7 @@ test "revisions count from 1 for each board and version, and each reads back" {
   with_server(() => {
     admin = log_in("admin")
     sent = [falcon_layout, "[]", falcon_layout].map(records => send_layout(admin, records))
-    for (board, version) in [("falcon", "30"), ("falcon-2", "3"), ("Falcon", "3")] {
+    for (board, version) in [("falcon", "10"), ("falcon-2", "1"), ("Falcon", "1")] {
       expect send_layout(admin, falcon_layout, board, version).int_at("revision") == 1
     }
 
@@ -924,8 +924,6 @@ fn good_blob() -> List<u8> { concat([group(1, [value(2, "ttyS0")]), value(9, "AB
 
 fn erased_blob() -> List<u8> { good_blob()[..27] + List.filled(17, u8(0xff)) }
 
-fn upload_v3(client: TestClient, blob: [u8]) -> Reply { upload(client, blob, version: "3") }
-
 fn read_back(client: TestClient, uploaded: Reply) -> Reply {
   client.get("/builds/{uploaded.text_at("build.id")}")
 }
@@ -963,23 +961,23 @@ test "a blob is checked again under each new revision, and its earlier builds st
   with_server(() => {
     admin = log_in("admin")
     machine = machine_with(create_key(admin))
-    unchecked = upload_v3(machine, erased_blob())
+    unchecked = upload(machine, erased_blob())
     expect verdict(unchecked) == "true null 0 0" and unchecked.json_at("breaches") == "[]"
 
     first_layout = send_layout(admin, falcon_layout)
-    (good, erased) = (upload_v3(machine, good_blob()), upload_v3(machine, erased_blob()))
+    (good, erased) = (upload(machine, good_blob()), upload(machine, erased_blob()))
     expect good.status() == 201 and verdict(good) == "true 1 0 0" and breaches_in(good) == []
     expect erased.status() == 201 and verdict(erased) == "false 1 0 1"
     expect breaches_in(erased) == ["0 missing [9]"]
     expect names_in(good) == "boot [console], mac" and names_in(unchecked) == "- [-], -"
 
-    again = upload_v3(machine, erased_blob())
+    again = upload(machine, erased_blob())
     expect again.status() == 200 and again.body == erased.body
     expect verdict(admin.get("/builds"), "builds.0") == "false 1 0 1"
 
     loosened = with_mac_fields(`"min_count":0`).replace("console", "tty")
     expect send_layout(admin, loosened).int_at("revision") == 2
-    allowed = upload_v3(machine, erased_blob())
+    allowed = upload(machine, erased_blob())
     expect allowed.status() == 201 and verdict(allowed) == "true 2 0 0"
 
     comparison = compare(admin, erased, allowed)
@@ -1002,7 +1000,7 @@ test "each breach has its offset, its path and a message with the layout's names
     admin = log_in("admin")
     _ = send_layout(admin, falcon_layout)
     boot = group(1, [value(3, "a"), value(3, "b"), value(3, "c"), group(7, [value(2, "x")])])
-    reply = upload_v3(admin, concat([boot, value(9, "ABCDE")]))
+    reply = upload(admin, concat([boot, value(9, "ABCDE")]))
     expect verdict(reply) == "false 1 0 4"
     expect breaches_in(reply)
       == ["0 missing [1,2]", "35 too_many [1,3]", "47 unexpected [1,7]", "70 wrong_length [9]"]
@@ -1013,10 +1011,10 @@ test "each breach has its offset, its path and a message with the layout's names
       "The record mac has a length of 5, but its min_length is 6.",
     ]
 
-    expect upload_v3(admin, concat([value(1, "x"), value(9, "ABCDEF")])).json_at("breaches")
+    expect upload(admin, concat([value(1, "x"), value(9, "ABCDEF")])).json_at("breaches")
       == `[{"offset":0,"breach":"wrong_type","path":[1],`
         + `"message":"The record boot should be a group."}]`
-    expect upload_v3(admin, good_blob()[..27] + value(9, "ABCDEFG")).text_at("breaches.0.message")
+    expect upload(admin, good_blob()[..27] + value(9, "ABCDEFG")).text_at("breaches.0.message")
       == "The record mac has a length of 7, but its max_length is 6."
   })
 }
@@ -1025,11 +1023,11 @@ test "a faulty blob is checked too, and its faults are counted apart" {
   with_server(() => {
     admin = log_in("admin")
     _ = send_layout(admin, falcon_layout)
-    cut = upload_v3(admin, good_blob()[..43])
+    cut = upload(admin, good_blob()[..43])
     expect verdict(cut) == "false 1 1 1" and breaches_in(cut) == ["0 missing [9]"]
     expect cut.text_at("faults.0.fault") == "overrun" and cut.int_at("faults.0.offset") == 27
 
-    patched = upload_v3(admin, good_blob().replace("ttyS0", "ttyS1"))
+    patched = upload(admin, good_blob().replace("ttyS0", "ttyS1"))
     expect verdict(patched) == "false 1 2 0" and breaches_in(patched) == []
     for at, offset in [0, 11] {
       expect patched.text_at("faults.{at}.fault") == "checksum_mismatch"
@@ -1044,14 +1042,14 @@ test "once a board has a layout, a version that has none is refused, even for a 
     expect upload(admin, good_blob(), version: "2").status() == 201
     _ = send_layout(admin, falcon_layout)
     listed = admin.get("/builds")
-    for version in ["v3", "30", "2"] {
+    for version in ["v1", "10", "2"] {
       refusal = upload(admin, good_blob(), version: version)
       expect refusal.status() == 409 and refusal.text_at("error") == "no_layout"
     }
 
     expect admin.get("/builds").body == listed.body
     for board in ["hawk", "falco", "falcon-2"] {
-      reply = upload(admin, erased_blob(), board, "3")
+      reply = upload(admin, erased_blob(), board)
       expect reply.status() == 201 and verdict(reply) == "true null 0 0"
     }
   })
@@ -1071,7 +1069,7 @@ test "a record is named by its path, whatever its breaches, and its tree is othe
       header('V', 9, 99),
     ])
 
-    (named, plain) = (upload_v3(admin, blob), upload(admin, blob, "hawk"))
+    (named, plain) = (upload(admin, blob), upload(admin, blob, "hawk"))
     expect names_in(named) == "boot, boot [console, -, -, flag [-]], - [-, -], -, mac [-], -"
 
     var tree = named.json_at("tree")
@@ -1087,16 +1085,16 @@ test "a comparison has the later build's names, or the earlier's for a removed r
   with_server(() => {
     admin = log_in("admin")
     blob = concat([group(1, [value(2, "a"), value(3, "")]), value(9, "")])
-    unchecked = upload_v3(admin, blob)
+    unchecked = upload(admin, blob)
     _ = send_layout(admin, falcon_layout)
-    before = upload_v3(admin, blob)
+    before = upload(admin, blob)
 
     // This version renames everything, and has no entry for tag 9.
     renamed = falcon_layout.replace(`"name":"`, `"name":"new-`).replace(`"tag":9`, `"tag":8`)
-    _ = send_layout(admin, renamed, version: "4")
-    blob_4 = concat([group(1, [value(3, "")]), value(9, ""), value(8, "")])
-    (after, empty) = (upload(admin, blob_4, version: "4"), upload(admin, "", version: "4"))
-    for version in ["3", "4"] { _ = send_layout(admin, "[]", version: version) }
+    _ = send_layout(admin, renamed, version: "2")
+    later_blob = concat([group(1, [value(3, "")]), value(9, ""), value(8, "")])
+    (after, empty) = (upload(admin, later_blob, version: "2"), upload(admin, "", version: "2"))
+    for version in ["1", "2"] { _ = send_layout(admin, "[]", version: version) }
 
     for (earlier, later, names) in [
       (before, after, "new-boot [new-flag, console], -, new-mac"),
@@ -1114,7 +1112,7 @@ test "a layout with no entries allows no record" {
   with_server(() => {
     admin = log_in("admin")
     _ = send_layout(admin, "[]")
-    expect breaches_in(upload_v3(admin, good_blob())) == ["0 unexpected [1]", "27 unexpected [9]"]
+    expect breaches_in(upload(admin, good_blob())) == ["0 unexpected [1]", "27 unexpected [9]"]
   })
 }
 
@@ -1142,10 +1140,7 @@ test "an upload that races with a layout is checked against the revision that it
     if not is_first { _ = send_layout(admin, with_mac_fields(`"min_count":0`)) }
     (uploaded, _) = simulate(
       only: [],
-      () => tasks.all(
-        () => upload_v3(admin, erased_blob()),
-        () => send_layout(admin, falcon_layout),
-      ),
+      () => tasks.all(() => upload(admin, erased_blob()), () => send_layout(admin, falcon_layout)),
     )
 
     (under_old, under_new) = if is_first {
@@ -1154,7 +1149,7 @@ test "an upload that races with a layout is checked against the revision that it
       ("true 1 0 0", "false 2 0 1")
     }
 
-    again = upload_v3(admin, erased_blob())
+    again = upload(admin, erased_blob())
     expect uploaded.status() == 201 and verdict(again) == under_new
     expect verdict(uploaded) == if again.status() == 200 { under_new } else { under_old }
     expect read_back(admin, uploaded).body == uploaded.body
@@ -1164,7 +1159,7 @@ test "an upload that races with a layout is checked against the revision that it
 test "an upload that was still arriving when a layout was saved is checked against it" {
   with_server(() => {
     token = try_login("admin", "admin password").text_at("token")
-    form = form_body([("board", "falcon"), ("layout_version", "3")], [""]).utf8_lossy()
+    form = form_body([("board", "falcon"), ("layout_version", "1")], [""]).utf8_lossy()
     slow = hold_back("POST /builds", token, form_type(), form)
 
     _ = send_layout(log_in("admin"), falcon_layout)
@@ -1178,7 +1173,7 @@ test "whatever fails, an acknowledged revision is kept, and so is the build that
     admin = log_in("admin")
     _ = send_layout(admin, with_mac_fields(`"min_count":0`))
     (sent, uploaded) =
-      simulate(() => (send_layout(admin, falcon_layout), upload_v3(admin, erased_blob())))
+      simulate(() => (send_layout(admin, falcon_layout), upload(admin, erased_blob())))
 
     retry = send_layout(admin, falcon_layout)
     expect retry.int_at("revision") == 2
@@ -1188,7 +1183,7 @@ test "whatever fails, an acknowledged revision is kept, and so is the build that
       if sent.end is :status(201) { expect verdict(uploaded) == "false 2 0 1" }
     }
 
-    expect verdict(upload_v3(admin, erased_blob())) == "false 2 0 1"
+    expect verdict(upload(admin, erased_blob())) == "false 2 0 1"
   })
 }
 
@@ -1208,23 +1203,21 @@ fn with_varies(layout: Str, name: Str, varies: Str = "true") -> Text {
   marked
 }
 
-fn send_owl(client: TestClient, records: Str) -> Reply { send_layout(client, records, "owl", "1") }
-
 test "turning `varies` on or off is a new revision, which reads back as it was sent" {
   with_server(() => {
     admin = log_in("admin")
-    expect send_owl(admin, owl_layout).int_at("revision") == 1
+    expect send_layout(admin, owl_layout, "owl").int_at("revision") == 1
 
     marked = with_varies(owl_layout, "time")
-    on = send_owl(admin, marked)
+    on = send_layout(admin, marked, "owl")
     expect on.status() == 201 and on.int_at("revision") == 2 and on.json_at("records") == marked
-    again = send_owl(admin, with_varies(marked, "console", "false"))
+    again = send_layout(admin, with_varies(marked, "console", "false"), "owl")
     expect again.status() == 200 and again.body == on.body
 
     unmarked = with_varies(owl_layout, "time", "false")
-    off = send_owl(admin, unmarked)
+    off = send_layout(admin, unmarked, "owl")
     expect off.status() == 201 and off.int_at("revision") == 3
-    expect send_owl(admin, owl_layout).status() == 200
+    expect send_layout(admin, owl_layout, "owl").status() == 200
 
     power_loss()
     start([])
@@ -1239,12 +1232,12 @@ test "`varies` is refused on a group, or if it isn't true or false" {
   with_server(() => {
     admin = log_in("admin")
     for varies in ["true", "false"] {
-      reply = send_owl(admin, with_varies(owl_layout, "build", varies))
+      reply = send_layout(admin, with_varies(owl_layout, "build", varies), "owl")
       expect reply.status() == 400 and reply.text_at("field") == "records[0].records[1].varies"
     }
 
     for varies in [`"yes"`, `"true"`, "1", "0", "null", "[]"] {
-      reply = send_owl(admin, with_varies(owl_layout, "time", varies))
+      reply = send_layout(admin, with_varies(owl_layout, "time", varies), "owl")
       expect reply.status() == 400
       expect reply.text_at("field") == "records[0].records[1].records[0].varies"
     }
@@ -1255,10 +1248,6 @@ test "`varies` is refused on a group, or if it isn't true or false" {
 
 fn owl_blob(console: Str, time: Str) -> List<u8> {
   concat([group(1, [value(2, console), group(4, [value(5, time)])]), value(9, "ABCDEF")])
-}
-
-fn upload_owl(client: TestClient, console: Str, time: Str) -> Reply {
-  upload(client, owl_blob(console, time), "owl")
 }
 
 // Returns the totals that aren't 0.
@@ -1277,25 +1266,28 @@ fn changes_in(reply: Reply) -> Text {
 test "a timestamp has varied if the later build's revision marks it, and so have its groups" {
   with_server(() => {
     admin = log_in("admin")
-    _ = send_owl(admin, owl_layout)
-    (nine, ten) = (upload_owl(admin, "ttyS0", "0900"), upload_owl(admin, "ttyS0", "1000"))
+    _ = send_layout(admin, owl_layout, "owl")
+    (nine, ten) = (
+      upload(admin, owl_blob("ttyS0", "0900"), "owl"),
+      upload(admin, owl_blob("ttyS0", "1000"), "owl"),
+    )
     unmarked = compare(admin, nine, ten)
     expect changes_in(unmarked) == "changed [same, changed [changed]], same: changed 3, same 2"
 
-    _ = send_owl(admin, with_varies(owl_layout, "time"))
+    _ = send_layout(admin, with_varies(owl_layout, "time"), "owl")
     expect compare(admin, nine, ten).body == unmarked.body
 
-    eleven = upload_owl(admin, "ttyS0", "1100")
+    eleven = upload(admin, owl_blob("ttyS0", "1100"), "owl")
     marked = compare(admin, nine, eleven)
     expect verdict(eleven) == "true 2 0 0" and marked.json_at("identical") == "false"
     expect names_in(marked, "records") == "boot [console, build [time]], mac"
     expect changes_in(marked) == "varied [same, varied [varied]], same: varied 3, same 2"
     expect changes_in(compare(admin, eleven, nine)) == changes_in(unmarked)
 
-    expect changes_in(compare(admin, eleven, upload_owl(admin, "ttyS1", "1200")))
+    expect changes_in(compare(admin, eleven, upload(admin, owl_blob("ttyS1", "1200"), "owl")))
       == "changed [changed, varied [varied]], same: changed 2, varied 2, same 1"
 
-    longer = compare(admin, eleven, upload_owl(admin, "ttyS0", "12:00"))
+    longer = compare(admin, eleven, upload(admin, owl_blob("ttyS0", "12:00"), "owl"))
     expect changes_in(longer) == "varied [same, varied [varied]], moved: varied 3, moved 1, same 1"
     expect longer.int_at("records.1.before.offset") == 53
     expect longer.int_at("records.1.after.offset") == 54
@@ -1305,7 +1297,7 @@ test "a timestamp has varied if the later build's revision marks it, and so have
     expect itself.json_at("identical") == "true"
 
     // Taking the mark off again does nothing to the builds that were checked with it.
-    expect send_owl(admin, owl_layout).int_at("revision") == 3
+    expect send_layout(admin, owl_layout, "owl").int_at("revision") == 3
     power_loss()
     start([])
     expect compare(admin, nine, ten).body == unmarked.body
@@ -1333,7 +1325,7 @@ fn change_between(client: TestClient, board: Str, before: [u8], after: [u8]) -> 
 test "a rebuild has varied only if its top level has the release's order and padding" {
   with_server(() => {
     admin = log_in("admin")
-    _ = send_owl(admin, release_layout)
+    _ = send_layout(admin, release_layout, "owl")
     mac = value(9, "ABCDEF")
     release = concat([boot_at("0900"), mac, padding(100)])
     for (rebuild, expected) in [
@@ -1358,7 +1350,7 @@ test "a blob whose marked values trade places has changed" {
     layout = `[{"tag":9,"name":"mac","type":"value"},`
       + `{"tag":5,"name":"time","type":"value","varies":true},`
       + `{"tag":6,"name":"date","type":"value","varies":true}]`
-    _ = send_layout(admin, layout, "lark", "1")
+    _ = send_layout(admin, layout, "lark")
     (mac, time, date) = (value(9, ""), value(5, "2"), value(6, "2"))
     release = concat([mac, value(5, "1"), value(6, "1")])
     expect change_between(admin, "lark", release, concat([mac, time, date]))
@@ -1371,7 +1363,7 @@ test "a blob whose marked values trade places has changed" {
 test "a blob whose marked value has a stale checksum has varied, but isn't ok" {
   with_server(() => {
     admin = log_in("admin")
-    _ = send_owl(admin, `[{"tag":5,"name":"time","type":"value","varies":true}]`)
+    _ = send_layout(admin, `[{"tag":5,"name":"time","type":"value","varies":true}]`, "owl")
     (release, stale) = (value(5, "0900"), flipped(value(5, "1000"), 7))
     reply = compare(admin, upload(admin, release, "owl"), upload(admin, stale, "owl"))
     expect reply.text_at("change") == "varied" and reply.json_at("after.ok") == "false"
@@ -1397,7 +1389,7 @@ test "two blobs have varied exactly if emptying their marked values makes them e
   set_time_limit(5m)
   with_server(() => {
     (admin, entries) = (log_in("admin"), stamps(4))
-    _ = send_owl(admin, json.encode_deep(entries))
+    _ = send_layout(admin, json.encode_deep(entries), "owl")
 
     // Each part is also tried beside just a timestamp, where no other's change can cover for it.
     time = Rebuild.stamp([9], [1, 0])
@@ -1923,7 +1915,7 @@ fn set_up_customer(name: Str) -> Customer {
   )
   page = "/builds?limit=1"
   _ = engineer.get("{page}&from={engineer.get(page).text_at("next")}")
-  _ = send_layout(engineer, falcon_layout, name, "1")
+  _ = send_layout(engineer, falcon_layout, name)
   _ = engineer.get("/layouts?board={name}&layout_version=1&revision=1")
   Customer {
     people: [engineer, machine],
