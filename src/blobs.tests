@@ -28,6 +28,8 @@ pub fn value(tag: u16, payload: [u8]) -> List<u8> { record('V', tag, payload) }
 
 pub fn group(tag: u16, parts: [[u8]]) -> List<u8> { record('G', tag, concat(parts)) }
 
+pub fn padding(size: Size, byte: u8 = 0xff) -> List<u8> { List.filled(size, byte) }
+
 // Returns a value inside groups, with `levels` records in all.
 pub fn nested(levels: Int) -> List<u8> {
   var blob = value(0, "")

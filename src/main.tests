@@ -7,85 +7,35 @@ import server/access_test { Customer }
 import server/request_search
 import server/scenarios {
   Reply, TestClient, anonymous, as_user, main_host, move_clock, power_loss, remove_file, start,
-  wait, write, write_file,
+  wait, write_file,
 }
 import server/two_worlds
-import ./blobs { RoughPlan, flipped, group, header, nested, roughly_built, value }
+import ./blobs { RoughPlan, flipped, group, header, nested, padding, roughly_built, value }
 import ./layout_model { EntryPlan, all_breaches, planned }
 import ./layouts { Entry }
 import ./rebuilds { Rebuild, blanked, rebuilt, stamps }
 import ./records
+import ./scenes/client {
+  add_engineer, breaches_in, compare, create_key, form_body, form_end, form_part, form_type,
+  hold_back, layout_body, layout_path, listed_ids, log_in, machine_with, names_in, outline,
+  read_back, refused_field, send_body, send_form, send_layout, try_login, upload, verdict,
+}
+import ./scenes/samples {
+  Board, erased_blob, falcon_layout, good_blob, release_layout, with_mac_fields,
+}
 
 with scenarios
 
 // Everyone's first password is their name and then " password".
-fn settings_for(name: Str) -> List<Text> { ["ADMIN_NAME={name}", "ADMIN_PASSWORD={name} password"] }
+pub fn settings_for(name: Str) -> List<Text> {
+  ["ADMIN_NAME={name}", "ADMIN_PASSWORD={name} password"]
+}
 
-fn with_program(program: concurrent fn() -> u8, admin: Str = "admin", scene: fn()) {
+pub fn with_program(program: concurrent fn() -> u8, admin: Str = "admin", scene: fn()) {
   scenarios.run(program, settings: settings_for(admin).map(setting => setting[..]), scene)
 }
 
-fn with_server(admin: Str = "admin", scene: fn()) { with_program(main, admin, scene) }
-
-fn try_login(name: Str, password: Str) -> Reply {
-  anonymous().post("/login", json.object().put("name", name).put("password", password).finish())
-}
-
-fn log_in(name: Str) -> TestClient { as_user(name).with_login(try_login(name, "{name} password")) }
-
-const usual_boundary = "form-boundary"
-
-// Writes one part of a form as `curl -F` does.
-fn form_part(
-  name: Str,
-  content: [u8],
-  file_name: Str? = none,
-  boundary: Str = usual_boundary,
-) -> List<u8> {
-  suffix: Text = if file_name is some(given) { "; filename=\"{given}\"" } else { "" }
-  head = "--{boundary}\r\ncontent-disposition: form-data; name=\"{name}\"{suffix}\r\n\r\n"
-  concat([head, content, "\r\n"])
-}
-
-fn form_end(boundary: Str = usual_boundary) -> Text { "--{boundary}--\r\n" }
-
-fn form_body(fields: [(Str, Str)], blobs: [[u8]], boundary: Str = usual_boundary) -> List<u8> {
-  concat([
-    fields.flat_map(((name, text)) => form_part(name, text, none, boundary)),
-    blobs.flat_map(blob => form_part("blob", blob, "boot.bin", boundary)),
-    form_end(boundary),
-  ])
-}
-
-fn form_type(boundary: Str = usual_boundary) -> Text { "multipart/form-data; boundary={boundary}" }
-
-fn send_body(client: TestClient, body: [u8], boundary: Str = usual_boundary) -> Reply {
-  client.with_header("content-type", form_type(boundary)).call_with_bytes("POST", "/builds", body)
-}
-
-// A sender has to choose a boundary that isn't in the blob, and a generated blob may have any.
-fn send_form(client: TestClient, fields: [(Str, Str)], blob: [u8]?) -> Reply {
-  bytes = blob else return send_body(client, form_body(fields, []))
-  var boundary = Text(usual_boundary)
-  while bytes.contains(boundary) { boundary += "x" }
-  send_body(client, form_body(fields, [bytes], boundary), boundary)
-}
-
-fn upload(client: TestClient, blob: [u8], board: Str = "falcon", version: Str = "1") -> Reply {
-  send_form(client, [("board", board), ("layout_version", version)], blob)
-}
-
-// A request that has been sent on a connection of its own, all but the last byte of its body.
-type HeldRequest { connection: Text, last_byte: Text }
-
-fn hold_back(route: Str, token: Str, content_type: Str, body: Str) -> HeldRequest {
-  head = "{route} HTTP/1.1\r\nhost: 127.0.0.1\r\nauthorization: Bearer {token}\r\n"
-    + "content-type: {content_type}\r\ncontent-length: {body.size}\r\n\r\n"
-  expect write(route, head + body[..body.size - 1], 100ms)[0].end is :gave_up
-  HeldRequest { connection: route, last_byte: body[body.size - 1..] }
-}
-
-fn HeldRequest.finish(self) -> Reply { write(@connection, @last_byte, 5s)[0] }
+pub fn with_server(admin: Str = "admin", scene: fn()) { with_program(main, admin, scene) }
 
 test "an upload is saved with its board and layout version" {
   with_server(() => {
@@ -253,10 +203,6 @@ test "a blob gets the same tree and faults whatever its board and version" {
   })
 }
 
-fn listed_ids(reply: Reply) -> List<Text> {
-  List.filled_by(reply.int_at("builds.size"), i => reply.text_at("builds.{i}.id"))
-}
-
 test "builds are listed newest first, by board and in pages" {
   with_server(() => {
     admin = log_in("admin")
@@ -270,12 +216,6 @@ test "builds are listed newest first, by board and in pages" {
     expect listed_ids(first) == [ids[3], ids[2]] and listed_ids(second) == [ids[0]]
     expect second.json_at("next") == "null"
   })
-}
-
-// Returns the `field` of a reply that has to be a 400.
-fn refused_field(reply: Reply) -> Text {
-  expect reply.status() == 400
-  reply.text_at("field")
 }
 
 test "an empty board or an unknown parameter is refused, and the reply names it" {
@@ -607,10 +547,6 @@ test "whatever fails, an acknowledged build is kept whole and a retry doesn't sa
   })
 }
 
-fn compare(client: TestClient, before: Reply, after: Reply) -> Reply {
-  client.get("/builds/{before.text_at("build.id")}/compare/{after.text_at("build.id")}")
-}
-
 test "two builds of a board are compared, even across layout versions" {
   with_server(() => {
     admin = log_in("admin")
@@ -650,13 +586,6 @@ test "only builds of the same board are compared" {
     expect admin.get("/builds/{falcon.text_at("build.id")}/compare/nothing").status() == 404
     expect admin.get("/builds/nothing/compare/{falcon.text_at("build.id")}").status() == 404
   })
-}
-
-fn add_engineer(admin: TestClient, name: Str) -> Reply {
-  admin.post(
-    "/engineers",
-    json.object().put("name", name).put("password", "{name} password").finish(),
-  )
 }
 
 test "engineers share their builds, which stay when one of them is removed" {
@@ -720,14 +649,6 @@ test "logging out ends that session and no other" {
   })
 }
 
-fn create_key(client: TestClient, password: Str = "admin password") -> Reply {
-  client.post("/keys", json.object().put("label", "ci").put("password", password).finish())
-}
-
-fn machine_with(key: Reply) -> TestClient {
-  as_user("machine").with_header("authorization", "Bearer {key.text_at("key")}")
-}
-
 test "a build machine's key uploads, and does nothing else" {
   with_server(() => {
     admin = log_in("admin")
@@ -773,31 +694,6 @@ test "only the admin manages keys, and needs their password to make one" {
     expect create_key(admin, "a wrong guess").status() == 403
   })
 }
-
-const falcon_layout = `[{"tag":1,"name":"boot","type":"group","records":[`
-  + `{"tag":2,"name":"console","type":"value","min_length":1,"max_length":16},`
-  + `{"tag":3,"name":"flag","type":"value","min_count":0,"max_count":2}]},`
-  + `{"tag":9,"name":"mac","type":"value","min_length":6,"max_length":6}]`
-
-// Returns the layout with these fields added to `mac`.
-fn with_mac_fields(fields: Str) -> Text {
-  falcon_layout.replace(`"min_length":6`, fields + `,"min_length":6`)
-}
-
-fn layout_body(records: Str, board: Str = "falcon", version: Str = "1") -> Text {
-  "\{\"board\":\"{board}\",\"layout_version\":\"{version}\",\"records\":{records}}"
-}
-
-fn send_layout(
-  client: TestClient,
-  records: Str,
-  board: Str = "falcon",
-  version: Str = "1",
-) -> Reply {
-  client.post("/layouts", layout_body(records, board, version))
-}
-
-const layout_path = "/layouts?board=falcon&layout_version=1"
 
 test "any engineer sends a layout and reads it back, and a key does neither" {
   with_server(() => {
@@ -918,43 +814,6 @@ test "a bad layout is refused, and the reply says where" {
     // Only siblings have to differ.
     expect send_layout(admin, nested_layout(16)).json_at("records") == nested_layout(16)
   })
-}
-
-fn good_blob() -> List<u8> { concat([group(1, [value(2, "ttyS0")]), value(9, "ABCDEF")]) }
-
-fn erased_blob() -> List<u8> { good_blob()[..27] + List.filled(17, u8(0xff)) }
-
-fn read_back(client: TestClient, uploaded: Reply) -> Reply {
-  client.get("/builds/{uploaded.text_at("build.id")}")
-}
-
-// Returns the build's `ok`, `layout_revision`, `fault_count` and `breach_count`.
-fn verdict(reply: Reply, at: Str = "build") -> Text {
-  fields = ["ok", "layout_revision", "fault_count", "breach_count"]
-  fields.map(field => reply.json_at("{at}.{field}")).join(" ")
-}
-
-fn breaches_in(reply: Reply) -> List<Text> {
-  List.filled_by(reply.int_at("breaches.size"), i => {
-    at = "breaches.{i}"
-    "{reply.int_at("{at}.offset")} {reply.text_at("{at}.breach")} {reply.json_at("{at}.path")}"
-  })
-}
-
-// Returns each node's or entry's `field`, or else "-", with its children's in brackets.
-fn outline(nodes: json.Node, field: Str) -> Text {
-  var parts = List<Text>()
-  for node in nodes.items() {
-    var part: Text = node.at(field).opt_text() else "-"
-    if node.at("children").has_value() { part += " [{outline(node.at("children"), field)}]" }
-    parts.push(part)
-  }
-
-  parts.join(", ")
-}
-
-fn names_in(reply: Reply, list: Str = "tree") -> Text {
-  outline(json.parse(reply.body).at(list), "name")
 }
 
 test "a blob is checked again under each new revision, and its earlier builds stay as they were" {
@@ -1305,14 +1164,7 @@ test "a timestamp has varied if the later build's revision marks it, and so have
   })
 }
 
-const release_layout = `[{"tag":1,"name":"boot","type":"group","records":[`
-  + `{"tag":2,"name":"console","type":"value"},`
-  + `{"tag":5,"name":"time","type":"value","varies":true}]},`
-  + `{"tag":9,"name":"mac","type":"value"}]`
-
 fn boot_at(time: Str) -> List<u8> { group(1, [value(2, "ttyS0"), value(5, time)]) }
-
-fn padding(size: Size, byte: u8 = 0xff) -> List<u8> { List.filled(size, byte) }
 
 // Uploads two blobs that are ok. Returns their comparison's `change`, and the totals that aren't 0.
 fn change_between(client: TestClient, board: Str, before: [u8], after: [u8]) -> Text {
@@ -1745,7 +1597,6 @@ test "a key that has used its quota can still retry, and doesn't stop other keys
 
 // There are few boards and versions, and a blob can be sent again, so that uploads repeat.
 type Sender = admin | machine
-type Board = falcon | heron
 type Version = v1 | v2
 type Payload = fresh(List<RoughPlan>) | first_blob
 type Action = send(Sender, Board, Version, Payload) | cut_power
