@@ -16,9 +16,9 @@ import ./layouts { Entry }
 import ./rebuilds { Rebuild, blanked, rebuilt, stamps }
 import ./records
 import ./scenes/client {
-  add_engineer, breaches_in, compare, create_key, form_body, form_end, form_part, form_type,
-  hold_back, layout_body, layout_path, listed_ids, log_in, machine_with, names_in, outline,
-  read_back, refused_field, send_body, send_form, send_layout, try_login, upload, verdict,
+  add_engineer, breaches_in, compare, create_key, form_body, form_type, hold_back, layout_body,
+  layout_path, listed_ids, log_in, machine_with, names_in, outline, read_back, refused_field,
+  send_layout, try_login, upload, verdict,
 }
 import ./scenes/samples {
   Board, erased_blob, falcon_layout, good_blob, release_layout, with_mac_fields,
@@ -36,172 +36,6 @@ pub fn with_program(program: concurrent fn() -> u8, admin: Str = "admin", scene:
 }
 
 pub fn with_server(admin: Str = "admin", scene: fn()) { with_program(main, admin, scene) }
-
-test "an upload is saved with its board and layout version" {
-  with_server(() => {
-    reply = upload(log_in("admin"), "abc", "falcon-r2", "3.1")
-    expect reply.status() == 201
-    expect reply.text_at("build.board") == "falcon-r2"
-      and reply.text_at("build.layout_version") == "3.1"
-    expect reply.int_at("build.size") == 3
-    expect reply.text_at("build.sha256")
-      == "ba7816bf8f01cfea414140de5dae2223b00361a396177a9cb410ff61f20015ad"
-  })
-}
-
-test "a bad upload is refused, and the reply names the field" {
-  with_server(() => {
-    admin = log_in("admin")
-    expect upload(anonymous(), "abc").status() == 401
-    expect admin.post("/builds", "\{}").status() == 415
-    expect upload(admin, List.filled((1 << 20) + 1, u8(0))).status() == 413
-
-    for (field, reply) in [
-      ("board", upload(admin, "abc", board: "")),
-      ("board", upload(admin, "abc", board: "a/b")),
-      ("board", upload(admin, "abc", board: "a".repeat(101))),
-      ("layout_version", upload(admin, "abc", version: "1 ")),
-      ("layout_version", send_form(admin, [("board", "falcon")], "abc".bytes)),
-      ("blob", send_form(admin, [("board", "falcon"), ("layout_version", "1")], none)),
-    ] {
-      expect reply.status() == 400 and reply.text_at("field") == field
-    }
-  })
-}
-
-// Otherwise the reply could say `ok` of something other than what the caller will flash.
-test "a form that's cut short, or has two blobs, is refused" {
-  with_server(() => {
-    admin = log_in("admin")
-    fields = [("board", "falcon"), ("layout_version", "1")]
-    (first, second) = (value(1, "a"), flipped(value(2, "b"), 11))
-    expect send_body(admin, form_body(fields, [first, second])).status() == 400
-
-    // Only the line break after the closing boundary is optional.
-    body = form_body(fields, [concat([first, second])])
-    for size in 1..body.size - 2 { expect send_body(admin, body[..size]).status() == 400 }
-    expect listed_ids(admin.get("/builds")).is_empty()
-    expect send_body(admin, body).status() == 201
-  })
-}
-
-// `curl -F blob=@good.bin -F 'blob=<bad.bin'` sends the second as text, with no file name.
-test "a form whose second blob is sent as text is refused" {
-  with_server(() => {
-    fields = [("board", "falcon"), ("layout_version", "1"), ("blob", "Vjunk")]
-    reply = send_form(log_in("admin"), fields, value(1, "a"))
-    expect reply.status() == 400 and reply.text_at("field") == "blob"
-  })
-}
-
-type PartName = board | layout_version | blob | comment
-type Shape = text | empty_text | file | empty_file | file_with_no_name
-
-fn shaped_part(name: PartName, shape: Shape) -> List<u8> {
-  match shape {
-    :text => form_part(name.name, "other")
-    :empty_text => form_part(name.name, "")
-    :file => form_part(name.name, "other", "other.bin")
-    :empty_file => form_part(name.name, "", "other.bin")
-    :file_with_no_name => form_part(name.name, "other", "")
-  }
-}
-
-// If the server chose between two values, its reply could be about the one that wasn't meant.
-test "one more part, of any shape and in any place, is refused if the form already has its name" {
-  with_server(() => {
-    admin = log_in("admin")
-    blob = value(1, "a")
-    id = upload(admin, blob).text_at("build.id")
-    parts: List<List<u8>> = [
-      form_part("board", "falcon"),
-      form_part("layout_version", "1"),
-      form_part("blob", blob, "boot.bin"),
-    ]
-
-    name = each(PartName.all)
-    for shape in Shape.all {
-      for at in 0..=parts.size {
-        var sent = copy parts
-        sent.insert(at, shaped_part(name, shape))
-        reply = send_body(admin, concat([sent.join([]), form_end()]))
-        if name is :comment {
-          expect reply.status() == 200 and reply.text_at("build.id") == id
-        } else {
-          expect reply.status() == 400 and reply.text_at("field") == name.name
-        }
-      }
-    }
-
-    expect listed_ids(admin.get("/builds")) == [id]
-  })
-}
-
-test "a sound blob's report shows its tree, its gaps and its trailing region" {
-  with_server(() => {
-    reply = upload(log_in("admin"), concat([[0], group(1, [value(258, "hi"), [0]]), [0xff, 0xff]]))
-    expect reply.json_at("build.ok") == "true" and reply.json_at("faults") == "[]"
-    expect reply.json_at("tree")
-      == `[{"type":"gap","offset":0,"size":1,"reason":"padding"},`
-        + `{"type":"group","offset":1,"size":25,"tag":1,"checksum":"fce3902f","checksum_ok":true,`
-        + `"children":[`
-        + `{"type":"value","offset":12,"size":13,"tag":258,"checksum":"1611071f","checksum_ok":true},`
-        + `{"type":"gap","offset":25,"size":1,"reason":"padding"}]},`
-        + `{"type":"trailing","offset":26,"size":2,"reason":"padding"}]`
-  })
-}
-
-test "a faulty blob's report has each fault and its offset" {
-  with_server(() => {
-    stale = concat([header('V', 258, 2, checksum: 1), "hi"])
-    reply = upload(log_in("admin"), concat([stale, group(1, [header('V', 2, 500)]), "junk"]))
-    expect reply.status() == 201
-    expect reply.json_at("build.ok") == "false" and reply.int_at("build.fault_count") == 3
-    expect reply.json_at("faults")
-      == `[{"offset":0,"fault":"checksum_mismatch",`
-        + `"message":"The record's checksum is 00000001, but its bytes give 1611071f."},`
-        + `{"offset":24,"fault":"overrun",`
-        + `"message":"The record's length of 500 runs past the end of its parent."},`
-        + `{"offset":35,"fault":"unknown_type",`
-        + `"message":"This byte is neither a record's type nor padding."}]`
-
-    expect reply.json_at("tree.0.checksum_ok") == "false"
-    expect reply.json_at("tree.1.children")
-      == `[{"type":"gap","offset":24,"size":11,"reason":"overrun"}]`
-    expect reply.json_at("tree.2")
-      == `{"type":"trailing","offset":35,"size":4,"reason":"unknown_type"}`
-  })
-}
-
-test "an empty blob isn't ok" {
-  with_server(() => {
-    reply = upload(log_in("admin"), "")
-    expect reply.json_at("build.ok") == "false" and reply.text_at("faults.0.fault") == "no_records"
-  })
-}
-
-test "a report reads back the same after a power loss, however deep it is" {
-  with_server(() => {
-    admin = log_in("admin")
-    uploaded = upload(admin, concat([nested(32), nested(40)]))
-    power_loss()
-    start([])
-    expect admin.get("/builds/{uploaded.text_at("build.id")}").body == uploaded.body
-    expect admin.get("/builds/nothing").status() == 404
-  })
-}
-
-test "a blob gets the same tree and faults whatever its board and version" {
-  with_server(() => {
-    admin = log_in("admin")
-    blob = concat([flipped(nested(3), 23), [0xff], "G"])
-    first = upload(admin, blob, "falcon", "1")
-    power_loss()
-    start([])
-    second = upload(admin, blob, "heron", "2")
-    for part in ["tree", "faults"] { expect first.json_at(part) == second.json_at(part) }
-  })
-}
 
 test "builds are listed newest first, by board and in pages" {
   with_server(() => {
@@ -503,47 +337,6 @@ test "a download, whole or resumed, has the blob's bytes if its file is sound, a
 
     remove_file(file)
     for client in clients { expect client.get(path).status() == 503 }
-  })
-}
-
-test "an upload that's sent again returns the first build" {
-  with_server(() => {
-    admin = log_in("admin")
-    (first, again) = (upload(admin, value(1, "a")), upload(admin, value(1, "a")))
-    expect first.status() == 201 and again.status() == 200 and again.body == first.body
-    expect admin.get("/builds/{first.text_at("build.id")}/blob").bytes() == value(1, "a")
-
-    expect upload(admin, value(1, "b")).status() == 201
-    expect upload(admin, value(1, "a"), board: "heron").status() == 201
-    expect upload(admin, value(1, "a"), version: "2").status() == 201
-  })
-}
-
-test "the same upload sent twice at once makes one build" {
-  with_server(() => {
-    admin = log_in("admin")
-    replies = simulate(only: [], () => tasks.map_index(2, _ => upload(admin, value(1, "a"))))
-    expect replies.map(reply => reply.status()).sorted() == [200, 201]
-    expect replies[0].body == replies[1].body and listed_ids(admin.get("/builds")).size == 1
-  })
-}
-
-// This runs many times, with a crash, a power loss, a full disk or a failed sync at each write.
-test "whatever fails, an acknowledged build is kept whole and a retry doesn't save it twice" {
-  set_time_limit(5m)
-  with_server(() => {
-    admin = log_in("admin")
-    sent = [value(1, "a"), flipped(nested(2), 12)]
-    replies = simulate(() => tasks.map_index(2, i => upload(admin, sent[i])))
-
-    for i, reply in replies {
-      retry = upload(admin, sent[i])
-      if reply.end is :status(201) { expect retry.status() == 200 and retry.body == reply.body }
-      path = "/builds/{retry.text_at("build.id")}"
-      expect admin.get(path).body == retry.body and admin.get("{path}/blob").bytes() == sent[i]
-    }
-
-    expect listed_ids(admin.get("/builds")).size == 2
   })
 }
 
@@ -1344,7 +1137,7 @@ test "an admin who is added after the clock went back is still the later one" {
 }
 
 // Adds the admin as the program did before it numbered them, if the name starts with "old".
-fn serve_with_old_admins() -> u8 {
+pub fn serve_with_old_admins() -> u8 {
   {
     if (Env.get("ADMIN_NAME") else "").starts_with("old") {
       with saved_state.Store =
@@ -1571,28 +1364,10 @@ test "the server agrees with a plain list of admins" (actions: AdminActions) {
   })
 }
 
-fn serve_with_small_quota() -> u8 {
+pub fn serve_with_small_quota() -> u8 {
   small = attachments.Options { max_bytes_per_owner: 100, max_files_per_owner: 3 }
   serve(small) catch _ { return 1 }
   0
-}
-
-test "a key that has used its quota can still retry, and doesn't stop other keys" {
-  // Two of the larger blobs use all the bytes, and three of the smaller use all the builds.
-  (blob, room, refusal) = each((value(1, "x".repeat(39)), 2, 403), (value(1, ""), 3, 507))
-  with_program(serve_with_small_quota, () => {
-    admin = log_in("admin")
-    (full, other) = (machine_with(create_key(admin)), machine_with(create_key(admin)))
-    for version in 0..room {
-      expect upload(full, blob, version: "{version}").status() == 201
-    }
-
-    expect upload(full, blob, version: "more").status() == refusal
-    expect listed_ids(admin.get("/builds")).size == room
-
-    expect upload(full, blob, version: "0").status() == 200
-    expect upload(other, blob, version: "more").status() == 201
-  })
 }
 
 // There are few boards and versions, and a blob can be sent again, so that uploads repeat.
