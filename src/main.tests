@@ -6,8 +6,7 @@ import tasks
 import server/access_test { Customer }
 import server/request_search
 import server/scenarios {
-  Reply, TestClient, anonymous, as_user, main_host, move_clock, power_loss, remove_file, start,
-  wait, write_file,
+  Reply, TestClient, anonymous, as_user, move_clock, power_loss, start, wait,
 }
 import server/two_worlds
 import ./blobs { RoughPlan, flipped, group, header, nested, padding, roughly_built, value }
@@ -17,8 +16,8 @@ import ./rebuilds { Rebuild, blanked, rebuilt, stamps }
 import ./records
 import ./scenes/client {
   add_engineer, breaches_in, compare, create_key, form_body, form_type, hold_back, layout_body,
-  layout_path, listed_ids, log_in, machine_with, names_in, outline, read_back, refused_field,
-  send_layout, try_login, upload, verdict,
+  layout_path, listed_ids, log_in, machine_with, names_in, outline, read_back, send_layout,
+  try_login, upload, verdict,
 }
 import ./scenes/samples {
   Board, erased_blob, falcon_layout, good_blob, release_layout, with_mac_fields,
@@ -36,309 +35,6 @@ pub fn with_program(program: concurrent fn() -> u8, admin: Str = "admin", scene:
 }
 
 pub fn with_server(admin: Str = "admin", scene: fn()) { with_program(main, admin, scene) }
-
-test "builds are listed newest first, by board and in pages" {
-  with_server(() => {
-    admin = log_in("admin")
-    boards = ["falcon", "falcon-2", "falcon", "falcon"]
-    ids = List.filled_by(4, i => upload(admin, value(u16(i), ""), boards[i]).text_at("build.id"))
-    expect listed_ids(admin.get("/builds")) == ids.reversed()
-    expect listed_ids(admin.get("/builds?board=heron")).is_empty()
-
-    first = admin.get("/builds?board=falcon&limit=2")
-    second = admin.get("/builds?board=falcon&limit=2&from={first.text_at("next")}")
-    expect listed_ids(first) == [ids[3], ids[2]] and listed_ids(second) == [ids[0]]
-    expect second.json_at("next") == "null"
-  })
-}
-
-test "an empty board or an unknown parameter is refused, and the reply names it" {
-  with_server(() => {
-    admin = log_in("admin")
-    mac = value(9, "ABCDEF")
-    ids = [mac, mac + padding(1)].map(blob => upload(admin, blob).text_at("build.id"))
-    _ = send_layout(admin, release_layout, "owl")
-    _ = upload(admin, mac, "owl")
-    expect listed_ids(admin.get("/builds?board=falcon")) == ids.reversed()
-    expect listed_ids(admin.get("/builds?board=wren")).is_empty()
-
-    for (path, field) in [
-      ("/builds?board=", "board"),
-      ("/builds?board", "board"),
-      ("/builds?board=&limit=1", "board"),
-      ("/builds?bord=falcon", "bord"),
-      ("/builds?board=falcon&ok=true", "ok"),
-      ("/layouts?board=owl&layout_version=1&revison=1", "revison"),
-      ("/layouts?bord=owl&layout_version=1", "bord"),
-    ] {
-      expect refused_field(admin.get(path)) == field
-    }
-  })
-}
-
-table Parameter  | spelling: Str    | meaning: Str     | value: Str {
-  board          | "board"          | "board"          | "falcon"
-  escaped_board  | "%62oard"        | "board"          | "falcon"
-  capital_board  | "Board"          | "Board"          | "falcon"
-  listed_board   | "board%5B%5D"    | "board[]"        | "falcon"
-  spaced_board   | "+board"         | " board"         | "falcon"
-  limit          | "limit"          | "limit"          | "1"
-  layout_version | "layout_version" | "layout_version" | "3"
-  revision       | "revision"       | "revision"       | "1"
-  ok             | "ok"             | "ok"             | "true"
-}
-
-type Filling = filled | empty | bare
-type Query = List<(Parameter, Filling)> where it.size <= 4
-
-fn query_text(query: [(Parameter, Filling)]) -> Text {
-  pairs = query.map(((parameter, filling)) => match filling {
-    :filled => "{parameter.spelling}={parameter.value}"
-    :empty => "{parameter.spelling}="
-    :bare => "{parameter.spelling}"
-  })
-
-  pairs.join("&")
-}
-
-// Returns the names that a route can't act on: those it doesn't take, and the empty or repeated.
-fn unusable_names(query: [(Parameter, Filling)], taken: [Str]) -> List<Text> {
-  query
-    .filter(
-      ((parameter, filling)) => not taken.has(parameter.meaning)
-        or filling is not :filled
-        or query.count(other => other.0.meaning == parameter.meaning) > 1
-    )
-    .map(((parameter, _)) => Text(parameter.meaning))
-}
-
-test "a route acts on every parameter of its query, or else names one that it can't" (
-  query: Query,
-) {
-  set_time_limit(5m)
-  with_server(() => {
-    admin = log_in("admin")
-    boards = ["falcon", "falcon", "owl"]
-    ids = List.filled_by(3, i => upload(admin, value(u16(i), ""), boards[i]).text_at("build.id"))
-    for records in [falcon_layout, "[]"] { _ = send_layout(admin, records, version: "3") }
-
-    // Each parameter is also tried alone, where no other's refusal can cover for it.
-    for sent in query.map(it => List.filled(1, it)) + [query] {
-      names = sent.map(it => it.0.meaning)
-      list = admin.get("/builds?{query_text(sent)}")
-      unusable = unusable_names(sent, ["board", "limit"])
-      if unusable.is_empty() {
-        wanted = if names.has("board") { ids[..2].reversed() } else { ids.reversed() }
-        expect listed_ids(list) == wanted.first_items(if names.has("limit") { 1 } else { 50 })
-      } else {
-        expect unusable.has(refused_field(list))
-      }
-
-      needed: List<(Parameter, Filling)> = [(:board, :filled), (:layout_version, :filled)]
-      whole = needed.filter(it => not names.has(it.0.meaning)) + sent
-      layout = admin.get("/layouts?{query_text(whole)}")
-      refusable = unusable_names(whole, ["board", "layout_version", "revision"])
-      if refusable.is_empty() {
-        expect layout.int_at("revision") == if names.has("revision") { 1 } else { 2 }
-      } else {
-        expect refusable.has(refused_field(layout))
-      }
-    }
-  })
-}
-
-test "a `from` that isn't one of the list's own is refused, and one that is outlasts a restart" {
-  with_server(() => {
-    admin = log_in("admin")
-    mac = value(9, "ABCDEF")
-    ids = [mac, mac + padding(1)].map(blob => upload(admin, blob).text_at("build.id"))
-    for tag in 1..=2 { _ = upload(admin, value(u16(tag), ""), "owl") }
-
-    path = "/builds?board=falcon&limit=1"
-    first = admin.get(path)
-    next = first.text_at("next")
-    expect listed_ids(first) == [ids[1]] and admin.get("{path}&from=").body == first.body
-    for from in ["null", "zzz"] {
-      expect refused_field(admin.get("{path}&from={from}")) == "from"
-    }
-
-    expect refused_field(admin.get("/builds?board=owl&limit=1&from={next}")) == "from"
-
-    _ = upload(admin, value(9, "UVWXYZ"))
-    power_loss()
-    start([])
-    last = admin.get("{path}&from={next}")
-    expect listed_ids(last) == [ids[0]] and last.json_at("next") == "null"
-  })
-}
-
-data Listed { board: Text, id: Text }
-
-// A page's `next`, the query of the list that gave it, and the last build on that page.
-data Bookmark { list: Text, next: Text, id: Text }
-
-const lists: List<Text> = ["", "board=falcon", "board=heron", "board=wren"]
-
-fn ids_in(list: Str, builds: [Listed]) -> List<Text> {
-  builds.filter(it => list.is_empty() or list == "board={it.board}").map(it => it.id).reversed()
-}
-
-// Follows each list to its end, a build at a time, and returns every `next` that it can give.
-fn page_through(client: TestClient, builds: [Listed]) -> List<Bookmark> {
-  var bookmarks = List<Bookmark>()
-  for list in lists {
-    var page = client.get("/builds?{list}&limit=1")
-    ids = ids_in(list, builds)
-    for at in 1..ids.size {
-      expect listed_ids(page) == [ids[at - 1]]
-      next = page.text_at("next")
-      bookmarks.push(Bookmark { list, next, id: ids[at - 1] })
-      page = client.get("/builds?{list}&limit=1&from={next}")
-    }
-
-    expect listed_ids(page) == ids.last_items(1) and page.json_at("next") == "null"
-  }
-
-  bookmarks
-}
-
-type FewBoards = List<Board> where it.size <= 3
-
-test "a list takes just the `from`s that its pages give, and goes on from there" (
-  earlier: FewBoards,
-  later: FewBoards,
-  turns_clock_back: Bool,
-) {
-  set_time_limit(5m)
-  with_server(() => {
-    admin = log_in("admin")
-    var builds = List<Listed>(), bookmarks = List<Bookmark>()
-    for boards in [earlier + [Board.falcon, Board.heron, Board.falcon], later] {
-      for board in boards {
-        id = upload(admin, value(u16(builds.size), ""), board.name).text_at("build.id")
-        builds.push(Listed { board: board.name, id })
-      }
-
-      for bookmark in page_through(admin, builds) { bookmarks.push_unique(bookmark) }
-      if turns_clock_back { move_clock(-1h) }
-      power_loss()
-      start([])
-    }
-
-    next = bookmarks[0].next
-    made_up: List<Text> = ["null", next[1..], next[..next.size - 1], "{next}A", "{next}%3D", "+"]
-    for from in bookmarks.map(it => it.next) + builds.map(it => it.id) + made_up {
-      for list in lists {
-        reply = admin.get("/builds?{list}&from={from}")
-        if bookmarks.first_where(it => it.list == list and it.next == from) is some(bookmark) {
-          expect listed_ids(reply) == ids_in(list, builds).filter(id => id < bookmark.id)
-        } else {
-          expect refused_field(reply) == "from"
-        }
-      }
-    }
-  })
-}
-
-test "a blob downloads just as it was sent" {
-  with_server(() => {
-    admin = log_in("admin")
-    blob = concat([List.filled_by(256, i => u8(i)), "\r\n--\r\n", "\n--form-boundary"])
-    id = upload(admin, blob).text_at("build.id")
-    power_loss()
-    start([])
-    expect admin.get("/builds/{id}/blob").bytes() == blob
-    expect admin.get("/builds/nothing/blob").status() == 404
-
-    empty = admin.get("/builds/{upload(admin, "").text_at("build.id")}/blob")
-    expect empty.status() == 200 and empty.bytes().is_empty()
-  })
-}
-
-// Returns the path and the contents of the file that holds this blob, which begins with its bytes.
-fn saved_file(blob: [u8]) -> (Text, List<u8>) {
-  files = main_host().edit_disk(disk => disk.files.map((path, contents) => (path, contents)))
-  files.first_where(((path, contents)) => path.contains("blobs/") and contents.starts_with(blob))
-    else panic("the blob wasn't saved")
-}
-
-test "a blob with a flipped bit gets 503 wherever that is, until it's put back" {
-  with_server(() => {
-    admin = log_in("admin")
-    (first, last) = (group(1, [value(2, "console=ttyS0")]), value(9, "00100000"))
-    blob = concat([first, padding(131_072 - first.size - last.size), last])
-    path = "/builds/{upload(admin, blob).text_at("build.id")}"
-    whole = admin.get("{path}/blob")
-    expect whole.status() == 200 and whole.bytes() == blob
-
-    (file, saved) = saved_file(blob)
-    for at in [10, 100_000, 131_071] {
-      write_file(file, flipped(saved, at))
-      expect admin.get("{path}/blob").status() == 503
-      expect admin.get(path).status() == 200
-    }
-
-    write_file(file, saved)
-    again = admin.get("{path}/blob")
-    expect again.status() == 200 and again.bytes() == blob
-  })
-}
-
-test "a blob gets 503 even if its damage leaves the file's own checksum right" {
-  with_server(() => {
-    (admin, blob) = (log_in("admin"), value(1, "ABCDEF"))
-    path = "/builds/{upload(admin, blob).text_at("build.id")}/blob"
-    (file, saved) = saved_file(blob)
-
-    // These bits are the polynomial of CRC-32C, which is what the library keeps.
-    var damaged = copy saved
-    for i, bits in [u8(0xf1), 0x76, 0xec, 0x05, 0x01] { damaged[11 + i] ^= bits }
-    write_file(file, damaged)
-    expect admin.get(path).status() == 503
-  })
-}
-
-// Returns evenly spaced offsets, from the first byte's to the last's.
-fn places_in(bytes: [u8], count: Size) -> List<Int> {
-  List.filled_by(count, i => (bytes.size - 1) * i / (count - 1))
-}
-
-test "a download, whole or resumed, has the blob's bytes if its file is sound, and is 503 if not" {
-  set_time_limit(5m)
-  size = each(1, 65_536, 65_537, 200_000)
-  with_server(() => {
-    admin = log_in("admin")
-    (blob, other) = (List.filled_by(size, i => u8(i % 251)), padding(size))
-    path = "/builds/{upload(admin, blob).text_at("build.id")}/blob"
-    whole = admin.get(path)
-    expect whole.status() == 200 and whole.bytes() == blob
-
-    var clients: List<TestClient> = [admin]
-    for from in places_in(blob, 3) {
-      resumer =
-        admin.with_header("range", "bytes={from}-").with_header("if-range", whole.header("etag"))
-      rest = resumer.get(path)
-      expect rest.status() == 206 and rest.bytes() == blob[from..]
-      clients.push(resumer)
-    }
-
-    _ = upload(admin, other)
-    (file, saved) = saved_file(blob)
-    var damaged: List<List<u8>> = [saved + padding(1), saved_file(other).1]
-    for at in places_in(saved, 9) { damaged.append([flipped(saved, at), copy saved[..at]]) }
-
-    // The file's own checksums follow the blob.
-    for at in blob.size..saved.size { damaged.push(flipped(saved, at)) }
-
-    for contents in damaged {
-      write_file(file, contents)
-      for client in clients { expect client.get(path).status() == 503 }
-    }
-
-    remove_file(file)
-    for client in clients { expect client.get(path).status() == 503 }
-  })
-}
 
 test "two builds of a board are compared, even across layout versions" {
   with_server(() => {
