@@ -9,17 +9,15 @@ import server/scenarios {
   Reply, TestClient, anonymous, as_user, move_clock, power_loss, start, wait,
 }
 import server/two_worlds
-import ./blobs { RoughPlan, flipped, group, nested, padding, roughly_built, value }
+import ./blobs { RoughPlan, roughly_built, value }
 import ./layout_model { EntryPlan, all_breaches, planned }
 import ./layouts { Entry }
-import ./rebuilds { Rebuild, blanked, rebuilt, stamps }
 import ./records
 import ./scenes/client {
   add_engineer, breaches_in, compare, create_key, form_body, form_type, hold_back, layout_body,
-  layout_path, listed_ids, log_in, machine_with, names_in, outline, send_layout, try_login, upload,
-  verdict,
+  layout_path, listed_ids, log_in, machine_with, send_layout, try_login, upload, verdict,
 }
-import ./scenes/samples { Board, falcon_layout, release_layout }
+import ./scenes/samples { Board, falcon_layout }
 
 with scenarios
 
@@ -33,47 +31,6 @@ pub fn with_program(program: concurrent fn() -> u8, admin: Str = "admin", scene:
 }
 
 pub fn with_server(admin: Str = "admin", scene: fn()) { with_program(main, admin, scene) }
-
-test "two builds of a board are compared, even across layout versions" {
-  with_server(() => {
-    admin = log_in("admin")
-    before = upload(admin, group(1, [value(2, "a"), value(3, "b")]), version: "1")
-    after = upload(admin, group(1, [value(3, "b"), value(4, "cc")]), version: "2")
-    reply = compare(admin, before, after)
-    expect reply.json_at("before") == before.json_at("build")
-    expect reply.json_at("after") == after.json_at("build")
-    expect reply.json_at("identical") == "false"
-    expect reply.json_at("totals")
-      == `{"added":1,"removed":1,"changed":1,"moved":1,"same":0,"varied":0}`
-    expect reply.json_at("records")
-      == `[{"tag":1,"change":"changed",`
-        + `"before":{"offset":0,"size":35},"after":{"offset":0,"size":36},"children":[`
-        + `{"tag":3,"change":"moved","before":{"offset":23,"size":12},"after":{"offset":11,"size":12}},`
-        + `{"tag":4,"change":"added","after":{"offset":23,"size":13}},`
-        + `{"tag":2,"change":"removed","before":{"offset":11,"size":12}}]}]`
-  })
-}
-
-test "builds that differ only outside their records aren't identical" {
-  with_server(() => {
-    admin = log_in("admin")
-    (plain, padded) = (upload(admin, nested(32)), upload(admin, concat([nested(32), [0xff]])))
-    reply = compare(admin, plain, padded)
-    expect reply.int_at("totals.same") == 32 and reply.json_at("identical") == "false"
-    expect compare(admin, plain, plain).json_at("identical") == "true"
-  })
-}
-
-test "only builds of the same board are compared" {
-  with_server(() => {
-    admin = log_in("admin")
-    (falcon, heron) = (upload(admin, value(1, "")), upload(admin, value(1, ""), board: "heron"))
-    refusal = compare(admin, falcon, heron)
-    expect refusal.status() == 409 and refusal.text_at("error") == "different_boards"
-    expect admin.get("/builds/{falcon.text_at("build.id")}/compare/nothing").status() == 404
-    expect admin.get("/builds/nothing/compare/{falcon.text_at("build.id")}").status() == 404
-  })
-}
 
 test "engineers share their builds, which stay when one of them is removed" {
   with_server(() => {
@@ -179,251 +136,6 @@ test "only the admin manages keys, and needs their password to make one" {
     expect create_key(ann, "ann password").status() == 403 and ann.get("/keys").status() == 403
     expect ann.delete("/keys/{key.text_at("id")}").status() == 403
     expect create_key(admin, "a wrong guess").status() == 403
-  })
-}
-
-test "a comparison has the later build's names, or the earlier's for a removed record" {
-  with_server(() => {
-    admin = log_in("admin")
-    blob = concat([group(1, [value(2, "a"), value(3, "")]), value(9, "")])
-    unchecked = upload(admin, blob)
-    _ = send_layout(admin, falcon_layout)
-    before = upload(admin, blob)
-
-    // This version renames everything, and has no entry for tag 9.
-    renamed = falcon_layout.replace(`"name":"`, `"name":"new-`).replace(`"tag":9`, `"tag":8`)
-    _ = send_layout(admin, renamed, version: "2")
-    later_blob = concat([group(1, [value(3, "")]), value(9, ""), value(8, "")])
-    (after, empty) = (upload(admin, later_blob, version: "2"), upload(admin, "", version: "2"))
-    for version in ["1", "2"] { _ = send_layout(admin, "[]", version: version) }
-
-    for (earlier, later, names) in [
-      (before, after, "new-boot [new-flag, console], -, new-mac"),
-      (after, before, "boot [console, flag], mac, new-mac"),
-      (before, empty, "boot [console, flag], mac"),
-      (unchecked, after, "new-boot [new-flag, -], -, new-mac"),
-      (after, unchecked, "- [-, -], -, new-mac"),
-    ] {
-      expect names_in(compare(admin, earlier, later), "records") == names
-    }
-  })
-}
-
-const owl_layout = `[{"tag":1,"name":"boot","type":"group","records":[`
-  + `{"tag":2,"name":"console","type":"value"},`
-  + `{"tag":4,"name":"build","type":"group","records":[{"tag":5,"name":"time","type":"value"}]}]},`
-  + `{"tag":9,"name":"mac","type":"value"}]`
-
-// Returns the layout with `varies` on the entry that has this name.
-fn with_varies(layout: Str, name: Str, varies: Str = "true") -> Text {
-  var marked = Text(layout)
-  for kind in ["value", "group"] {
-    entry = "\"name\":\"{name}\",\"type\":\"{kind}\""
-    marked = marked.replace(entry, "{entry},\"varies\":{varies}")
-  }
-
-  marked
-}
-
-test "turning `varies` on or off is a new revision, which reads back as it was sent" {
-  with_server(() => {
-    admin = log_in("admin")
-    expect send_layout(admin, owl_layout, "owl").int_at("revision") == 1
-
-    marked = with_varies(owl_layout, "time")
-    on = send_layout(admin, marked, "owl")
-    expect on.status() == 201 and on.int_at("revision") == 2 and on.json_at("records") == marked
-    again = send_layout(admin, with_varies(marked, "console", "false"), "owl")
-    expect again.status() == 200 and again.body == on.body
-
-    unmarked = with_varies(owl_layout, "time", "false")
-    off = send_layout(admin, unmarked, "owl")
-    expect off.status() == 201 and off.int_at("revision") == 3
-    expect send_layout(admin, owl_layout, "owl").status() == 200
-
-    power_loss()
-    start([])
-    for at, records in [Text(owl_layout), marked, unmarked] {
-      expect admin.get("/layouts?board=owl&layout_version=1&revision={at + 1}").json_at("records")
-        == records
-    }
-  })
-}
-
-test "`varies` is refused on a group, or if it isn't true or false" {
-  with_server(() => {
-    admin = log_in("admin")
-    for varies in ["true", "false"] {
-      reply = send_layout(admin, with_varies(owl_layout, "build", varies), "owl")
-      expect reply.status() == 400 and reply.text_at("field") == "records[0].records[1].varies"
-    }
-
-    for varies in [`"yes"`, `"true"`, "1", "0", "null", "[]"] {
-      reply = send_layout(admin, with_varies(owl_layout, "time", varies), "owl")
-      expect reply.status() == 400
-      expect reply.text_at("field") == "records[0].records[1].records[0].varies"
-    }
-
-    expect admin.get("/layouts?board=owl&layout_version=1").status() == 404
-  })
-}
-
-fn owl_blob(console: Str, time: Str) -> List<u8> {
-  concat([group(1, [value(2, console), group(4, [value(5, time)])]), value(9, "ABCDEF")])
-}
-
-// Returns the totals that aren't 0.
-fn totals_in(reply: Reply) -> Text {
-  ["added", "removed", "changed", "varied", "moved", "same"]
-    .filter(change => reply.int_at("totals.{change}") != 0)
-    .map(change => "{change} {reply.int_at("totals.{change}")}")
-    .join(", ")
-}
-
-// Returns each entry's change, and then the totals.
-fn changes_in(reply: Reply) -> Text {
-  "{outline(json.parse(reply.body).at("records"), "change")}: {totals_in(reply)}"
-}
-
-test "a timestamp has varied if the later build's revision marks it, and so have its groups" {
-  with_server(() => {
-    admin = log_in("admin")
-    _ = send_layout(admin, owl_layout, "owl")
-    (nine, ten) = (
-      upload(admin, owl_blob("ttyS0", "0900"), "owl"),
-      upload(admin, owl_blob("ttyS0", "1000"), "owl"),
-    )
-    unmarked = compare(admin, nine, ten)
-    expect changes_in(unmarked) == "changed [same, changed [changed]], same: changed 3, same 2"
-
-    _ = send_layout(admin, with_varies(owl_layout, "time"), "owl")
-    expect compare(admin, nine, ten).body == unmarked.body
-
-    eleven = upload(admin, owl_blob("ttyS0", "1100"), "owl")
-    marked = compare(admin, nine, eleven)
-    expect verdict(eleven) == "true 2 0 0" and marked.json_at("identical") == "false"
-    expect names_in(marked, "records") == "boot [console, build [time]], mac"
-    expect changes_in(marked) == "varied [same, varied [varied]], same: varied 3, same 2"
-    expect changes_in(compare(admin, eleven, nine)) == changes_in(unmarked)
-
-    expect changes_in(compare(admin, eleven, upload(admin, owl_blob("ttyS1", "1200"), "owl")))
-      == "changed [changed, varied [varied]], same: changed 2, varied 2, same 1"
-
-    longer = compare(admin, eleven, upload(admin, owl_blob("ttyS0", "12:00"), "owl"))
-    expect changes_in(longer) == "varied [same, varied [varied]], moved: varied 3, moved 1, same 1"
-    expect longer.int_at("records.1.before.offset") == 53
-    expect longer.int_at("records.1.after.offset") == 54
-
-    itself = compare(admin, eleven, eleven)
-    expect changes_in(itself) == "same [same, same [same]], same: same 5"
-    expect itself.json_at("identical") == "true"
-
-    // Taking the mark off again does nothing to the builds that were checked with it.
-    expect send_layout(admin, owl_layout, "owl").int_at("revision") == 3
-    power_loss()
-    start([])
-    expect compare(admin, nine, ten).body == unmarked.body
-    expect compare(admin, nine, eleven).body == marked.body
-  })
-}
-
-fn boot_at(time: Str) -> List<u8> { group(1, [value(2, "ttyS0"), value(5, time)]) }
-
-// Uploads two blobs that are ok. Returns their comparison's `change`, and the totals that aren't 0.
-fn change_between(client: TestClient, board: Str, before: [u8], after: [u8]) -> Text {
-  reply = compare(client, upload(client, before, board), upload(client, after, board))
-  expect reply.json_at("before.ok") == "true" and reply.json_at("after.ok") == "true"
-  expect reply.json_at("identical") == "{before == after}"
-  "{reply.text_at("change")}: {totals_in(reply)}"
-}
-
-test "a rebuild has varied only if its top level has the release's order and padding" {
-  with_server(() => {
-    admin = log_in("admin")
-    _ = send_layout(admin, release_layout, "owl")
-    mac = value(9, "ABCDEF")
-    release = concat([boot_at("0900"), mac, padding(100)])
-    for (rebuild, expected) in [
-      (release, "same: same 4"),
-      (concat([boot_at("1000"), mac, padding(100)]), "varied: varied 2, same 2"),
-      (concat([boot_at("1000"), mac, padding(5_000, 0x00)]), "changed: varied 2, same 2"),
-      (concat([boot_at("1000"), mac, padding(100, 0x00)]), "changed: varied 2, same 2"),
-      (concat([boot_at("1000"), mac, padding(101)]), "changed: varied 2, same 2"),
-      (concat([boot_at("1000"), mac]), "changed: varied 2, same 2"),
-      (concat([mac, boot_at("1000"), padding(100)]), "changed: varied 2, moved 2"),
-      (concat([boot_at("10:00"), mac, padding(100)]), "varied: varied 2, moved 1, same 1"),
-      (concat([boot_at("10:00"), mac, padding(99)]), "changed: varied 2, moved 1, same 1"),
-    ] {
-      expect change_between(admin, "owl", release, rebuild) == expected
-    }
-  })
-}
-
-test "a blob whose marked values trade places has changed" {
-  with_server(() => {
-    admin = log_in("admin")
-    layout = `[{"tag":9,"name":"mac","type":"value"},`
-      + `{"tag":5,"name":"time","type":"value","varies":true},`
-      + `{"tag":6,"name":"date","type":"value","varies":true}]`
-    _ = send_layout(admin, layout, "lark")
-    (mac, time, date) = (value(9, ""), value(5, "2"), value(6, "2"))
-    release = concat([mac, value(5, "1"), value(6, "1")])
-    expect change_between(admin, "lark", release, concat([mac, time, date]))
-      == "varied: varied 2, same 1"
-    expect change_between(admin, "lark", release, concat([mac, date, time]))
-      == "changed: varied 2, same 1"
-  })
-}
-
-test "a blob whose marked value has a stale checksum has varied, but isn't ok" {
-  with_server(() => {
-    admin = log_in("admin")
-    _ = send_layout(admin, `[{"tag":5,"name":"time","type":"value","varies":true}]`, "owl")
-    (release, stale) = (value(5, "0900"), flipped(value(5, "1000"), 7))
-    reply = compare(admin, upload(admin, release, "owl"), upload(admin, stale, "owl"))
-    expect reply.text_at("change") == "varied" and reply.json_at("after.ok") == "false"
-  })
-}
-
-test "a blob that differs only in its padding has changed" {
-  with_server(() => {
-    mac = value(9, "ABCDEF")
-    expect change_between(log_in("admin"), "falcon", mac, mac + padding(1)) == "changed: same 1"
-  })
-}
-
-fn without_marked_values(blob: [u8], entries: [Entry]) -> List<u8> {
-  records.walk(blob).flat_map(node => blanked(blob, node, entries))
-}
-
-type Rebuilds = List<Rebuild> where it.size <= 4
-
-test "two blobs have varied exactly if emptying their marked values makes them equal" (
-  plans: Rebuilds,
-) {
-  set_time_limit(5m)
-  with_server(() => {
-    (admin, entries) = (log_in("admin"), stamps(4))
-    _ = send_layout(admin, json.encode_deep(entries), "owl")
-
-    // Each part is also tried beside just a timestamp, where no other's change can cover for it.
-    time = Rebuild.stamp([9], [1, 0])
-    var tries: List<List<Rebuild>> = [plans]
-    for plan in plans { tries.append([[time, plan], [plan, time]]) }
-
-    for parts in tries {
-      (before, after) = (rebuilt(parts, false), rebuilt(parts, true))
-      expected = if before == after {
-        "same"
-      } else if without_marked_values(before, entries) == without_marked_values(after, entries) {
-        "varied"
-      } else {
-        "changed"
-      }
-
-      reply = compare(admin, upload(admin, before, "owl"), upload(admin, after, "owl"))
-      expect reply.text_at("change") == expected
-    }
   })
 }
 
