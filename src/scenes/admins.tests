@@ -81,6 +81,18 @@ test "a new admin takes the server back, with its builds, engineers and keys" {
   })
 }
 
+test "a removed engineer's name can be given to a new admin" {
+  with_server(() => {
+    admin = log_in("admin")
+    expect add_engineer(admin, "eve").status() == 201 and remove(admin, "eve").status() == 204
+
+    start(["ADMIN_NAME=eve", "ADMIN_PASSWORD=a new password"])
+    expect try_login("eve", "eve password").status() == 401
+    eve = as_user("eve").with_login(try_login("eve", "a new password"))
+    expect eve.get("/keys").status() == 200
+  })
+}
+
 test "an admin who is added after the clock went back is still the later one" {
   with_server(admin: "zed", () => {
     move_clock(each(-1s, -1h, -24h * 3_650))

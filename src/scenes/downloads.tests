@@ -21,6 +21,20 @@ test "a blob downloads just as it was sent" {
   })
 }
 
+test "a download is named for its board and its build, even if the board has the longest name" {
+  with_server(() => {
+    (admin, board) = (log_in("admin"), "a._-".repeat(25))
+    uploaded = upload(admin, value(9, "ABCDEF"), board)
+    expect uploaded.status() == 201
+
+    id = uploaded.text_at("build.id")
+    (reply, name) = (admin.get("/builds/{id}/blob"), "{board}-{id}.bin")
+    expect reply.header("content-type") == "application/octet-stream"
+    expect reply.header("content-disposition")
+      == "attachment; filename=\"{name}\"; filename*=UTF-8''{name}"
+  })
+}
+
 // Returns the path and the contents of the file that holds this blob, which begins with its bytes.
 fn saved_file(blob: [u8]) -> (Text, List<u8>) {
   files = main_host().edit_disk(disk => disk.files.map((path, contents) => (path, contents)))

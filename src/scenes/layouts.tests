@@ -3,7 +3,7 @@ import tasks
 import server/scenarios { anonymous, power_loss, start }
 import ../main { with_server }
 import ./client { add_engineer, create_key, layout_path, log_in, machine_with, send_layout }
-import ./samples { falcon_layout, with_mac_fields }
+import ./samples { falcon_layout, mac_entry, time_entry, with_mac_fields }
 
 with scenarios
 
@@ -77,6 +77,16 @@ test "spelling out a default isn't a new revision, and any other change is" {
   })
 }
 
+test "putting entries in another order is a new revision" {
+  with_server(() => {
+    admin = log_in("admin")
+    (first, second) = ("[{time_entry},{mac_entry}]", "[{mac_entry},{time_entry}]")
+    replies = [first, second, second].map(records => send_layout(admin, records, "owl"))
+    expect replies.map(reply => (reply.status(), reply.int_at("revision")))
+      == [(201, 1), (201, 2), (200, 2)]
+  })
+}
+
 // Returns groups inside each other, with `levels` entries in all.
 fn nested_layout(levels: Int) -> Text {
   `[{"tag":0,"name":"g","type":"group","records":`.repeat(levels) + "[]" + "}]".repeat(levels)
@@ -125,6 +135,12 @@ test "a bad layout is refused, and the reply says where" {
 
     // Only siblings have to differ.
     expect send_layout(admin, nested_layout(16)).json_at("records") == nested_layout(16)
+  })
+}
+
+test "a layout that nests too deep is told the limit" {
+  with_server(() => {
+    expect send_layout(log_in("admin"), nested_layout(17)).contains("entries nest 16 deep at most")
   })
 }
 

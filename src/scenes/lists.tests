@@ -22,6 +22,33 @@ test "builds are listed newest first, by board and in pages" {
   })
 }
 
+test "a page has 50 builds, or as many as its limit of up to 200" {
+  set_time_limit(5m)
+  with_server(() => {
+    admin = log_in("admin")
+    ids = List.filled_by(201, i => upload(admin, value(u16(i + 1), "")).text_at("build.id"))
+    (newest, path) = (ids.reversed(), "/builds?board=falcon")
+    first = admin.get(path)
+    expect listed_ids(first) == newest[..50]
+    expect listed_ids(admin.get("{path}&limit=200")) == newest[..200]
+
+    rest = admin.get("{path}&limit=151&from={first.text_at("next")}")
+    expect listed_ids(rest) == newest[50..] and rest.json_at("next") == "null"
+    for limit in ["0", "201", ""] {
+      expect refused_field(admin.get("{path}&limit={limit}")) == "limit"
+    }
+  })
+}
+
+test "a plus in a board's name has to be escaped in a query" {
+  with_server(() => {
+    (admin, mac) = (log_in("admin"), value(9, "ABCDEF"))
+    ids = ["falcon", "falcon+r2"].map(board => upload(admin, mac, board).text_at("build.id"))
+    expect listed_ids(admin.get("/builds?board=falcon%2Br2")) == [ids[1]]
+    expect refused_field(admin.get("/builds?board=falcon+r2")) == "board"
+  })
+}
+
 test "an empty board or an unknown parameter is refused, and the reply names it" {
   with_server(() => {
     admin = log_in("admin")

@@ -7,7 +7,7 @@ import ../main { with_server }
 import ../rebuilds { Rebuild, blanked, rebuilt, stamps }
 import ../records
 import ./client { compare, log_in, names_in, outline, send_layout, upload, verdict }
-import ./samples { release_layout }
+import ./samples { mac_entry, release_layout, time_entry }
 
 with scenarios
 
@@ -129,6 +129,31 @@ test "a timestamp has varied if the later build's revision marks it, and so have
   })
 }
 
+test "the marks are the later build's, even if the earlier one has another version" {
+  with_server(() => {
+    (admin, mac) = (log_in("admin"), value(9, "ABCDEF"))
+    _ = send_layout(admin, "[{mac_entry},{time_entry}]", "owl")
+    _ = send_layout(admin, "[{time_entry.replace("true", "false")},{mac_entry}]", "owl", "2")
+    (nine, ten) = (value(5, "0900") + mac, value(5, "1000") + mac)
+    (marked, unmarked) = (upload(admin, nine, "owl"), upload(admin, ten, "owl", "2"))
+    expect compare(admin, unmarked, marked).text_at("change") == "varied"
+    expect compare(admin, marked, unmarked).text_at("change") == "changed"
+    expect compare(admin, marked, upload(admin, nine, "owl", "2")).text_at("change") == "same"
+  })
+}
+
+test "padding that makes up for a timestamp's length changes its group, and the blob" {
+  with_server(() => {
+    admin = log_in("admin")
+    layout = `[{"tag":1,"name":"boot","type":"group","records":[` + time_entry + "]}]"
+    _ = send_layout(admin, layout, "lark")
+    (before, after) = (group(1, [value(5, "9:00"), [0]]), group(1, [value(5, "10:00")]))
+    reply = compare(admin, upload(admin, before, "lark"), upload(admin, after, "lark"))
+    expect changes_in(reply) == "changed [varied]: changed 1, varied 1"
+    expect names_in(reply, "records") == "boot [time]" and reply.text_at("change") == "changed"
+  })
+}
+
 fn boot_at(time: Str) -> List<u8> { group(1, [value(2, "ttyS0"), value(5, time)]) }
 
 // Uploads two blobs that are ok. Returns their comparison's `change`, and the totals that aren't 0.
@@ -184,6 +209,19 @@ test "a blob whose marked value has a stale checksum has varied, but isn't ok" {
     (release, stale) = (value(5, "0900"), flipped(value(5, "1000"), 7))
     reply = compare(admin, upload(admin, release, "owl"), upload(admin, stale, "owl"))
     expect reply.text_at("change") == "varied" and reply.json_at("after.ok") == "false"
+  })
+}
+
+test "a faulty blob has varied only if its rejected bytes are the same" {
+  with_server(() => {
+    (admin, mac) = (log_in("admin"), value(9, "ABCDEF"))
+    _ = send_layout(admin, "[{mac_entry},{time_entry}]", "owl")
+    before = upload(admin, concat([value(5, "0900"), mac, "?a"]), "owl")
+    for (junk, change) in [("?a", "varied"), ("?b", "changed")] {
+      reply = compare(admin, before, upload(admin, concat([value(5, "1000"), mac, junk]), "owl"))
+      expect reply.text_at("change") == change and reply.json_at("after.ok") == "false"
+      expect totals_in(reply) == "varied 1, same 1"
+    }
   })
 }
 

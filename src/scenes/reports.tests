@@ -42,6 +42,18 @@ test "a faulty blob's report has each fault and its offset" {
   })
 }
 
+test "a header that's cut short, and a record that's too deep, each have their message" {
+  with_server(() => {
+    admin = log_in("admin")
+    expect upload(admin, "V", "hawk").json_at("faults")
+      == `[{"offset":0,"fault":"no_records","message":"The blob has no records."},`
+        + `{"offset":0,"fault":"short_header",`
+        + `"message":"The record's header runs past the end of its parent."}]`
+    expect upload(admin, nested(33), "hawk").json_at("faults")
+      == `[{"offset":352,"fault":"too_deep","message":"The record is nested more than 32 deep."}]`
+  })
+}
+
 test "an empty blob isn't ok" {
   with_server(() => {
     reply = upload(log_in("admin"), "")

@@ -25,3 +25,6 @@ pub const release_layout = `[{"tag":1,"name":"boot","type":"group","records":[`
   + `{"tag":2,"name":"console","type":"value"},`
   + `{"tag":5,"name":"time","type":"value","varies":true}]},`
   + `{"tag":9,"name":"mac","type":"value"}]`
+
+pub const time_entry = `{"tag":5,"name":"time","type":"value","varies":true}`
+pub const mac_entry = `{"tag":9,"name":"mac","type":"value"}`
