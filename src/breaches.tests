@@ -1,17 +1,22 @@
 import ./blobs { RoughPlan, flipped, group, header, roughly_built, value }
 import ./layout_model { EntryPlan, all_breaches, planned }
-import ./layouts { Entry }
+import ./layouts { LayoutEntry }
 
-fn value_entry(tag: u16, min_count: Bound = 1, max_count: Bound = 1) -> Entry {
-  Entry { tag, name: "value-{tag}", type: :value, min_count, max_count }
+fn value_entry(tag: u16, min_count: Bound = 1, max_count: Bound = 1) -> LayoutEntry {
+  LayoutEntry { tag, name: "value-{tag}", type: :value, min_count, max_count }
 }
 
-fn group_entry(tag: u16, entries: [Entry], min_count: Bound = 1, max_count: Bound = 1) -> Entry {
-  Entry { tag, name: "group-{tag}", type: :group, min_count, max_count, records: entries }
+fn group_entry(
+  tag: u16,
+  entries: [LayoutEntry],
+  min_count: Bound = 1,
+  max_count: Bound = 1,
+) -> LayoutEntry {
+  LayoutEntry { tag, name: "group-{tag}", type: :group, min_count, max_count, records: entries }
 }
 
 // Also expects the plain check to agree.
-fn findings_for(blob: [u8], entries: [Entry]) -> Findings {
+fn findings_for(blob: [u8], entries: [LayoutEntry]) -> Findings {
   layouts.refuse_invalid(entries)
   tree = records.walk(blob)
   (findings, expected) = (check(tree, Layout.of(entries)), all_breaches(tree, entries))
@@ -23,7 +28,7 @@ fn findings_for(blob: [u8], entries: [Entry]) -> Findings {
 
 fn outline(breach: Breach) -> Text { "{breach.offset} {breach.problem.name} {breach.path}" }
 
-fn found(blob: [u8], entries: [Entry]) -> Text {
+fn found(blob: [u8], entries: [LayoutEntry]) -> Text {
   findings_for(blob, entries).listed.map(outline).join(", ")
 }
 
@@ -35,19 +40,19 @@ test "the check agrees with a plain one" (blob: List<RoughPlan>, layout: List<En
   _ = findings_for(concat([twice, twice]), [group_entry(0, planned(layout), 2, 2)])
 }
 
-fn with_marks(entries: [Entry], varies: Bool) -> List<Entry> {
+fn marking_every_value(entries: [LayoutEntry], varies: Bool) -> List<LayoutEntry> {
   entries.map(entry => if entry.records is some(children) {
-    Entry { ..entry, records: with_marks(children, varies) }
+    LayoutEntry { ..entry, records: marking_every_value(children, varies) }
   } else {
-    Entry { ..entry, varies }
+    LayoutEntry { ..entry, varies }
   })
 }
 
 test "marking values changes no breach" (plans: List<RoughPlan>, layout: List<EntryPlan>) {
   blob = concat([roughly_built(plans), group(9, [roughly_built(plans)])])
   entries = planned(layout) + [group_entry(9, planned(layout))]
-  expect findings_for(blob, with_marks(entries, true))
-    == findings_for(blob, with_marks(entries, false))
+  expect findings_for(blob, marking_every_value(entries, true))
+    == findings_for(blob, marking_every_value(entries, false))
 }
 
 test "records may come in any order, and padding is ignored" {
@@ -58,12 +63,12 @@ test "records may come in any order, and padding is ignored" {
 test "a length has to be within both of its bounds" {
   length = each(0..6)
   expect found(value(1, "x".repeat(length)), [
-    Entry { ..value_entry(1), min_length: 2, max_length: 4 },
+    LayoutEntry { ..value_entry(1), min_length: 2, max_length: 4 },
   ]) == if 2 <= length <= 4 { "" } else { "0 wrong_length [1]" }
 }
 
 test "a record gets the first breach that fits, and its children go unchecked" {
-  mac = Entry { ..value_entry(9, 0, 2), min_length: 6 }
+  mac = LayoutEntry { ..value_entry(9, 0, 2), min_length: 6 }
   wrong = group(9, [value(5, "")])
   expect found(concat([wrong, value(9, "a"), wrong, group(7, [wrong])]), [mac])
     == "0 wrong_type [9], 22 wrong_length [9], 34 too_many [9], 56 unexpected [7]"
@@ -100,7 +105,9 @@ test "breaches at one offset go by path, and then by name" {
 }
 
 // Returns entries for the tags from `size` down to 1, so that they have to be sorted.
-fn many_values(size: Int) -> List<Entry> { List.filled_by(size, i => value_entry(u16(size - i))) }
+fn many_values(size: Int) -> List<LayoutEntry> {
+  List.filled_by(size, i => value_entry(u16(size - i)))
+}
 
 test "the first 1,000 are listed, wherever they're found" {
   (top, inner, groups) =

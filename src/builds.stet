@@ -15,15 +15,16 @@ import ./comparison
 import ./comparison_rules { is_blob_excused }
 import ./fault_rules { is_sound }
 import ./inspection { Report }
+import ./labels { Label }
+import ./layout_rules { are_rules_of }
 import ./layouts { Layout }
 import ./queries
-import ./state { Build, Label, RevisionNumber, State, database }
+import ./state { Build, RevisionNumber, State, database }
 import ./view_rules {
   is_entry_named, is_node_named, shows_breaches, shows_build, shows_change, shows_comparison,
   shows_report,
 }
 import ./views { ComparisonView, ReportView, Summary }
-import ./layout_rules { are_rules_of }
 
 const max_blob_bytes = 1 << 20
 

@@ -15,7 +15,13 @@ pub type Change = added | removed | changed | moved | same | varied
 pub data Span { offset: Size, size: Size }
 
 // One record, and where it is in each build that has it.
-pub data Entry { tag: u16, change: Change, before: Span?, after: Span?, children: List<Entry> }
+pub data ComparisonEntry {
+  tag: u16,
+  change: Change,
+  before: Span?,
+  after: Span?,
+  children: List<ComparisonEntry>,
+}
 
 type Placed { span: Span, record: read Record }
 
@@ -26,7 +32,7 @@ spec fn is_placing_of(placed: Placed, node: Node) -> Bool {
 // Returns an entry for each record in `after`, and then one for each that only `before` has. Among
 // siblings, the nth record with a tag in one build is paired with the nth with it in the other.
 // `layout` is the later build's, for these nodes' parent.
-pub fn compare(before: [Node], after: [Node], layout: Layout) -> List<Entry> {
+pub fn compare(before: [Node], after: [Node], layout: Layout) -> List<ComparisonEntry> {
   claim is_comparison_of(before, after, layout.rules, result)
 
   (olds, news) = (records_in(before), records_in(after))
@@ -34,7 +40,7 @@ pub fn compare(before: [Node], after: [Node], layout: Layout) -> List<Entry> {
   prove old_tags == tags_of(before) and new_tags == tags_of(after)
   Pairing { partners, unpaired } = pairing.pair(old_tags, new_tags)
 
-  var entries = List<Entry>()
+  var entries = List<ComparisonEntry>()
   for at, placed in news {
     invariant entries.size == at
     invariant every i, entry in entries { is_entry_at(before, after, layout.rules, i, entry) }
@@ -66,7 +72,7 @@ fn records_in(nodes: [Node]) -> List<Placed> {
   found
 }
 
-fn paired(before: Placed, after: Placed, layout: Layout) -> Entry {
+fn paired(before: Placed, after: Placed, layout: Layout) -> ComparisonEntry {
   claim every was: Node {
     every new: Node {
       if is_placing_of(before, was) and is_placing_of(after, new) {
@@ -84,11 +90,22 @@ fn paired(before: Placed, after: Placed, layout: Layout) -> Entry {
     :same
   }
 
-  Entry { tag: after.record.tag, change, before: before.span, after: after.span, children }
+  ComparisonEntry {
+    tag: after.record.tag,
+    change,
+    before: before.span,
+    after: after.span,
+    children,
+  }
 }
 
 // The two records differ, and `children` is the comparison of what's inside them.
-fn has_only_varied(before: Record, after: Record, children: [Entry], layout: Layout) -> Bool {
+fn has_only_varied(
+  before: Record,
+  after: Record,
+  children: [ComparisonEntry],
+  layout: Layout,
+) -> Bool {
   match (before.kind, after.kind) {
     (:value, :value) => layout.rule_for(after.tag) is some(rule) and rule.varies
     (:group, :group) => differ_only_by_marks(children) and have_same_frame(before, after)
@@ -98,7 +115,7 @@ fn has_only_varied(before: Record, after: Record, children: [Entry], layout: Lay
 
 // Whether two blobs differ on account of marked values alone. It's the rule for a group, but the
 // top level has no checksum. `entries` is the comparison of their trees.
-pub fn has_blob_varied(before: Report, after: Report, entries: [Entry]) -> Bool {
+pub fn has_blob_varied(before: Report, after: Report, entries: [ComparisonEntry]) -> Bool {
   claim result == is_blob_excused(before, after, entries)
 
   // Two reports that both lack the hash of their gaps mustn't pass as having the same one.
@@ -110,7 +127,7 @@ pub fn has_blob_varied(before: Report, after: Report, entries: [Entry]) -> Bool 
     and before.gaps_sha256 == after.gaps_sha256
 }
 
-fn differ_only_by_marks(siblings: [Entry]) -> Bool {
+fn differ_only_by_marks(siblings: [ComparisonEntry]) -> Bool {
   siblings.any(entry => entry.change is :varied)
     and siblings.all(entry => entry.change is :varied | :moved | :same)
 }
@@ -131,26 +148,38 @@ fn slot_of(node: Node) -> Slot {
   if node.content is :record(record) { :record(record.tag) } else { :gap(node.size) }
 }
 
-fn added(placed: Placed) -> Entry {
+fn added(placed: Placed) -> ComparisonEntry {
   claim every node: Node {
     if is_placing_of(placed, node) { is_addition(node, result) }
   }
 
   children = compare([], placed.record.children, no_rules)
-  Entry { tag: placed.record.tag, change: :added, before: none, after: placed.span, children }
+  ComparisonEntry {
+    tag: placed.record.tag,
+    change: :added,
+    before: none,
+    after: placed.span,
+    children,
+  }
 }
 
-fn removed(placed: Placed) -> Entry {
+fn removed(placed: Placed) -> ComparisonEntry {
   claim every node: Node {
     if is_placing_of(placed, node) { is_removal(node, result) }
   }
 
   children = compare(placed.record.children, [], no_rules)
-  Entry { tag: placed.record.tag, change: :removed, before: placed.span, after: none, children }
+  ComparisonEntry {
+    tag: placed.record.tag,
+    change: :removed,
+    before: placed.span,
+    after: none,
+    children,
+  }
 }
 
 // Counts the records at every level that have this change.
-pub fn count(entries: [Entry], change: Change) -> Int {
+pub fn count(entries: [ComparisonEntry], change: Change) -> Int {
   claim result == total(entries, change)
 
   var found = 0

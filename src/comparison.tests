@@ -1,12 +1,13 @@
 import ./blobs { Plan, RoughPlan, built, flipped, group, header, roughly_built, value }
 import ./layout_model { EntryPlan, planned }
+import ./layouts { LayoutEntry }
 import ./rebuilds { Rebuild, blanked, entries_inside, rebuilt, stamps }
 
-fn entries_for(before: [u8], after: [u8], layout: Layout = no_rules) -> List<Entry> {
+fn entries_for(before: [u8], after: [u8], layout: Layout = no_rules) -> List<ComparisonEntry> {
   compare(records.walk(before), records.walk(after), layout)
 }
 
-fn outline(entries: [Entry]) -> Text {
+fn outline(entries: [ComparisonEntry]) -> Text {
   lines = entries.map(entry => {
     inner = if entry.children.is_empty() { "" } else { " [{outline(entry.children)}]" }
     "{entry.tag} {entry.change}{inner}"
@@ -73,11 +74,11 @@ test "a change to a group's rejected bytes changes the group" {
 }
 
 // Compares by a layout that marks tag 5 at the top, inside group 1, and inside group 1's group 1.
-fn with_marks(before: [u8], after: [u8]) -> Text {
-  time = layouts.Entry { tag: 5, name: "time", type: :value, varies: true }
-  plain = layouts.Entry { tag: 2, name: "console", type: :value, varies: false }
-  inner = layouts.Entry { tag: 1, name: "group", type: :group, records: [time, plain] }
-  outer = layouts.Entry { ..inner, records: [time, plain, inner] }
+fn compared_by_marks(before: [u8], after: [u8]) -> Text {
+  time = LayoutEntry { tag: 5, name: "time", type: :value, varies: true }
+  plain = LayoutEntry { tag: 2, name: "console", type: :value, varies: false }
+  inner = LayoutEntry { tag: 1, name: "group", type: :group, records: [time, plain] }
+  outer = LayoutEntry { ..inner, records: [time, plain, inner] }
   outline(entries_for(before, after, Layout.of([time, plain, outer])))
 }
 
@@ -86,25 +87,25 @@ fn nine() -> List<u8> { value(5, "0900") }
 fn ten() -> List<u8> { value(5, "10:00") }
 
 test "a marked value has varied only where it would have changed" {
-  expect with_marks(nine(), each(ten(), flipped(nine(), 7))) == "5 varied"
-  expect with_marks(nine(), nine()) == "5 same"
-  expect with_marks(nine(), concat([[0], nine()])) == "5 moved"
-  expect with_marks(nine(), concat([ten(), ten()])) == "5 varied, 5 added"
-  expect with_marks(group(1, [nine()]), group(1, [])) == "1 changed [5 removed]"
+  expect compared_by_marks(nine(), each(ten(), flipped(nine(), 7))) == "5 varied"
+  expect compared_by_marks(nine(), nine()) == "5 same"
+  expect compared_by_marks(nine(), concat([[0], nine()])) == "5 moved"
+  expect compared_by_marks(nine(), concat([ten(), ten()])) == "5 varied, 5 added"
+  expect compared_by_marks(group(1, [nine()]), group(1, [])) == "1 changed [5 removed]"
 }
 
 test "a mark is for one path, and for a record that's a value in both builds" {
-  expect with_marks(value(2, "a"), value(2, "b")) == "2 changed"
-  expect with_marks(group(3, [nine()]), group(3, [ten()])) == "3 changed [5 changed]"
-  expect with_marks(group(5, [nine()]), group(5, [ten()])) == "5 changed [5 changed]"
-  expect with_marks(group(5, []), ten()) == "5 changed"
-  expect with_marks(nine(), group(5, [])) == "5 changed"
-  expect with_marks(value(1, "a"), value(1, "b")) == "1 changed"
+  expect compared_by_marks(value(2, "a"), value(2, "b")) == "2 changed"
+  expect compared_by_marks(group(3, [nine()]), group(3, [ten()])) == "3 changed [5 changed]"
+  expect compared_by_marks(group(5, [nine()]), group(5, [ten()])) == "5 changed [5 changed]"
+  expect compared_by_marks(group(5, []), ten()) == "5 changed"
+  expect compared_by_marks(nine(), group(5, [])) == "5 changed"
+  expect compared_by_marks(value(1, "a"), value(1, "b")) == "1 changed"
 }
 
 test "groups vary with their value, even if it moves their other records and their gaps" {
   rest = concat([[0xff, 0], value(2, "a"), "?a"])
-  expect with_marks(
+  expect compared_by_marks(
     group(1, [group(1, [nine(), rest]), rest]),
     group(1, [group(1, [ten(), rest]), rest]),
   ) == "1 varied [1 varied [5 varied, 2 moved], 2 moved]"
@@ -124,24 +125,24 @@ test "a value that varies hides no other change to the groups around it" {
   )
 
   (before, after) = (group(1, [group(1, [nine(), was])]), group(1, [group(1, [ten(), now])]))
-  expect with_marks(before, after).starts_with("1 changed [1 changed [5 varied")
-  expect with_marks(after, before).starts_with("1 changed [1 changed [5 varied")
+  expect compared_by_marks(before, after).starts_with("1 changed [1 changed [5 varied")
+  expect compared_by_marks(after, before).starts_with("1 changed [1 changed [5 varied")
 }
 
 test "a group whose value varies and trades places has changed" {
-  expect with_marks(group(1, [nine(), value(2, "")]), group(1, [value(2, ""), ten()]))
+  expect compared_by_marks(group(1, [nine(), value(2, "")]), group(1, [value(2, ""), ten()]))
     == "1 changed [2 moved, 5 varied]"
 }
 
 test "a group's checksum may differ only to stay right" {
   (before, after) = (group(1, [nine()]), group(1, [ten()]))
-  expect with_marks(before, flipped(after, 7)) == "1 changed [5 varied]"
-  expect with_marks(flipped(before, 7), after) == "1 changed [5 varied]"
-  expect with_marks(before, flipped(before, 7)) == "1 changed [5 same]"
+  expect compared_by_marks(before, flipped(after, 7)) == "1 changed [5 varied]"
+  expect compared_by_marks(flipped(before, 7), after) == "1 changed [5 varied]"
+  expect compared_by_marks(before, flipped(before, 7)) == "1 changed [5 same]"
 
   // Only the value's bytes differ here. The checksums that this leaves stale are the build's
   // faults.
-  expect with_marks(before, before.replace("0900", "1000")) == "1 varied [5 varied]"
+  expect compared_by_marks(before, before.replace("0900", "1000")) == "1 varied [5 varied]"
 }
 
 // A report has no hash of its top-level gaps if it was saved before there was one.
@@ -152,7 +153,7 @@ test "a blob with a gap hasn't varied if either report lacks the hash of its gap
   if is_before_old { before.gaps_sha256 = none }
   if is_after_old { after.gaps_sha256 = none }
 
-  time = layouts.Entry { tag: 5, name: "time", type: :value, varies: true }
+  time = LayoutEntry { tag: 5, name: "time", type: :value, varies: true }
   entries = compare(before.tree, after.tree, Layout.of([time]))
   expect has_blob_varied(before, after, entries)
     == (gap == 0 or not (is_before_old or is_after_old))
@@ -161,7 +162,7 @@ test "a blob with a gap hasn't varied if either report lacks the hash of its gap
 // A model that names each record by a path, and compares its bytes and not their hash.
 data Found { parent: Text, path: Text, tag: u16, span: Span, bytes: List<u8>, blanked: List<u8> }
 
-fn all_records(blob: [u8], nodes: [Node], entries: [layouts.Entry], parent: Str) -> List<Found> {
+fn all_records(blob: [u8], nodes: [Node], entries: [LayoutEntry], parent: Str) -> List<Found> {
   var found = List<Found>(), tags = List<u16>()
   for node in nodes {
     :record(record) = node.content else continue
@@ -183,8 +184,8 @@ fn all_records(blob: [u8], nodes: [Node], entries: [layouts.Entry], parent: Str)
   found
 }
 
-fn model_entries(olds: [Found], news: [Found], parent: Str) -> List<Entry> {
-  var entries = List<Entry>()
+fn model_entries(olds: [Found], news: [Found], parent: Str) -> List<ComparisonEntry> {
+  var entries = List<ComparisonEntry>()
   for new in news.filter(found => found.parent == parent) {
     was = olds.first_where(found => found.path == new.path)
     change: Change = match was {
@@ -196,19 +197,31 @@ fn model_entries(olds: [Found], news: [Found], parent: Str) -> List<Entry> {
     }
 
     children = model_entries(olds, news, new.path)
-    entries.push(Entry { tag: new.tag, change, before: was?.span, after: new.span, children })
+    entries.push(ComparisonEntry {
+      tag: new.tag,
+      change,
+      before: was?.span,
+      after: new.span,
+      children,
+    })
   }
 
   for was in olds.filter(found => found.parent == parent) {
     if news.any(found => found.path == was.path) { continue }
     children = model_entries(olds, news, was.path)
-    entries.push(Entry { tag: was.tag, change: :removed, before: was.span, after: none, children })
+    entries.push(ComparisonEntry {
+      tag: was.tag,
+      change: :removed,
+      before: was.span,
+      after: none,
+      children,
+    })
   }
 
   entries
 }
 
-fn check_blobs(before: [u8], after: [u8], entries: [layouts.Entry]) {
+fn check_blobs(before: [u8], after: [u8], entries: [LayoutEntry]) {
   olds = all_records(before, records.walk(before), entries, "")
   news = all_records(after, records.walk(after), entries, "")
   expect entries_for(before, after, Layout.of(entries)) == model_entries(olds, news, "")

@@ -1,17 +1,17 @@
 // Proves that a comparison hides nothing. The claim says nothing of tags or of how records are
 // paired, so it would still catch a mistake that the code and comparison_rules.stet both made.
 import sha256
-import ./comparison { Entry, Span }
+import ./comparison { ComparisonEntry, Span }
 import ./comparison_rules {
-  are_partners, children_of, is_alone, is_comparison_of, is_span_of, left_alone, records_of,
-  tags_of, total, is_entry_at, is_addition, is_removal, is_pair,
+  are_partners, children_of, is_addition, is_alone, is_comparison_of, is_entry_at, is_pair,
+  is_removal, is_span_of, left_alone, records_of, tags_of, total,
 }
 import ./inspection { Report }
 import ./layout_rules { rules_inside }
 import ./layouts { Layout, Rule }
+import ./pairing
 import ./record_rules { gap_bytes, is_hash_of_gaps, is_node_of }
 import ./records { Node }
-import ./pairing
 
 pub proof fn nothing_is_hidden(old_blob: [u8], new_blob: [u8], layout: Layout) {
   spec before = records.walk(old_blob)
@@ -53,7 +53,7 @@ pub proof fn no_gap_is_hidden(
   new_blob: [u8],
   before: Report,
   after: Report,
-  entries: [Entry],
+  entries: [ComparisonEntry],
 ) {
   require before.gaps_sha256 is none or is_hash_of_gaps(before.gaps_sha256, old_blob, before.tree)
   require after.gaps_sha256 is none or is_hash_of_gaps(after.gaps_sha256, new_blob, after.tree)
@@ -65,7 +65,7 @@ pub proof fn no_gap_is_hidden(
 
 // Whether each entry that has varied, at any level, is either marked, or has a child that has
 // varied and none that was added, removed or changed.
-pub spec fn varies_by_marks(entry: Entry, rules: [Rule]) -> Bool {
+pub spec fn varies_by_marks(entry: ComparisonEntry, rules: [Rule]) -> Bool {
   (every child in entry.children { varies_by_marks(child, rules_in(rules, entry)) })
     and if entry.change is :varied {
       (any rule in rules { rule.tag == entry.tag and rule.varies })
@@ -91,11 +91,11 @@ pub spec fn held_within(node: Node, span: Span) -> Int {
 }
 
 // How many entries, at any level, have this span on that side.
-pub spec fn times_listed(entries: [Entry], side: Side, span: Span) -> Int {
+pub spec fn times_listed(entries: [ComparisonEntry], side: Side, span: Span) -> Int {
   entries.sum(entry => listed_within(entry, side, span))
 }
 
-pub spec fn listed_within(entry: Entry, side: Side, span: Span) -> Int {
+pub spec fn listed_within(entry: ComparisonEntry, side: Side, span: Span) -> Int {
   listed = if side is :before { entry.before } else { entry.after }
   times_listed(entry.children, side, span) + if listed == span { 1 } else { 0 }
 }
@@ -104,7 +104,7 @@ pub spec fn bytes_at(blob: [u8], span: Span) -> [u8] {
   if span.offset + span.size <= blob.size { blob[span.offset..span.offset + span.size] } else { [] }
 }
 
-pub spec fn is_truthful(old_blob: [u8], new_blob: [u8], entry: Entry) -> Bool {
+pub spec fn is_truthful(old_blob: [u8], new_blob: [u8], entry: ComparisonEntry) -> Bool {
   (every child in entry.children { is_truthful(old_blob, new_blob, child) })
     and match (entry.before, entry.after) {
       (none, none) => false
@@ -158,12 +158,12 @@ spec fn children_in(node: Node?) -> [Node] {
 }
 
 // The rules that the entry's children are compared by. Nothing varies inside an unpaired record.
-spec fn rules_in(rules: [Rule], entry: Entry) -> [Rule] {
+spec fn rules_in(rules: [Rule], entry: ComparisonEntry) -> [Rule] {
   if entry.change is :added | :removed { [] } else { rules_inside(rules, entry.tag) }
 }
 
 // Whether the entry is right for these records, either of which may be absent.
-spec fn is_about(was: Node?, new: Node?, rules: [Rule], entry: Entry) -> Bool {
+spec fn is_about(was: Node?, new: Node?, rules: [Rule], entry: ComparisonEntry) -> Bool {
   is_comparison_of(children_in(was), children_in(new), rules_in(rules, entry), entry.children)
     and match (was, new) {
       (none, none) => false
@@ -178,7 +178,7 @@ proof fn entry_is_about_its_records(
   after: [Node],
   rules: [Rule],
   at: Int,
-  entry: Entry,
+  entry: ComparisonEntry,
 ) {
   require at >= 0, is_entry_at(before, after, rules, at, entry)
   claim is_about(old_record(before, after, at), records_of(after).get(at), rules, entry)
@@ -192,7 +192,7 @@ proof fn entries_are_truthful(
   before: [Node],
   after: [Node],
   rules: [Rule],
-  entries: [Entry],
+  entries: [ComparisonEntry],
 ) {
   require is_comparison_of(before, after, rules, entries)
   require every node in before { is_hashed(old_blob, node) },
@@ -215,7 +215,12 @@ proof fn entries_are_truthful(
   }
 }
 
-proof fn entries_vary_by_marks(before: [Node], after: [Node], rules: [Rule], entries: [Entry]) {
+proof fn entries_vary_by_marks(
+  before: [Node],
+  after: [Node],
+  rules: [Rule],
+  entries: [ComparisonEntry],
+) {
   require is_comparison_of(before, after, rules, entries)
   claim every entry in entries { varies_by_marks(entry, rules) }
 
@@ -231,7 +236,7 @@ proof fn entries_vary_by_marks(before: [Node], after: [Node], rules: [Rule], ent
   }
 }
 
-proof fn nothing_varies_unmarked(entries: [Entry], rules: [Rule]) {
+proof fn nothing_varies_unmarked(entries: [ComparisonEntry], rules: [Rule]) {
   require marks_nothing(rules), every entry in entries { varies_by_marks(entry, rules) }
   claim total(entries, :varied) == 0
   claim every entry in entries { entry.change is not :varied }
@@ -255,7 +260,7 @@ proof fn each_is_listed_once(
   before: [Node],
   after: [Node],
   rules: [Rule],
-  entries: [Entry],
+  entries: [ComparisonEntry],
   span: Span,
 ) {
   require is_comparison_of(before, after, rules, entries)
@@ -283,7 +288,7 @@ proof fn each_is_listed_once(
   new_records_add_up(after, entries, span)
 }
 
-proof fn new_records_add_up(after: [Node], entries: [Entry], span: Span) {
+proof fn new_records_add_up(after: [Node], entries: [ComparisonEntry], span: Span) {
   require entries.size >= records_of(after).size
   require every at, entry in entries {
     listed_within(entry, :after, span) == held_in(records_of(after).get(at), span)
@@ -296,7 +301,7 @@ proof fn new_records_add_up(after: [Node], entries: [Entry], span: Span) {
   prove times_listed(entries[..news.size], :after, span) == times_held(news, span)
 }
 
-proof fn old_records_add_up(before: [Node], after: [Node], entries: [Entry], span: Span) {
+proof fn old_records_add_up(before: [Node], after: [Node], entries: [ComparisonEntry], span: Span) {
   require entries.size == tags_of(after).size + left_alone(tags_of(before), tags_of(after)).size
   require every at, entry in entries {
     listed_within(entry, :before, span) == held_in(old_record(before, after, at), span)

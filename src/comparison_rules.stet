@@ -1,6 +1,6 @@
 // What it means for a comparison to be right. Only claims use this. It's written from README.md
 // and NOTES.md, and shares no code with the comparison that it judges.
-import ./comparison { Change, Entry, Span }
+import ./comparison { Change, ComparisonEntry, Span }
 import ./inspection { Report }
 import ./layout_rules { rule_with, rules_inside }
 import ./layouts { Rule }
@@ -56,7 +56,7 @@ pub spec fn is_comparison_of(
   before: [Node],
   after: [Node],
   rules: [Rule],
-  entries: [Entry],
+  entries: [ComparisonEntry],
 ) -> Bool {
   entries.size == records_of(after).size + left_alone(tags_of(before), tags_of(after)).size
     and every at, entry in entries { is_entry_at(before, after, rules, at, entry) }
@@ -67,7 +67,7 @@ pub spec fn is_entry_at(
   after: [Node],
   rules: [Rule],
   at: Int,
-  entry: Entry,
+  entry: ComparisonEntry,
 ) -> Bool {
   (olds, news) = (records_of(before), records_of(after))
   (old_tags, new_tags) = (tags_of(before), tags_of(after))
@@ -82,7 +82,7 @@ pub spec fn is_entry_at(
   }
 }
 
-pub spec fn is_addition(new: Node, entry: Entry) -> Bool {
+pub spec fn is_addition(new: Node, entry: ComparisonEntry) -> Bool {
   entry.change is :added
     and entry.tag == tag_of(new)
     and entry.before is none
@@ -90,7 +90,7 @@ pub spec fn is_addition(new: Node, entry: Entry) -> Bool {
     and is_comparison_of([], children_of(new), [], entry.children)
 }
 
-pub spec fn is_removal(was: Node, entry: Entry) -> Bool {
+pub spec fn is_removal(was: Node, entry: ComparisonEntry) -> Bool {
   entry.change is :removed
     and entry.tag == tag_of(was)
     and is_span_of(entry.before, was)
@@ -98,7 +98,7 @@ pub spec fn is_removal(was: Node, entry: Entry) -> Bool {
     and is_comparison_of(children_of(was), [], [], entry.children)
 }
 
-pub spec fn is_pair(was: Node, new: Node, rules: [Rule], entry: Entry) -> Bool {
+pub spec fn is_pair(was: Node, new: Node, rules: [Rule], entry: ComparisonEntry) -> Bool {
   inside = rules_inside(rules, entry.tag)
   entry.tag == tag_of(new)
     and is_span_of(entry.before, was)
@@ -114,7 +114,7 @@ pub spec fn is_pair(was: Node, new: Node, rules: [Rule], entry: Entry) -> Bool {
 }
 
 // Whether marked values account for all that differs between two records.
-pub spec fn is_excused(was: Node, new: Node, rules: [Rule], children: [Entry]) -> Bool {
+pub spec fn is_excused(was: Node, new: Node, rules: [Rule], children: [ComparisonEntry]) -> Bool {
   (:record(first), :record(second)) = (was.content, new.content) else return false
   first.kind == second.kind and match second.kind {
     :value => rule_with(rules, second.tag)?.varies == true
@@ -127,7 +127,7 @@ pub spec fn is_excused(was: Node, new: Node, rules: [Rule], children: [Entry]) -
 }
 
 // The same for two whole blobs. A report that has a gap, and no hash of it, excuses nothing.
-pub spec fn is_blob_excused(was: Report, new: Report, entries: [Entry]) -> Bool {
+pub spec fn is_blob_excused(was: Report, new: Report, entries: [ComparisonEntry]) -> Bool {
   (any entry in entries { entry.change is :varied })
     and (every entry in entries { entry.change is not :added | :removed | :changed })
     and are_in_step(was.tree, new.tree)
@@ -151,6 +151,6 @@ pub spec fn are_in_step(olds: [Node], news: [Node]) -> Bool {
 }
 
 // How many entries, at any level, have this change.
-pub spec fn total(entries: [Entry], change: Change) -> Int {
+pub spec fn total(entries: [ComparisonEntry], change: Change) -> Int {
   entries.sum(entry => total(entry.children, change) + if entry.change == change { 1 } else { 0 })
 }

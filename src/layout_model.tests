@@ -1,13 +1,13 @@
 // A slow, plain check against a layout. It's written from README.md, with none of the real one's
 // code, and lists every breach.
 import ./blobs { Tag }
-import ./layouts { Entry }
+import ./layouts { LayoutEntry }
 import ./records { Node }
 
 // An offset, a path and the breach's name, so that these sort as breaches are listed.
 pub type Found = (Int, List<u16>, Text)
 
-pub fn all_breaches(tree: [Node], entries: [Entry]) -> List<Found> {
+pub fn all_breaches(tree: [Node], entries: [LayoutEntry]) -> List<Found> {
   breaches_in(tree, entries, 0, []).sorted()
 }
 
@@ -15,7 +15,12 @@ fn count_with(nodes: [Node], tag: u16) -> Int {
   nodes.count(node => node.content is :record(record) and record.tag == tag)
 }
 
-fn breaches_in(nodes: [Node], entries: [Entry], parent_offset: Int, path: [u16]) -> List<Found> {
+fn breaches_in(
+  nodes: [Node],
+  entries: [LayoutEntry],
+  parent_offset: Int,
+  path: [u16],
+) -> List<Found> {
   var found = List<Found>()
   for at, node in nodes {
     :record(record) = node.content else continue
@@ -53,12 +58,12 @@ pub type Shape = value(length: Bounds?, varies: Bool?) | group(List<EntryPlan>)
 pub data EntryPlan { tag: Tag, count: Bounds?, shape: Shape }
 
 // A plan whose tag a sibling has already taken is left out.
-pub fn planned(plans: [EntryPlan]) -> List<Entry> {
-  var entries = List<Entry>()
+pub fn planned(plans: [EntryPlan]) -> List<LayoutEntry> {
+  var entries = List<LayoutEntry>()
   for plan in plans {
     if entries.any(entry => entry.tag == plan.tag) { continue }
 
-    var entry = Entry { tag: plan.tag, name: "entry-{entries.size}", type: :value }
+    var entry = LayoutEntry { tag: plan.tag, name: "entry-{entries.size}", type: :value }
     if plan.count is some(count) {
       entry.min_count = count.least
       entry.max_count = count.least + count.extra

@@ -1,6 +1,6 @@
 // What it means for a tree to follow a layout, and how many breaches it has. Only claims use this.
 // It's written from README.md, and shares no code with the check that it judges.
-import ./layouts { Entry, Layout, Rule }
+import ./layouts { Layout, LayoutEntry, Rule }
 import ./records { Node }
 
 // Padding and rejected bytes aren't records, and so count as absent.
@@ -9,13 +9,13 @@ pub spec fn count_with(nodes: [Node], tag: u16) -> Int {
 }
 
 // Whether one parent's records are as the entries say. This knows nothing of breaches.
-pub spec fn follows(nodes: [Node], entries: [Entry]) -> Bool {
+pub spec fn follows(nodes: [Node], entries: [LayoutEntry]) -> Bool {
   (every entry in entries {
     (entry.min_count else 1) <= count_with(nodes, entry.tag) <= (entry.max_count else 1)
   }) and every node in nodes { is_allowed(node, entries) }
 }
 
-pub spec fn is_allowed(node: Node, entries: [Entry]) -> Bool {
+pub spec fn is_allowed(node: Node, entries: [LayoutEntry]) -> Bool {
   :record(record) = node.content else return true
   length = node.size - 11
   any entry in entries {
@@ -27,11 +27,11 @@ pub spec fn is_allowed(node: Node, entries: [Entry]) -> Bool {
 }
 
 // Whether the rules are the entries with their defaults filled in.
-pub spec fn are_rules_of(rules: [Rule], entries: [Entry]) -> Bool {
+pub spec fn are_rules_of(rules: [Rule], entries: [LayoutEntry]) -> Bool {
   rules.size == entries.size and every at, rule in rules { is_rule_of(rule, entries[at]) }
 }
 
-pub spec fn is_rule_of(rule: Rule, entry: Entry) -> Bool {
+pub spec fn is_rule_of(rule: Rule, entry: LayoutEntry) -> Bool {
   rule.tag == entry.tag
     and rule.name == entry.name
     and rule.kind == entry.type
@@ -83,7 +83,7 @@ pub spec fn node_total(node: Node, earlier: [Node], rules: [Rule]) -> Int {
   }
 }
 
-pub proof fn no_breaches_means_follows(nodes: [Node], layout: Layout, entries: [Entry]) {
+pub proof fn no_breaches_means_follows(nodes: [Node], layout: Layout, entries: [LayoutEntry]) {
   require are_rules_of(layout.rules, entries)
   claim (breach_total(nodes, layout.rules) == 0) == follows(nodes, entries)
 

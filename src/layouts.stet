@@ -1,16 +1,16 @@
 // What a board's blobs must hold: the entries that an engineer sends, and the rules that they mean.
 import error
 import json { Json }
+import ./labels { Label }
 import ./layout_rules { are_rules_of, is_rule_of, rule_with }
 import ./records { Kind }
-import ./state { Label }
 
-const max_levels = 16
+const max_entry_depth = 16
 
 pub type Bound = Int where it >= 0
 
 // This is saved and read back just as it was sent.
-pub data Entry {
+pub data LayoutEntry {
   tag: u16,
   name: Label,
   type: Kind,
@@ -19,11 +19,11 @@ pub data Entry {
   min_length: Bound? = none,
   max_length: Bound? = none,
   varies: Bool? = none,
-  records: List<Entry>? = none,
+  records: List<LayoutEntry>? = none,
 }
 
 // A null `max_count` could be meant as "no limit", so it mustn't be taken for 1.
-pub Entry is Json { null_is_none = false }
+pub LayoutEntry is Json { null_is_none = false }
 
 // The rules for one parent's records.
 pub type Layout {
@@ -51,7 +51,7 @@ pub data Rule {
 
 pub const no_rules = Layout { rules: [], positions: Map(), required_count: 0 }
 
-pub fn Layout.of(entries: [Entry]) -> Layout {
+pub fn Layout.of(entries: [LayoutEntry]) -> Layout {
   claim are_rules_of(result.rules, entries)
 
   var rules = List<Rule>(), positions = Map<u16, Size>()
@@ -80,7 +80,7 @@ pub fn Layout.inside(self, tag: u16) -> read Layout {
   if @rule_for(tag) is some(rule) { rule.children } else { no_rules }
 }
 
-fn rule_of(entry: Entry) -> Rule {
+fn rule_of(entry: LayoutEntry) -> Rule {
   claim is_rule_of(result, entry)
 
   Rule {
@@ -97,11 +97,14 @@ fn rule_of(entry: Entry) -> Rule {
 }
 
 // `field` is where the entries are in the request, and `level` is how deep.
-pub fn refuse_invalid(entries: [Entry], field: Str = "records", level: Int = 1) {
+pub fn refuse_invalid(entries: [LayoutEntry], field: Str = "records", level: Int = 1) {
   var tags = Set<u16>(), names = Set<Text>()
   for at, entry in entries {
     here = "{field}[{at}]"
-    if level > max_levels { fail invalid(here, "entries nest 16 deep at most") }
+    if level > max_entry_depth {
+      fail invalid(here, "entries nest {max_entry_depth} deep at most")
+    }
+
     if tags.has(entry.tag) { fail invalid("{here}.tag", "a sibling has the same tag") }
     if names.has(entry.name) { fail invalid("{here}.name", "a sibling has the same name") }
     tags.add(entry.tag)

@@ -1,6 +1,6 @@
 // Builds a blob and its rebuild, and says what's left of each without its marked values.
 import ./blobs { RoughPlan, Tag, built, group, roughly_built, value }
-import ./layouts
+import ./layouts { LayoutEntry }
 import ./records { Node }
 
 // A plan for part of a build and its rebuild, which are much more alike than two generated blobs.
@@ -26,21 +26,21 @@ pub fn rebuilt(plans: [Rebuild], is_later: Bool) -> List<u8> {
 }
 
 // Marks tag 1 at the top, and in groups with tag 0 down to this many levels.
-pub fn stamps(levels: Int) -> List<layouts.Entry> {
+pub fn stamps(levels: Int) -> List<LayoutEntry> {
   if levels == 0 { return [] }
   [
-    layouts.Entry { tag: 0, name: "group", type: :group, records: stamps(levels - 1) },
-    layouts.Entry { tag: 1, name: "time", type: :value, varies: true },
+    LayoutEntry { tag: 0, name: "group", type: :group, records: stamps(levels - 1) },
+    LayoutEntry { tag: 1, name: "time", type: :value, varies: true },
   ]
 }
 
-pub fn entries_inside(entries: [layouts.Entry], tag: u16) -> List<layouts.Entry> {
+pub fn entries_inside(entries: [LayoutEntry], tag: u16) -> List<LayoutEntry> {
   entries.first_where(entry => entry.tag == tag)?.records else []
 }
 
 // Builds the node again with each marked value empty. This gives groups the right checksums, which
 // is all that the generated ones have.
-pub fn blanked(blob: [u8], node: Node, entries: [layouts.Entry]) -> List<u8> {
+pub fn blanked(blob: [u8], node: Node, entries: [LayoutEntry]) -> List<u8> {
   bytes = blob[node.offset..][..node.size]
   :record(record) = node.content else return bytes
   if record.kind is :group {

@@ -21,9 +21,9 @@ pub const header_size = 11
 
 // The format's limit on nesting. A byte is summed once for each group around it, so this also
 // bounds the work.
-pub const max_levels = 32
+pub const max_record_depth = 32
 
-type Levels = Int where 0 <= it <= max_levels
+type Levels = Int where 0 <= it <= max_record_depth
 
 pub type Kind = value | group
 
@@ -54,7 +54,7 @@ pub fn walk(blob: [u8]) -> List<Node> {
   claim every at in 0..blob.size { owner_count(result, at) == 1 }
   claim terminates
 
-  tree = read_nodes(blob, 0, blob.size, max_levels)
+  tree = read_nodes(blob, 0, blob.size, max_record_depth)
   prove every at in 0..blob.size { owner_count(tree, at) == 1 } by {
     record_rules.each_byte_has_one_owner(blob, tree, 0, blob.size, 32, at)
   }

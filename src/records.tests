@@ -100,7 +100,7 @@ test "a checksum covers its own record, and not its neighbors" {
 }
 
 // Writes out what a tree says that the blob has.
-fn rebuilt(blob: [u8], nodes: [Node]) -> List<Plan> {
+fn plans_of(blob: [u8], nodes: [Node]) -> List<Plan> {
   var plans = List<Plan>()
   for node in nodes {
     bytes = blob[node.offset..node.offset + node.size]
@@ -113,7 +113,7 @@ fn rebuilt(blob: [u8], nodes: [Node]) -> List<Plan> {
         expect record.stored_checksum == record.computed_checksum
         plans.push(match record.kind {
           :value => :value(record.tag, bytes[11..])
-          :group => :group(record.tag, rebuilt(blob, record.children))
+          :group => :group(record.tag, plans_of(blob, record.children))
         })
       }
     }
@@ -124,5 +124,5 @@ fn rebuilt(blob: [u8], nodes: [Node]) -> List<Plan> {
 
 test "a well-formed blob reads back as it was built" (plans: List<Plan>) {
   blob = built(plans)
-  expect rebuilt(blob, walk(blob)) == plans
+  expect plans_of(blob, walk(blob)) == plans
 }

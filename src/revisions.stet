@@ -4,9 +4,10 @@ import json { Json }
 import server/http { Request, Response, SignedIn }
 import server/verbs { Verbs }
 import ./accounts { refuse_if_removed }
-import ./layouts { Entry, Layout }
+import ./labels { Label }
+import ./layouts { Layout, LayoutEntry }
 import ./queries
-import ./state { Label, database }
+import ./state { database }
 
 // A layout of a thousand entries can be larger than the server's usual limit on a body.
 const send_options = http.Options { max_body: 1 << 20, cpu: 5s }
@@ -17,9 +18,9 @@ pub fn add_routes(edit router: http.Router<Text>) {
   router.read("GET /layouts", show)
 }
 
-data Sent is Json { board: Label, layout_version: Label, records: List<Entry> }
+data Sent is Json { board: Label, layout_version: Label, records: List<LayoutEntry> }
 
-data Revision { board: Text, layout_version: Text, revision: Int, records: List<Entry> }
+data Revision { board: Text, layout_version: Text, revision: Int, records: List<LayoutEntry> }
 Revision is Json
 
 fn reply(status: u16, revision: Revision) -> Response {

@@ -4,16 +4,10 @@ import server/saved_state { Tx }
 import server/store
 import ./breaches { max_listed }
 import ./inspection { Report }
+import ./labels { Label }
 import ./layout_rules { are_rules_of, follows }
-import ./layouts { Entry, Layout, no_rules }
+import ./layouts { Layout, LayoutEntry, no_rules }
 import ./records { Node }
-
-// A board's name, a layout version, or the name of a layout's entry.
-pub type Label = Text where 1 <= it.size <= 100 and it.bytes.all(is_label_byte)
-
-fn is_label_byte(byte: u8) -> Bool {
-  byte is 'a'..='z' | 'A'..='Z' | '0'..='9' | '.' | '_' | '-' | '+'
-}
 
 pub type RevisionNumber = Int where it >= 1
 
@@ -48,7 +42,7 @@ pub type State {
   pub builds: store.Table<Text, Build, store.InMemory, BuildIndexes> = store.Table(),
   pub reports: store.Table<Text, Report, store.OnDisk> = store.Table(),
   // By board, layout version and revision, which counts from 1.
-  pub layouts: store.Table<(Text, Text, Int), List<Entry>, store.OnDisk> = store.Table(),
+  pub layouts: store.Table<(Text, Text, Int), List<LayoutEntry>, store.OnDisk> = store.Table(),
   // By member's id, counting from 1 in the order that the admins were added. The ids themselves
   // follow the clock, which can go back. A removed admin's row stays, so no number is used twice.
   admin_numbers: store.Table<Text, Int> = store.Table(),
@@ -86,7 +80,7 @@ spec fn State.has_no_revision_ahead(self) -> Bool {
 }
 
 // The entries that a build was checked against.
-pub spec fn State.entries_for(self, build: Build) -> [Entry] {
+pub spec fn State.entries_for(self, build: Build) -> [LayoutEntry] {
   revision = build.layout_revision else return []
   @layouts.row((build.board, build.layout_version, revision)) else []
 }
@@ -111,7 +105,7 @@ pub fn State.newest_revision(self, board: Str, layout_version: Str) -> RevisionN
   RevisionNumber.of(@layouts.count_under((board, layout_version)))
 }
 
-pub fn State.entries_of(self, board: Str, layout_version: Str, revision: Int) -> List<Entry> {
+pub fn State.entries_of(self, board: Str, layout_version: Str, revision: Int) -> List<LayoutEntry> {
   @layouts.get((board, layout_version, revision)) else panic("a revision is never removed")
 }
 
@@ -123,7 +117,12 @@ pub fn State.layout_of(self, build: Build) -> Layout {
 }
 
 // Returns the new revision's number.
-pub fn State.add_revision(edit self, board: Str, layout_version: Str, entries: [Entry]) -> Int {
+pub fn State.add_revision(
+  edit self,
+  board: Str,
+  layout_version: Str,
+  entries: [LayoutEntry],
+) -> Int {
   revision = (@newest_revision(board, layout_version) else 0) + 1
   @layouts.insert((board, layout_version, revision), entries)
   revision

@@ -104,7 +104,7 @@ test "a new build has its layout's newest revision" {
 }
 
 test "a revision is never changed or removed" {
-  entries: List<Entry> = [Entry { tag: 1, name: "mac", type: :value }]
+  entries: List<LayoutEntry> = [LayoutEntry { tag: 1, name: "mac", type: :value }]
   expect is_allowed(state => _ = state.add_revision("heron", "1", entries))
   expect not is_allowed(state => state.layouts.put(("heron", "1", 1), entries))
   expect not is_allowed(state => state.layouts.remove(("heron", "1", 1)))

@@ -1,6 +1,6 @@
 // What it means for a reply to be true to a report or a comparison. Only claims use this.
 import ./breaches { Breach }
-import ./comparison { Change, Entry, Span }
+import ./comparison { Change, ComparisonEntry, Span }
 import ./comparison_rules { total }
 import ./inspection { Fault, Report }
 import ./layout_rules { rule_with, rules_inside }
@@ -8,7 +8,8 @@ import ./layouts { Rule }
 import ./records { Defect, Node }
 import ./state { Build }
 import ./views {
-  BreachView, ComparisonView, EntryView, FaultView, NodeView, ReportView, SpanView, Summary,
+  BreachView, ComparisonEntryView, ComparisonView, FaultView, NodeView, ReportView, SpanView,
+  Summary,
 }
 
 pub spec fn shows_build(view: Summary, id: Str, build: Build) -> Bool {
@@ -104,7 +105,7 @@ pub spec fn is_node_named(view: NodeView, rules: [Rule]) -> Bool {
     }
 }
 
-pub spec fn is_entry_named(view: EntryView, earlier: [Rule], later: [Rule]) -> Bool {
+pub spec fn is_entry_named(view: ComparisonEntryView, earlier: [Rule], later: [Rule]) -> Bool {
   rules = if view.change == "removed" { earlier } else { later }
   view.name == rule_with(rules, view.tag)?.name
     and if view.children is some(children) {
@@ -114,7 +115,7 @@ pub spec fn is_entry_named(view: EntryView, earlier: [Rule], later: [Rule]) -> B
     }
 }
 
-pub spec fn shows_comparison(view: ComparisonView, entries: [Entry]) -> Bool {
+pub spec fn shows_comparison(view: ComparisonView, entries: [ComparisonEntry]) -> Bool {
   view.identical == (view.before.sha256 == view.after.sha256)
     and has_totals_of(view.totals, entries)
     and shows_entries(view.records, entries)
@@ -128,15 +129,15 @@ pub spec fn shows_change(view: ComparisonView, has_varied: Bool) -> Bool {
   }
 }
 
-pub spec fn has_totals_of(totals: Map<Text, Int>, entries: [Entry]) -> Bool {
+pub spec fn has_totals_of(totals: Map<Text, Int>, entries: [ComparisonEntry]) -> Bool {
   every change: Change { totals.get(change.name) == total(entries, change) }
 }
 
-pub spec fn shows_entries(views: [EntryView], entries: [Entry]) -> Bool {
+pub spec fn shows_entries(views: [ComparisonEntryView], entries: [ComparisonEntry]) -> Bool {
   views.size == entries.size and every at, entry in entries { shows_entry(views[at], entry) }
 }
 
-pub spec fn shows_entry(view: EntryView, entry: Entry) -> Bool {
+pub spec fn shows_entry(view: ComparisonEntryView, entry: ComparisonEntry) -> Bool {
   view.tag == entry.tag
     and view.change == entry.change.name
     and shows_span(view.before, entry.before)

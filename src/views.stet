@@ -2,7 +2,7 @@
 // build is saved doesn't change the API.
 import json { Json }
 import ./breaches { Breach }
-import ./comparison { Change, Entry, Span }
+import ./comparison { Change, ComparisonEntry, Span }
 import ./inspection { Fault, Report }
 import ./layouts { Layout }
 import ./records { Defect, Node }
@@ -102,7 +102,7 @@ fn describe(defect: Defect) -> Text {
     :unknown_type => "This byte is neither a record's type nor padding."
     :short_header => "The record's header runs past the end of its parent."
     :overrun(length) => "The record's length of {length} runs past the end of its parent."
-    :too_deep => "The record is nested more than {records.max_levels} deep."
+    :too_deep => "The record is nested more than {records.max_record_depth} deep."
   }
 }
 
@@ -187,7 +187,7 @@ pub data ComparisonView {
   identical: Bool,  // This covers the bytes between records too.
   change: BlobChange,
   totals: Map<Text, Int>,
-  records: List<EntryView>,
+  records: List<ComparisonEntryView>,
 }
 
 pub ComparisonView is Json
@@ -196,7 +196,7 @@ pub fn comparison_json(
   take before: Summary,
   take after: Summary,
   has_varied: Bool,
-  entries: [Entry],
+  entries: [ComparisonEntry],
   earlier: Layout,
   later: Layout,
 ) -> Text {
@@ -221,25 +221,25 @@ pub fn comparison_json(
 
 pub data SpanView { offset: Size, size: Size }
 
-pub data EntryView {
+pub data ComparisonEntryView {
   tag: u16,
   name: Text?,
   change: Text,
   before: SpanView?,
   after: SpanView?,
-  children: List<EntryView>?,
+  children: List<ComparisonEntryView>?,
 }
 
 fn span_view(span: Span) -> SpanView { SpanView { offset: span.offset, size: span.size } }
 
 // `earlier` and `later` are the two builds' layouts for the entry's parent.
-fn entry_view(entry: Entry, earlier: Layout, later: Layout) -> EntryView {
+fn entry_view(entry: ComparisonEntry, earlier: Layout, later: Layout) -> ComparisonEntryView {
   claim shows_entry(result, entry)
   claim is_entry_named(result, earlier.rules, later.rules)
 
   (inside_earlier, inside_later) = (earlier.inside(entry.tag), later.inside(entry.tag))
   children = entry.children.map(child => entry_view(child, inside_earlier, inside_later))
-  EntryView {
+  ComparisonEntryView {
     tag: entry.tag,
     name: if entry.change is :removed {
       earlier.name_of(entry.tag)

@@ -2,7 +2,7 @@
 import json
 import server/scenarios { Reply, TestClient, power_loss, start }
 import ../blobs { flipped, group, padding, value }
-import ../layouts { Entry }
+import ../layouts { LayoutEntry }
 import ../main { with_server }
 import ../rebuilds { Rebuild, blanked, rebuilt, stamps }
 import ../records
@@ -232,7 +232,7 @@ test "a blob that differs only in its padding has changed" {
   })
 }
 
-fn without_marked_values(blob: [u8], entries: [Entry]) -> List<u8> {
+fn without_marked_values(blob: [u8], entries: [LayoutEntry]) -> List<u8> {
   records.walk(blob).flat_map(node => blanked(blob, node, entries))
 }
 

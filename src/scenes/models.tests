@@ -5,7 +5,7 @@ import sha256
 import server/scenarios { Reply, TestClient, power_loss, start }
 import ../blobs { RoughPlan, roughly_built, value }
 import ../layout_model { EntryPlan, all_breaches, planned }
-import ../layouts { Entry }
+import ../layouts { LayoutEntry }
 import ../main { with_server }
 import ../records
 import ./client {
@@ -80,7 +80,7 @@ type Choice = first | second
 type LayoutAction = revise(Board, Version, Choice) | send(Board, Version, Choice) | cut_power
 type LayoutActions = List<LayoutAction> where it.size <= 16
 
-data Revised { board: Board, version: Version, entries: List<Entry>, reply: Reply }
+data Revised { board: Board, version: Version, entries: List<LayoutEntry>, reply: Reply }
 
 test "the server agrees with a plain list of revisions and builds" (
   actions: LayoutActions,
@@ -99,7 +99,7 @@ test "the server agrees with a plain list of revisions and builds" (
         }
         :revise(board, version, choice) => {
           // This entry tells the two layouts apart, even if their plans mean the same.
-          marker = Entry { tag: 9, name: choice.name, type: :value, min_count: 0 }
+          marker = LayoutEntry { tag: 9, name: choice.name, type: :value, min_count: 0 }
           entries = planned(layout_plans[Int(choice)]) + [marker]
           reply = send_layout(admin, json.encode_deep(entries), board.name, version.name)
           own = revised.filter(it => it.board == board and it.version == version)
