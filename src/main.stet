@@ -12,7 +12,11 @@ import server/members
 import server/saved_state
 import server/saved_state_disk
 import ./accounts
-import ./builds
+import ./builds/comparisons
+import ./builds/downloads
+import ./builds/lists
+import ./builds/reports
+import ./builds/uploads
 import ./machine_keys
 import ./revisions
 import ./state { database }
@@ -30,7 +34,11 @@ fn add_routes(edit router: http.Router<Text>) {
   }
 
   accounts.add_routes(edit router)
-  builds.add_routes(edit router)
+  uploads.add_routes(edit router)
+  lists.add_routes(edit router)
+  reports.add_routes(edit router)
+  downloads.add_routes(edit router)
+  comparisons.add_routes(edit router)
   machine_keys.add_routes(edit router)
   revisions.add_routes(edit router)
   router.health("/healthz", () => true)
