@@ -2,11 +2,12 @@
 import error
 import json { Json }
 import server/http { Request, SignedIn }
+import server/store
 import server/verbs { Verbs }
 import ../accounts { refuse_if_removed }
 import ../labels { Label }
 import ../queries
-import ../state { State, database }
+import ../state { Build, State, database }
 import ../views { Summary }
 
 pub fn add_routes(edit router: http.Router<Text>) { router.read("GET /builds", list) }
@@ -33,22 +34,27 @@ fn saved_page(state: State, wanted: Wanted) -> BuildList {
     every summary in result.builds { summary.board == board }
   }
 
-  page = if wanted.board is some(board) {
-    state.builds
-      .all_with_key(it => it.board, board)
-      .reversed()
-      .page(wanted.from, wanted.limit, (id, build) => views.summary_of(id, build))
+  if wanted.board is some(board) {
+    page_of(state.builds.all_with_key(it => it.board, board), id => id, wanted)
   } else {
-    state.builds.all()
-      .reversed()
-      .page(wanted.from, wanted.limit, (id, build) => views.summary_of(id, build))
+    page_of(state.builds.all(), id => id, wanted)
   }
+}
+
+// A walk over the table and one over a board's index have different types, hence `By`. Both go by
+// id, but the store's types don't say so, and `key_of` is there to turn an id into a walk's key.
+fn page_of<By: store.Order<Text, Build, store.InMemory>>(
+  builds: store.Iter<Text, Build, store.InMemory, By>,
+  key_of: fn(Text) -> By.Key,
+  wanted: Wanted,
+) -> BuildList {
+  page =
+    builds.reversed().page(wanted.from, wanted.limit, (id, build) => views.summary_of(id, build))
 
   // The store gives the first page for a cursor that it doesn't know. No build is ever removed, so
   // a real `next` always has one after it.
   is_known = wanted.from.is_empty()
-    or (page.items.first() is some(first)
-      and cursor_to(state, wanted.board, first.id) == wanted.from)
+    or (page.items.first() is some(first) and cursor_to(builds, key_of, first.id) == wanted.from)
   if not is_known {
     fail error.with_field(error.bad_request("it isn't the `next` of a page of this list"), "from")
   }
@@ -58,18 +64,11 @@ fn saved_page(state: State, wanted: Wanted) -> BuildList {
 
 // Returns the `next` that leads to this build in the list, or none if it's the newest. That's the
 // one of a page that ends with the build just above it.
-fn cursor_to(state: State, board: Label?, id: Str) -> Text? {
-  page = if board is some(name) {
-    above = try state.builds.all_with_key(it => it.board, name).after(id).limit(1).keys().first()
-    state.builds
-      .all_with_key(it => it.board, name)
-      .through(above)
-      .reversed()
-      .page("", 1, (_, _) => true)
-  } else {
-    above = try state.builds.all().after(id).limit(1).keys().first()
-    state.builds.all().through(above).reversed().page("", 1, (_, _) => true)
-  }
-
-  page.next
+fn cursor_to<By: store.Order<Text, Build, store.InMemory>>(
+  builds: store.Iter<Text, Build, store.InMemory, By>,
+  key_of: fn(Text) -> By.Key,
+  id: Text,
+) -> Text? {
+  above = try builds.after(key_of(id)).limit(1).keys().first()
+  builds.through(key_of(above)).reversed().page("", 1, (_, _) => true).next
 }
