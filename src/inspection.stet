@@ -1,4 +1,5 @@
-// A blob's report, which is its tree and every fault in it.
+// A blob's report, which has its tree, its faults and its breaches of a layout. `inspect` finds all
+// but the breaches, since it only reads the blob.
 import ./breaches { Breach }
 import ./fault_rules { has_fault, holds_its_faults, is_faultless, is_in_order, is_nested, is_sound }
 import ./record_rules { is_hash_of_gaps, is_tree_of }
@@ -7,7 +8,7 @@ import ./records { Defect, Node }
 pub data Report {
   tree: List<Node>,
   faults: List<Fault>,
-  breaches: List<Breach> = [],  // added once the tree has been checked against a layout
+  breaches: List<Breach> = [],  // the first 1,000, which are added as the build is saved
   // Of the gaps at the top level, end to end. It's none if there are no gaps, or if the report was
   // saved before these were hashed.
   gaps_sha256: [u8; 32]? = none,

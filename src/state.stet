@@ -112,8 +112,13 @@ pub fn State.entries_of(self, board: Str, layout_version: Str, revision: Int) ->
 pub fn State.layout_of(self, build: Build) -> Layout {
   claim are_rules_of(result.rules, @entries_for(build))
 
-  revision = build.layout_revision else return no_rules
-  Layout.of(@entries_of(build.board, build.layout_version, revision))
+  @layout_at(build.board, build.layout_version, build.layout_revision)
+}
+
+// An unchecked build has no revision, and so no rules.
+pub fn State.layout_at(self, board: Str, layout_version: Str, revision: RevisionNumber?) -> Layout {
+  number = revision else return no_rules
+  Layout.of(@entries_of(board, layout_version, number))
 }
 
 // Returns the new revision's number.

@@ -55,14 +55,21 @@ pub data ReportView {
 
 pub ReportView is Json
 
-pub fn report_json(id: Str, build: Build, report: Report, layout: Layout) -> Text {
+// The breaches are passed apart from the report, since an upload finds them after it has made that.
+pub fn report_json(
+  id: Str,
+  build: Build,
+  report: Report,
+  breaches: [Breach],
+  layout: Layout,
+) -> Text {
   // People flash by `ok`, so no reply is better than one in which it disagrees with the faults.
   require build.fault_count == report.faults.size
   claim any view: ReportView {
     json.spells(result, view)
       and shows_build(view.build, id, build)
       and shows_report(view, report)
-      and shows_breaches(view.breaches, report.breaches)
+      and shows_breaches(view.breaches, breaches)
       and every node in view.tree { is_node_named(node, layout.rules) }
   }
 
@@ -73,8 +80,8 @@ pub fn report_json(id: Str, build: Build, report: Report, layout: Layout) -> Tex
     + report.tree[trailing_from..].map(node => node_view(node, :trailing, layout))
 
   faults = report.faults.map(fault_view)
-  breaches = report.breaches.map(breach => breach_view(breach, layout))
-  encode_tree(ReportView { build: summary_of(id, build), faults, breaches, tree })
+  breach_views = breaches.map(breach => breach_view(breach, layout))
+  encode_tree(ReportView { build: summary_of(id, build), faults, breaches: breach_views, tree })
 }
 
 fn encode_tree<T: Json>(view: T) -> Text {

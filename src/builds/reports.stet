@@ -35,5 +35,6 @@ fn saved_report(state: State, id: Str) -> Text {
   }
 
   build = error.found(state.builds.get(id))
-  views.report_json(id, build, state.report_of(id), state.layout_of(build))
+  report = state.report_of(id)
+  views.report_json(id, build, report, report.breaches, state.layout_of(build))
 }

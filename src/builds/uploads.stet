@@ -65,48 +65,49 @@ fn upload(caller: SignedIn<Text>, request: Request, form: multipart.Form) -> Res
   prove report.faults.is_empty() == is_sound(blob)
   (by, folder) = (rules.caller(caller), database.upload_folder())
   saved = attachments.create_many(by, caller.id, folder, [blob], database, (state, tx, files) => {
-    build = Build {
-      board,
-      layout_version,
-      uploaded_at: tx.now,
-      uploaded_by: tx.user_id,
-      blob: files[0],
-      fault_count: report.faults.size,
-    }
-
-    check_and_save(edit state, tx.new_id(), build, report)
+    received = Upload { board, layout_version, at: tx.now, by: tx.user_id, blob: files[0] }
+    check_and_save(edit state, tx.new_id(), received, report)
   })
 
-  checked = Report { ..report, breaches: saved.breaches }
-  http.json(saved.status, views.report_json(saved.id, saved.build, checked, saved.layout))
+  body = views.report_json(saved.id, saved.build, report, saved.breaches, saved.layout)
+  http.json(saved.status, body)
 }
 
+// What's known of a build before it's checked against its layout.
+data Upload { board: Label, layout_version: Label, at: Moment, by: Text, blob: attachments.File }
+
+// This leaves out the report, since returning that would copy its whole tree.
 data Saved { status: u16, id: Text, build: Build, breaches: List<Breach>, layout: Layout }
 
 // The check is in the same change as the save, so that no new revision can come between them.
-fn check_and_save(edit state: State, new_id: Str, take build: Build, report: Report) -> Saved {
+fn check_and_save(edit state: State, new_id: Str, received: Upload, report: Report) -> Saved {
   // An upload is refused if, and only if, its board has layouts and its version has none.
   spec revision_count =
-    (old state).layouts.count_in(:under(((old build).board, (old build).layout_version)))
-  claim fails
-    == (revision_count == 0 and (old state).layouts.count_in(:under((old build).board)) > 0)
+    (old state).layouts.count_in(:under((received.board, received.layout_version)))
+  claim fails == (revision_count == 0 and (old state).layouts.count_in(:under(received.board)) > 0)
 
   // These cover an earlier build that's returned again, as well as a new one.
   claim if succeeds { (result.build.layout_revision else 0) == revision_count }
   claim if succeeds { (old state).is_right_about(result.build, report.tree) }
 
-  build.layout_revision = revision_for_upload(state, build.board, build.layout_version)
-  layout = state.layout_of(build)
-  findings = if build.layout_revision is none {
-    Findings {}
-  } else {
-    breaches.check(report.tree, layout)
+  Upload { board, layout_version, at, by, blob } = received
+  layout_revision = revision_for_upload(state, board, layout_version)
+  layout = state.layout_at(board, layout_version, layout_revision)
+  findings = if layout_revision is none { Findings {} } else { breaches.check(report.tree, layout) }
+  proof if layout_revision is some(revision)
+      and state.layouts.row((board, layout_version, revision)) is some(entries) {
+    layout_rules.no_breaches_means_follows(report.tree, layout, entries)
   }
 
-  build.breach_count = findings.count
-  proof if build.layout_revision is some(revision)
-      and state.layouts.row((build.board, build.layout_version, revision)) is some(entries) {
-    layout_rules.no_breaches_means_follows(report.tree, layout, entries)
+  build = Build {
+    board,
+    layout_version,
+    uploaded_at: at,
+    uploaded_by: by,
+    blob,
+    fault_count: report.faults.size,
+    layout_revision,
+    breach_count: findings.count,
   }
 
   // A machine that got no reply sends its blob again, and shouldn't end up with two builds.
