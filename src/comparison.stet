@@ -108,38 +108,51 @@ fn has_only_varied(
 ) -> Bool {
   match (before.kind, after.kind) {
     (:value, :value) => layout.rule_for(after.tag) is some(rule) and rule.varies
-    (:group, :group) => differ_only_by_marks(children) and have_same_frame(before, after)
+    (:group, :group) => do_checksums_follow(before, after)
+      and differ_only_by_marks(contents_of_group(before), contents_of_group(after), children)
     else => false
   }
 }
 
-// Whether two blobs differ on account of marked values alone. It's the rule for a group, but the
-// top level has no checksum. `entries` is the comparison of their trees.
+// A group's checksum may differ only to stay right.
+fn do_checksums_follow(before: Record, after: Record) -> Bool {
+  are_both_right = before.stored_checksum == before.computed_checksum
+    and after.stored_checksum == after.computed_checksum
+  are_both_right or before.stored_checksum == after.stored_checksum
+}
+
+// Whether two blobs differ on account of marked values alone. `entries` is the comparison of their
+// trees.
 pub fn has_blob_varied(before: Report, after: Report, entries: [ComparisonEntry]) -> Bool {
   claim result == is_blob_excused(before, after, entries)
 
-  // Two reports that both lack the hash of their gaps mustn't pass as having the same one.
-  are_gaps_known =
-    after.gaps_sha256 is not none or after.tree.all(node => node.content is :record(_))
-  differ_only_by_marks(entries)
-    and before.tree.map(slot_of) == after.tree.map(slot_of)
-    and are_gaps_known
-    and before.gaps_sha256 == after.gaps_sha256
+  differ_only_by_marks(contents_of_blob(before), contents_of_blob(after), entries)
 }
 
-fn differ_only_by_marks(siblings: [ComparisonEntry]) -> Bool {
-  siblings.any(entry => entry.change is :varied)
-    and siblings.all(entry => entry.change is :varied | :moved | :same)
+// The records and gaps that are directly inside a group, or at a blob's top level.
+type Contents { nodes: [Node], gaps_sha256: [u8; 32]? }
+
+fn contents_of_group(group: Record) -> Contents {
+  Contents { nodes: group.children, gaps_sha256: group.gaps_sha256 }
 }
 
-// Whether two groups are alike in all that their children's entries don't show: the order of those,
-// the gaps between them, and the group's checksum, which may differ only to stay right.
-fn have_same_frame(before: Record, after: Record) -> Bool {
-  are_both_right = before.stored_checksum == before.computed_checksum
-    and after.stored_checksum == after.computed_checksum
-  (are_both_right or before.stored_checksum == after.stored_checksum)
-    and before.children.map(slot_of) == after.children.map(slot_of)
+fn contents_of_blob(report: Report) -> Contents {
+  Contents { nodes: report.tree, gaps_sha256: report.gaps_sha256 }
+}
+
+// This is the rule for `varied`, for a group and for a whole blob. `entries` is the comparison of
+// the records, which doesn't show their order or the gaps between them.
+fn differ_only_by_marks(before: Contents, after: Contents, entries: [ComparisonEntry]) -> Bool {
+  entries.any(entry => entry.change is :varied)
+    and entries.all(entry => entry.change is :varied | :moved | :same)
+    and before.nodes.map(slot_of) == after.nodes.map(slot_of)
     and before.gaps_sha256 == after.gaps_sha256
+    and are_gaps_known(after)
+}
+
+// Older reports have no hash of their gaps, and two of those mustn't pass as having the same one.
+fn are_gaps_known(contents: Contents) -> Bool {
+  contents.gaps_sha256 is not none or contents.nodes.all(node => node.content is :record(_))
 }
 
 type Slot = record(tag: u16) | gap(size: Size)

@@ -1,4 +1,4 @@
-import ./blobs { Plan, RoughPlan, built, flipped, group, header, roughly_built, value }
+import ./blobs { Plan, RoughPlan, built, flipped, group, header, padding, roughly_built, value }
 import ./layout_model { EntryPlan, planned }
 import ./layouts { LayoutEntry }
 import ./rebuilds { Rebuild, blanked, entries_inside, rebuilt, stamps }
@@ -73,13 +73,17 @@ test "a change to a group's rejected bytes changes the group" {
   expect compared(group(1, ["?a"]), group(1, ["?b"])) == "1 changed"
 }
 
-// Compares by a layout that marks tag 5 at the top, inside group 1, and inside group 1's group 1.
-fn compared_by_marks(before: [u8], after: [u8]) -> Text {
+// This marks tag 5 at the top, inside group 1, and inside group 1's group 1.
+fn marked_layout() -> Layout {
   time = LayoutEntry { tag: 5, name: "time", type: :value, varies: true }
   plain = LayoutEntry { tag: 2, name: "console", type: :value, varies: false }
   inner = LayoutEntry { tag: 1, name: "group", type: :group, records: [time, plain] }
   outer = LayoutEntry { ..inner, records: [time, plain, inner] }
-  outline(entries_for(before, after, Layout.of([time, plain, outer])))
+  Layout.of([time, plain, outer])
+}
+
+fn compared_by_marks(before: [u8], after: [u8]) -> Text {
+  outline(entries_for(before, after, marked_layout()))
 }
 
 fn nine() -> List<u8> { value(5, "0900") }
@@ -148,15 +152,34 @@ test "a group's checksum may differ only to stay right" {
 // A report has no hash of its top-level gaps if it was saved before there was one.
 test "a blob with a gap hasn't varied if either report lacks the hash of its gaps" {
   (gap, is_before_old, is_after_old) = (each(0, 1), each(true, false), each(true, false))
-  var before = inspection.inspect(nine() + List.filled(gap, u8(0xff)))
-  var after = inspection.inspect(ten() + List.filled(gap, u8(0xff)))
+  var before = inspection.inspect(nine() + padding(gap))
+  var after = inspection.inspect(ten() + padding(gap))
   if is_before_old { before.gaps_sha256 = none }
   if is_after_old { after.gaps_sha256 = none }
 
-  time = LayoutEntry { tag: 5, name: "time", type: :value, varies: true }
-  entries = compare(before.tree, after.tree, Layout.of([time]))
+  entries = compare(before.tree, after.tree, marked_layout())
   expect has_blob_varied(before, after, entries)
     == (gap == 0 or not (is_before_old or is_after_old))
+}
+
+fn without_gaps_hash(take tree: List<Node>) -> List<Node> {
+  for edit node in tree {
+    if edit node.content is :record(record) { record.gaps_sha256 = none }
+  }
+
+  tree
+}
+
+test "a group with a gap hasn't varied if either report lacks the hash of its gaps" {
+  (gap, is_before_old, is_after_old) = (each(0, 1), each(true, false), each(true, false))
+  var before = records.walk(group(1, [nine(), padding(gap)]))
+  var after = records.walk(group(1, [ten(), padding(gap)]))
+  if is_before_old { before = without_gaps_hash(before) }
+  if is_after_old { after = without_gaps_hash(after) }
+
+  is_known = gap == 0 or not (is_before_old or is_after_old)
+  expect outline(compare(before, after, marked_layout()))
+    == if is_known { "1 varied [5 varied]" } else { "1 changed [5 varied]" }
 }
 
 // A model that names each record by a path, and compares its bytes and not their hash.

@@ -118,23 +118,32 @@ pub spec fn is_excused(was: Node, new: Node, rules: [Rule], children: [Compariso
   (:record(first), :record(second)) = (was.content, new.content) else return false
   first.kind == second.kind and match second.kind {
     :value => rule_with(rules, second.tag)?.varies == true
-    :group => (any child in children { child.change is :varied })
-      and (every child in children { child.change is not :added | :removed | :changed })
-      and are_in_step(first.children, second.children)
-      and first.gaps_sha256 == second.gaps_sha256
-      and if is_stale(first) or is_stale(second) { first.stored_checksum == second.stored_checksum }
+    :group => are_contents_excused(
+      first.children, first.gaps_sha256, second.children, second.gaps_sha256, children,
+    ) and if is_stale(first) or is_stale(second) { first.stored_checksum == second.stored_checksum }
   }
 }
 
-// The same for two whole blobs. A report that has a gap, and no hash of it, excuses nothing.
-pub spec fn is_blob_excused(was: Report, new: Report, entries: [ComparisonEntry]) -> Bool {
+// The same for what's inside two groups, or two whole blobs. The hashes are those of their gaps,
+// and a gap that has none excuses nothing.
+pub spec fn are_contents_excused(
+  olds: [Node],
+  old_hash: [u8; 32]?,
+  news: [Node],
+  new_hash: [u8; 32]?,
+  entries: [ComparisonEntry],
+) -> Bool {
   (any entry in entries { entry.change is :varied })
     and (every entry in entries { entry.change is not :added | :removed | :changed })
-    and are_in_step(was.tree, new.tree)
-    and was.gaps_sha256 == new.gaps_sha256
-    and if was.gaps_sha256 is none {
-      every node in was.tree { node.content is :record(_) }
+    and are_in_step(olds, news)
+    and old_hash == new_hash
+    and if old_hash is none {
+      every node in olds { node.content is :record(_) }
     }
+}
+
+pub spec fn is_blob_excused(was: Report, new: Report, entries: [ComparisonEntry]) -> Bool {
+  are_contents_excused(was.tree, was.gaps_sha256, new.tree, new.gaps_sha256, entries)
 }
 
 pub spec fn is_stale(record: Record) -> Bool { record.stored_checksum != record.computed_checksum }
