@@ -1,6 +1,6 @@
-// Compares two builds' trees, record by record.
+// Compares two builds, record by record and as wholes.
 import ./comparison_rules {
-  is_addition, is_blob_excused, is_comparison_of, is_entry_at, is_pair, is_removal, is_span_of,
+  is_addition, is_blob_change, is_comparison_of, is_entry_at, is_pair, is_removal, is_span_of,
   records_of, tags_of, total,
 }
 import ./inspection { Report }
@@ -11,6 +11,11 @@ import ./records { Node, Record }
 // A record has `moved` if it has the same bytes at another offset. It has `varied` if it differs
 // only on account of values that the later build's layout marks.
 pub type Change = added | removed | changed | moved | same | varied
+
+pub type BlobChange = same | varied | changed
+
+// What's kept of a blob for comparing it.
+pub data Inspected { sha256: Str, report: read Report }
 
 pub data Span { offset: Size, size: Size }
 
@@ -121,12 +126,13 @@ fn do_checksums_follow(before: Record, after: Record) -> Bool {
   are_both_right or before.stored_checksum == after.stored_checksum
 }
 
-// Whether two blobs differ on account of marked values alone. `entries` is the comparison of their
-// trees.
-pub fn has_blob_varied(before: Report, after: Report, entries: [ComparisonEntry]) -> Bool {
-  claim result == is_blob_excused(before, after, entries)
+// How two blobs differ as wholes. `entries` is the comparison of their trees.
+pub fn blob_change(before: Inspected, after: Inspected, entries: [ComparisonEntry]) -> BlobChange {
+  claim is_blob_change(before, after, entries, result)
 
-  differ_only_by_marks(contents_of_blob(before), contents_of_blob(after), entries)
+  if before.sha256 == after.sha256 { return :same }
+  (was, now) = (contents_of_blob(before.report), contents_of_blob(after.report))
+  if differ_only_by_marks(was, now, entries) { :varied } else { :changed }
 }
 
 // The records and gaps that are directly inside a group, or at a blob's top level.

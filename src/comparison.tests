@@ -158,8 +158,9 @@ test "a blob with a gap hasn't varied if either report lacks the hash of its gap
   if is_after_old { after.gaps_sha256 = none }
 
   entries = compare(before.tree, after.tree, marked_layout())
-  expect has_blob_varied(before, after, entries)
-    == (gap == 0 or not (is_before_old or is_after_old))
+  (was, now) = (Inspected { sha256: "a", report: before }, Inspected { sha256: "b", report: after })
+  is_known = gap == 0 or not (is_before_old or is_after_old)
+  expect blob_change(was, now, entries) == if is_known { :varied } else { :changed }
 }
 
 fn without_gaps_hash(take tree: List<Node>) -> List<Node> {

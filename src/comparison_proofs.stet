@@ -1,7 +1,7 @@
 // Proves that a comparison hides nothing. The claim says nothing of tags or of how records are
 // paired, so it would still catch a mistake that the code and comparison_rules.stet both made.
 import sha256
-import ./comparison { ComparisonEntry, Span }
+import ./comparison { ComparisonEntry, Inspected, Span }
 import ./comparison_rules {
   are_partners, children_of, is_addition, is_alone, is_comparison_of, is_entry_at, is_pair,
   is_removal, is_span_of, left_alone, records_of, tags_of, total,
@@ -51,16 +51,20 @@ pub proof fn only_marks_vary(before: [Node], after: [Node], layout: Layout) {
 pub proof fn no_gap_is_hidden(
   old_blob: [u8],
   new_blob: [u8],
-  before: Report,
-  after: Report,
+  before: Inspected,
+  after: Inspected,
   entries: [ComparisonEntry],
 ) {
-  require before.gaps_sha256 is none or is_hash_of_gaps(before.gaps_sha256, old_blob, before.tree)
-  require after.gaps_sha256 is none or is_hash_of_gaps(after.gaps_sha256, new_blob, after.tree)
-  claim if comparison.has_blob_varied(before, after, entries) {
-    sha256.sha256_of(gap_bytes(old_blob, before.tree))
-      == sha256.sha256_of(gap_bytes(new_blob, after.tree))
+  require has_no_wrong_hash(before.report, old_blob), has_no_wrong_hash(after.report, new_blob)
+  claim if comparison.blob_change(before, after, entries) is :varied {
+    sha256.sha256_of(gap_bytes(old_blob, before.report.tree))
+      == sha256.sha256_of(gap_bytes(new_blob, after.report.tree))
   }
+}
+
+// Whether the report has the right hash of the blob's top-level gaps, or is too old to have one.
+pub spec fn has_no_wrong_hash(report: Report, blob: [u8]) -> Bool {
+  report.gaps_sha256 is none or is_hash_of_gaps(report.gaps_sha256, blob, report.tree)
 }
 
 // Whether each entry that has varied, at any level, is either marked, or has a child that has

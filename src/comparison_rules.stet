@@ -1,7 +1,6 @@
 // What it means for a comparison to be right. Only claims use this. It's written from README.md
 // and NOTES.md, and shares no code with the comparison that it judges.
-import ./comparison { Change, ComparisonEntry, Span }
-import ./inspection { Report }
+import ./comparison { BlobChange, Change, ComparisonEntry, Inspected, Span }
 import ./layout_rules { rule_with, rules_inside }
 import ./layouts { Rule }
 import ./records { Node, Record }
@@ -142,8 +141,20 @@ pub spec fn are_contents_excused(
     }
 }
 
-pub spec fn is_blob_excused(was: Report, new: Report, entries: [ComparisonEntry]) -> Bool {
-  are_contents_excused(was.tree, was.gaps_sha256, new.tree, new.gaps_sha256, entries)
+pub spec fn is_blob_change(
+  was: Inspected,
+  new: Inspected,
+  entries: [ComparisonEntry],
+  change: BlobChange,
+) -> Bool {
+  (first, second) = (was.report, new.report)
+  has_excuse =
+    are_contents_excused(first.tree, first.gaps_sha256, second.tree, second.gaps_sha256, entries)
+  match change {
+    :same => was.sha256 == new.sha256
+    :varied => was.sha256 != new.sha256 and has_excuse
+    :changed => was.sha256 != new.sha256 and not has_excuse
+  }
 }
 
 pub spec fn is_stale(record: Record) -> Bool { record.stored_checksum != record.computed_checksum }

@@ -121,14 +121,6 @@ pub spec fn shows_comparison(view: ComparisonView, entries: [ComparisonEntry]) -
     and shows_entries(view.records, entries)
 }
 
-pub spec fn shows_change(view: ComparisonView, has_varied: Bool) -> Bool {
-  match view.change {
-    :same => view.identical
-    :varied => not view.identical and has_varied
-    :changed => not view.identical and not has_varied
-  }
-}
-
 pub spec fn has_totals_of(totals: Map<Text, Int>, entries: [ComparisonEntry]) -> Bool {
   every change: Change { totals.get(change.name) == total(entries, change) }
 }

@@ -2,14 +2,14 @@
 // build is saved doesn't change the API.
 import json { Json }
 import ./breaches { Breach }
-import ./comparison { Change, ComparisonEntry, Span }
+import ./comparison { BlobChange, Change, ComparisonEntry, Span }
 import ./inspection { Fault, Report }
 import ./layouts { Layout }
 import ./records { Defect, Node }
 import ./state { Build }
 import ./view_rules {
   has_totals_of, is_entry_named, is_node_named, shows_breach, shows_breaches, shows_build,
-  shows_change, shows_comparison, shows_entries, shows_entry, shows_fault, shows_node, shows_report,
+  shows_comparison, shows_entries, shows_entry, shows_fault, shows_node, shows_report,
 }
 
 pub data Summary {
@@ -186,8 +186,6 @@ fn node_view(node: Node, gap_type: NodeType, layout: Layout) -> NodeView {
   }
 }
 
-pub type BlobChange = same | varied | changed
-
 pub data ComparisonView {
   before: Summary,
   after: Summary,
@@ -202,7 +200,7 @@ pub ComparisonView is Json
 pub fn comparison_json(
   take before: Summary,
   take after: Summary,
-  has_varied: Bool,
+  change: BlobChange,
   entries: [ComparisonEntry],
   earlier: Layout,
   later: Layout,
@@ -212,12 +210,11 @@ pub fn comparison_json(
       and view.before == old before
       and view.after == old after
       and shows_comparison(view, entries)
-      and shows_change(view, has_varied)
+      and view.change == change
       and every entry in view.records { is_entry_named(entry, earlier.rules, later.rules) }
   }
 
   identical = before.sha256 == after.sha256
-  change: BlobChange = if identical { :same } else if has_varied { :varied } else { :changed }
   totals = Map.of(Change.all, kind => ("{kind}", comparison.count(entries, kind)))
   entry_views = entries.map(entry => entry_view(entry, earlier, later))
   view = ComparisonView { before, after, identical, change, totals, records: entry_views }

@@ -4,12 +4,12 @@ import json
 import server/http { Request, Response, SignedIn }
 import server/verbs { Verbs }
 import ../accounts { refuse_if_removed }
-import ../comparison
-import ../comparison_rules { is_blob_excused }
+import ../comparison { Inspected }
+import ../comparison_rules { is_blob_change }
 import ../layout_rules { are_rules_of }
 import ../layouts { Layout }
 import ../state { State, database }
-import ../view_rules { is_entry_named, shows_build, shows_change, shows_comparison }
+import ../view_rules { is_entry_named, shows_build, shows_comparison }
 import ../views { ComparisonView }
 
 pub fn add_routes(edit router: http.Router<Text>) {
@@ -25,33 +25,13 @@ fn saved_comparison(state: State, id: Str, later_id: Str) -> Text {
   claim succeeds
     == (state.builds.row(id) is some(build) and state.builds.row(later_id)?.board == build.board)
   claim if succeeds {
-    (state.builds.row(id), state.builds.row(later_id)) is (some(build), some(later_build))
-      and (state.reports.row(id), state.reports.row(later_id)) is (some(report), some(later_report))
-      and any view: ComparisonView {
-        json.spells(result, view)
-          and shows_build(view.before, id, build)
-          and shows_build(view.after, later_id, later_build)
-          and any earlier: Layout {
-            are_rules_of(earlier.rules, state.entries_for(build)) and any later: Layout {
-              are_rules_of(later.rules, state.entries_for(later_build))
-                and shows_comparison(
-                  view,
-                  comparison.compare(report.tree, later_report.tree, later),
-                )
-                and shows_change(
-                  view,
-                  is_blob_excused(
-                    report,
-                    later_report,
-                    comparison.compare(report.tree, later_report.tree, later),
-                  ),
-                )
-                and every entry in view.records {
-                  is_entry_named(entry, earlier.rules, later.rules)
-                }
-            }
-          }
-      }
+    any view: ComparisonView, earlier: Layout, later: Layout {
+      json.spells(result, view)
+        and has_layout(state, id, earlier)
+        and has_layout(state, later_id, later)
+        and shows_both(view, state, id, later_id, later)
+        and every entry in view.records { is_entry_named(entry, earlier.rules, later.rules) }
+    }
   }
 
   before = error.found(state.builds.get(id))
@@ -63,12 +43,44 @@ fn saved_comparison(state: State, id: Str, later_id: Str) -> Text {
   layout = state.layout_of(after)
   (report, later_report) = (state.report_of(id), state.report_of(later_id))
   entries = comparison.compare(report.tree, later_report.tree, layout)
+  change = comparison.blob_change(
+    Inspected { sha256: before.blob.sha256, report },
+    Inspected { sha256: after.blob.sha256, report: later_report },
+    entries,
+  )
+
   views.comparison_json(
     views.summary_of(id, before),
     views.summary_of(later_id, after),
-    comparison.has_blob_varied(report, later_report, entries),
+    change,
     entries,
     state.layout_of(before),
     layout,
   )
+}
+
+// Whether this is the layout that the saved build was checked against.
+spec fn has_layout(state: State, id: Str, layout: Layout) -> Bool {
+  state.builds.row(id) is some(build) and are_rules_of(layout.rules, state.entries_for(build))
+}
+
+// Whether the view compares these two saved builds, by the marks of this layout.
+spec fn shows_both(
+  view: ComparisonView,
+  state: State,
+  id: Str,
+  later_id: Str,
+  layout: Layout,
+) -> Bool {
+  (some(before), some(after)) = (state.builds.row(id), state.builds.row(later_id)) else return false
+  (some(report), some(later_report)) =
+    (state.reports.row(id), state.reports.row(later_id)) else return false
+  entries = comparison.compare(report.tree, later_report.tree, layout)
+  was = Inspected { sha256: before.blob.sha256, report }
+  new = Inspected { sha256: after.blob.sha256, report: later_report }
+
+  shows_build(view.before, id, before)
+    and shows_build(view.after, later_id, after)
+    and shows_comparison(view, entries)
+    and is_blob_change(was, new, entries, view.change)
 }
