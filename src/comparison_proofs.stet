@@ -1,5 +1,9 @@
-// Proves that a comparison hides nothing. The claim says nothing of tags or of how records are
-// paired, so it would still catch a mistake that the code and comparison_rules.stet both made.
+// Three proofs about what a comparison must never do:
+// - `nothing_is_hidden`: leave out a record, make one up, or be wrong about its bytes.
+// - `only_marks_vary`: call a record `varied` that no mark accounts for.
+// - `no_gap_is_hidden`: call two blobs `varied` whose top-level gaps differ.
+//
+// Each is followed by the terms that it uses, and then by its lemmas.
 import sha256
 import ./comparison { ComparisonEntry, Inspected, Span }
 import ./comparison_rules {
@@ -13,6 +17,10 @@ import ./pairing
 import ./record_rules { gap_bytes, is_hash_of_gaps, is_node_of }
 import ./records { Node }
 
+// ## No record is hidden
+
+// These claims say nothing of tags or of how records are paired, so they would still catch a
+// mistake that the code and comparison_rules.stet both made.
 pub proof fn nothing_is_hidden(old_blob: [u8], new_blob: [u8], layout: Layout) {
   spec before = records.walk(old_blob)
   spec after = records.walk(new_blob)
@@ -32,54 +40,6 @@ pub proof fn nothing_is_hidden(old_blob: [u8], new_blob: [u8], layout: Layout) {
     nodes_are_hashed(new_blob, after, new_blob.size, 32)
     entries_are_truthful(old_blob, new_blob, before, after, layout.rules, entries)
   }
-}
-
-pub proof fn only_marks_vary(before: [Node], after: [Node], layout: Layout) {
-  spec entries = comparison.compare(before, after, layout)
-
-  claim every entry in entries { varies_by_marks(entry, layout.rules) } by {
-    entries_vary_by_marks(before, after, layout.rules, entries)
-  }
-
-  claim if marks_nothing(layout.rules) { total(entries, :varied) == 0 } by {
-    nothing_varies_unmarked(entries, layout.rules)
-  }
-}
-
-// Two blobs never pass as varied if their top-level gaps differ, even if a report is too old to
-// say.
-pub proof fn no_gap_is_hidden(
-  old_blob: [u8],
-  new_blob: [u8],
-  before: Inspected,
-  after: Inspected,
-  entries: [ComparisonEntry],
-) {
-  require has_no_wrong_hash(before.report, old_blob), has_no_wrong_hash(after.report, new_blob)
-  claim if comparison.blob_change(before, after, entries) is :varied {
-    sha256.sha256_of(gap_bytes(old_blob, before.report.tree))
-      == sha256.sha256_of(gap_bytes(new_blob, after.report.tree))
-  }
-}
-
-// Whether the report has the right hash of the blob's top-level gaps, or is too old to have one.
-pub spec fn has_no_wrong_hash(report: Report, blob: [u8]) -> Bool {
-  report.gaps_sha256 is none or is_hash_of_gaps(report.gaps_sha256, blob, report.tree)
-}
-
-// Whether each entry that has varied, at any level, is either marked, or has a child that has
-// varied and none that was added, removed or changed.
-pub spec fn varies_by_marks(entry: ComparisonEntry, rules: [Rule]) -> Bool {
-  (every child in entry.children { varies_by_marks(child, rules_in(rules, entry)) })
-    and if entry.change is :varied {
-      (any rule in rules { rule.tag == entry.tag and rule.varies })
-        or ((any child in entry.children { child.change is :varied })
-          and every child in entry.children { child.change is :varied | :moved | :same })
-    }
-}
-
-pub spec fn marks_nothing(rules: [Rule]) -> Bool {
-  every rule in rules { not rule.varies and marks_nothing(rule.children.rules) }
 }
 
 pub type Side = before | after
@@ -125,7 +85,7 @@ pub spec fn is_truthful(old_blob: [u8], new_blob: [u8], entry: ComparisonEntry) 
     }
 }
 
-// ## Lemmas
+// ## Lemmas for `nothing_is_hidden`
 
 spec fn is_hashed(blob: [u8], node: Node) -> Bool {
   :record(record) = node.content else return true
@@ -142,52 +102,6 @@ proof fn nodes_are_hashed(blob: [u8], nodes: [Node], end: Int, levels: Int) {
       nodes_are_hashed(blob, record.children, node.offset + node.size, levels - 1)
     }
   }
-}
-
-// The position among the old records of the one that the entry at `at` is about.
-spec fn source(old_tags: [u16], new_tags: [u16], at: Int) -> Int? {
-  if at >= new_tags.size {
-    return left_alone(old_tags, new_tags).get(at - new_tags.size)
-  }
-
-  range_list(0, old_tags.size).find_where(old_at => are_partners(old_tags, old_at, new_tags, at))
-}
-
-spec fn old_record(before: [Node], after: [Node], at: Int) -> Node? {
-  records_of(before).get(try source(tags_of(before), tags_of(after), at))
-}
-
-spec fn children_in(node: Node?) -> [Node] {
-  if node is some(found) { children_of(found) } else { [] }
-}
-
-// The rules that the entry's children are compared by. Nothing varies inside an unpaired record.
-spec fn rules_in(rules: [Rule], entry: ComparisonEntry) -> [Rule] {
-  if entry.change is :added | :removed { [] } else { rules_inside(rules, entry.tag) }
-}
-
-// Whether the entry is right for these records, either of which may be absent.
-spec fn is_about(was: Node?, new: Node?, rules: [Rule], entry: ComparisonEntry) -> Bool {
-  is_comparison_of(children_in(was), children_in(new), rules_in(rules, entry), entry.children)
-    and match (was, new) {
-      (none, none) => false
-      (none, some(node)) => is_addition(node, entry)
-      (some(node), none) => is_removal(node, entry)
-      (some(first), some(second)) => is_pair(first, second, rules, entry)
-    }
-}
-
-proof fn entry_is_about_its_records(
-  before: [Node],
-  after: [Node],
-  rules: [Rule],
-  at: Int,
-  entry: ComparisonEntry,
-) {
-  require at >= 0, is_entry_at(before, after, rules, at, entry)
-  claim is_about(old_record(before, after, at), records_of(after).get(at), rules, entry)
-
-  pairing.ranks_are_distinct(tags_of(before))
 }
 
 proof fn entries_are_truthful(
@@ -216,39 +130,6 @@ proof fn entries_are_truthful(
       rules_in(rules, entry),
       entry.children,
     )
-  }
-}
-
-proof fn entries_vary_by_marks(
-  before: [Node],
-  after: [Node],
-  rules: [Rule],
-  entries: [ComparisonEntry],
-) {
-  require is_comparison_of(before, after, rules, entries)
-  claim every entry in entries { varies_by_marks(entry, rules) }
-
-  prove every at, entry in entries { varies_by_marks(entry, rules) } by {
-    (was, new) = (old_record(before, after, at), records_of(after).get(at))
-    entry_is_about_its_records(before, after, rules, at, entry)
-    entries_vary_by_marks(
-      children_in(was),
-      children_in(new),
-      rules_in(rules, entry),
-      entry.children,
-    )
-  }
-}
-
-proof fn nothing_varies_unmarked(entries: [ComparisonEntry], rules: [Rule]) {
-  require marks_nothing(rules), every entry in entries { varies_by_marks(entry, rules) }
-  claim total(entries, :varied) == 0
-  claim every entry in entries { entry.change is not :varied }
-
-  prove every entry in entries {
-    entry.change is not :varied and total(entry.children, :varied) == 0
-  } by {
-    nothing_varies_unmarked(entry.children, rules_in(rules, entry))
   }
 }
 
@@ -361,4 +242,140 @@ proof fn partners_add_up(old_tags: [u16], new_tags: [u16], weights: [Int], done:
       == paired_weight(old_tags, new_tags[..done - 1], weights)
         + weight_at(weights, source(old_tags, new_tags, done - 1))
   }
+}
+
+// ## Only marked values vary
+
+// This finds an entry's mark by its tag, and shares `rules_inside` with comparison_rules.stet.
+pub proof fn only_marks_vary(before: [Node], after: [Node], layout: Layout) {
+  spec entries = comparison.compare(before, after, layout)
+
+  claim every entry in entries { varies_by_marks(entry, layout.rules) } by {
+    entries_vary_by_marks(before, after, layout.rules, entries)
+  }
+
+  claim if marks_nothing(layout.rules) { total(entries, :varied) == 0 } by {
+    nothing_varies_unmarked(entries, layout.rules)
+  }
+}
+
+// Whether each entry that has varied, at any level, is either marked, or has a child that has
+// varied and none that was added, removed or changed.
+pub spec fn varies_by_marks(entry: ComparisonEntry, rules: [Rule]) -> Bool {
+  (every child in entry.children { varies_by_marks(child, rules_in(rules, entry)) })
+    and if entry.change is :varied {
+      (any rule in rules { rule.tag == entry.tag and rule.varies })
+        or ((any child in entry.children { child.change is :varied })
+          and every child in entry.children { child.change is :varied | :moved | :same })
+    }
+}
+
+pub spec fn marks_nothing(rules: [Rule]) -> Bool {
+  every rule in rules { not rule.varies and marks_nothing(rule.children.rules) }
+}
+
+// The rules that the entry's children are compared by. Nothing varies inside an unpaired record.
+spec fn rules_in(rules: [Rule], entry: ComparisonEntry) -> [Rule] {
+  if entry.change is :added | :removed { [] } else { rules_inside(rules, entry.tag) }
+}
+
+// ## Lemmas for `only_marks_vary`
+
+proof fn entries_vary_by_marks(
+  before: [Node],
+  after: [Node],
+  rules: [Rule],
+  entries: [ComparisonEntry],
+) {
+  require is_comparison_of(before, after, rules, entries)
+  claim every entry in entries { varies_by_marks(entry, rules) }
+
+  prove every at, entry in entries { varies_by_marks(entry, rules) } by {
+    (was, new) = (old_record(before, after, at), records_of(after).get(at))
+    entry_is_about_its_records(before, after, rules, at, entry)
+    entries_vary_by_marks(
+      children_in(was),
+      children_in(new),
+      rules_in(rules, entry),
+      entry.children,
+    )
+  }
+}
+
+proof fn nothing_varies_unmarked(entries: [ComparisonEntry], rules: [Rule]) {
+  require marks_nothing(rules), every entry in entries { varies_by_marks(entry, rules) }
+  claim total(entries, :varied) == 0
+  claim every entry in entries { entry.change is not :varied }
+
+  prove every entry in entries {
+    entry.change is not :varied and total(entry.children, :varied) == 0
+  } by {
+    nothing_varies_unmarked(entry.children, rules_in(rules, entry))
+  }
+}
+
+// ## No gap at the top level is hidden
+
+// Two blobs never pass as varied if their top-level gaps differ, even if a report is too old to
+// say.
+pub proof fn no_gap_is_hidden(
+  old_blob: [u8],
+  new_blob: [u8],
+  before: Inspected,
+  after: Inspected,
+  entries: [ComparisonEntry],
+) {
+  require has_no_wrong_hash(before.report, old_blob), has_no_wrong_hash(after.report, new_blob)
+  claim if comparison.blob_change(before, after, entries) is :varied {
+    sha256.sha256_of(gap_bytes(old_blob, before.report.tree))
+      == sha256.sha256_of(gap_bytes(new_blob, after.report.tree))
+  }
+}
+
+// Whether the report has the right hash of the blob's top-level gaps, or is too old to have one.
+pub spec fn has_no_wrong_hash(report: Report, blob: [u8]) -> Bool {
+  report.gaps_sha256 is none or is_hash_of_gaps(report.gaps_sha256, blob, report.tree)
+}
+
+// ## Which records an entry is about, for both sets of lemmas
+
+// The position among the old records of the one that the entry at `at` is about.
+spec fn source(old_tags: [u16], new_tags: [u16], at: Int) -> Int? {
+  if at >= new_tags.size {
+    return left_alone(old_tags, new_tags).get(at - new_tags.size)
+  }
+
+  range_list(0, old_tags.size).find_where(old_at => are_partners(old_tags, old_at, new_tags, at))
+}
+
+spec fn old_record(before: [Node], after: [Node], at: Int) -> Node? {
+  records_of(before).get(try source(tags_of(before), tags_of(after), at))
+}
+
+spec fn children_in(node: Node?) -> [Node] {
+  if node is some(found) { children_of(found) } else { [] }
+}
+
+// Whether the entry is right for these records, either of which may be absent.
+spec fn is_about(was: Node?, new: Node?, rules: [Rule], entry: ComparisonEntry) -> Bool {
+  is_comparison_of(children_in(was), children_in(new), rules_in(rules, entry), entry.children)
+    and match (was, new) {
+      (none, none) => false
+      (none, some(node)) => is_addition(node, entry)
+      (some(node), none) => is_removal(node, entry)
+      (some(first), some(second)) => is_pair(first, second, rules, entry)
+    }
+}
+
+proof fn entry_is_about_its_records(
+  before: [Node],
+  after: [Node],
+  rules: [Rule],
+  at: Int,
+  entry: ComparisonEntry,
+) {
+  require at >= 0, is_entry_at(before, after, rules, at, entry)
+  claim is_about(old_record(before, after, at), records_of(after).get(at), rules, entry)
+
+  pairing.ranks_are_distinct(tags_of(before))
 }
