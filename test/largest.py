@@ -1,27 +1,16 @@
 #!/usr/bin/env python3
-"""Sends the largest and costliest blobs and layouts through the built server, and kills it.
-
-The blobs are built with Python's own struct and zlib.
-"""
+"""Sends the largest and costliest blobs and layouts through the built server, and kills it."""
 import concurrent.futures
 import json
-import os
-import struct
-import subprocess
 import time
-import urllib.request
-import zlib
+
+from harness import Client, log_in, path_of, record, running_server
 
 MAX_BLOB = 1 << 20
 MAX_LAYOUT = 1 << 20
 HEADER = 11
-LOGIN = {"name": "admin", "password": "a long password"}
-NEW_LOGIN = {"name": "new admin", "password": "another long password"}
-
-
-def record(kind, tag, payload=b"", damage=0):
-    head = struct.pack("<cHI", kind, tag, len(payload))
-    return head + struct.pack("<I", zlib.crc32(head + bytes(4) + payload) ^ damage) + payload
+ADMIN = ("admin", "a long password")
+NEW_ADMIN = ("new admin", "another long password")
 
 
 def in_groups(levels, payload):
@@ -32,39 +21,6 @@ def in_groups(levels, payload):
 
 def padded(blob):
     return blob + b"\xff" * (MAX_BLOB - len(blob))
-
-
-def start(login=LOGIN):
-    settings = {"ADMIN_NAME": login["name"], "ADMIN_PASSWORD": login["password"]}
-    server = subprocess.Popen([os.environ["PROGRAM"]], env=os.environ | settings, stdout=subprocess.PIPE)
-    assert server.stdout.readline(), "the server didn't start"
-    return server
-
-
-def call(path, token=None, body=None, content_type="application/json", method=None):
-    headers = {"content-type": content_type} if body else {}
-    if token:
-        headers["authorization"] = f"Bearer {token}"
-    began = time.monotonic()
-    request = urllib.request.Request(os.environ["URL"] + path, body, headers, method=method)
-    with urllib.request.urlopen(request, timeout=120) as reply:
-        content = reply.read()
-    print(f"{path}: {len(content)} bytes in {time.monotonic() - began:.2f} s")
-    return content
-
-
-def post(path, token, fields):
-    return json.loads(call(path, token, json.dumps(fields).encode()))
-
-
-def upload(token, blob, version="1", board="falcon"):
-    part = b"--form-boundary\r\ncontent-disposition: form-data; name="
-    body = b"".join([
-        part, b'"board"\r\n\r\n', board.encode(), b"\r\n",
-        part, b'"layout_version"\r\n\r\n', version.encode(), b"\r\n",
-        part, b'"blob"; filename="boot.bin"\r\n\r\n', blob, b"\r\n--form-boundary--\r\n",
-    ])
-    return json.loads(call("/builds", token, body, "multipart/form-data; boundary=form-boundary"))
 
 
 def count_records(nodes, start, end):
@@ -104,11 +60,11 @@ def groups(tag, entries, name="g"):
     return [{"tag": tag, "name": name, "type": "group", "max_count": 100_000, "records": entries}]
 
 
-def send_layout(token, version, entries):
+def send_largest_layout(admin, version, entries):
     """Pads the body to the largest size that's allowed."""
     fields = {"board": "big", "layout_version": version, "records": entries}
     body = json.dumps(fields, separators=(",", ":")).encode().ljust(MAX_LAYOUT)
-    assert json.loads(call("/layouts", token, body)) == fields | {"revision": 1}
+    assert admin.call("POST", "/layouts", body).json() == fields | {"revision": 1}
 
 
 def layout_cases():
@@ -137,13 +93,13 @@ def layout_cases():
     ]
 
 
-def check_layouts(token, key):
+def check_layouts(admin, machine):
     """Returns each layout and its build's report."""
     checked = []
     for version, (entries, blob, count, last) in enumerate(layout_cases()):
-        send_layout(token, str(version), entries)
+        send_largest_layout(admin, str(version), entries)
         began = time.monotonic()
-        report = upload(key, blob, str(version), "big")
+        report = machine.upload(blob, "big", str(version)).json()
         assert time.monotonic() - began < 10
         assert report["build"]["breach_count"] == count and not report["build"]["ok"]
         listed = [(it["offset"], it["path"]) for it in report["breaches"]]
@@ -155,7 +111,7 @@ def check_layouts(token, key):
     return checked
 
 
-def check_marks(token, key):
+def check_marks(admin, machine):
     """Compares rebuilds that have the most marked values, gaps and groups with gaps, and the deepest."""
     def stamps(count, stamp):
         return b"".join(record(b"V", i % 15_000, stamp) for i in range(count))
@@ -174,56 +130,46 @@ def check_marks(token, key):
         (groups(1, many), lambda stamp: record(b"G", 1, stamps(1, stamp) + b"\0") * grouped, 2 * grouped),
         (deep(many), lambda stamp: in_groups(15, (stamps(1, stamp) + b"\0") * nested), nested + 15),
     ]):
-        send_layout(token, f"marked-{version}", entries)
-        before, after = [upload(key, padded(build(stamp)), f"marked-{version}", "big")["build"] for stamp in [b"a", b"b"]]
-        comparison = json.loads(call(f"/builds/{before['id']}/compare/{after['id']}", token))
+        send_largest_layout(admin, f"marked-{version}", entries)
+        before, after = [machine.upload(padded(build(it)), "big", f"marked-{version}").json() for it in [b"a", b"b"]]
+        comparison = admin.compare(before, after).json()
         totals = comparison["totals"]
         assert totals["varied"] == sum(totals.values()) == varied and comparison["change"] == "varied"
 
 
-server = start()
-try:
-    token = post("/login", None, LOGIN)["token"]
-    key = post("/keys", token, {"label": "ci", "password": LOGIN["password"]})["key"]
+with running_server(ADMIN, ends_by_kill=True):
+    admin = log_in(*ADMIN)
+    machine = Client(admin.post("/keys", {"label": "ci", "password": ADMIN[1]}).json()["key"])
     saved = []
     for blob, records, faults in cases():
-        report = upload(key, blob)
+        report = machine.upload(blob, "falcon").json()
         assert count_records(report["tree"], 0, MAX_BLOB) == records
         assert len(report["faults"]) == faults and report["build"]["ok"] == (faults == 0)
-        saved.append((f"/builds/{report['build']['id']}", blob, records, report))
+        saved.append((blob, records, report))
 
     # Several machines send the blob with the largest report at once.
-    _, worst, _, worst_report = saved[4]
+    worst, _, worst_report = saved[4]
     with concurrent.futures.ThreadPoolExecutor(4) as pool:
-        for report in pool.map(lambda i: upload(key, worst, f"2.{i}"), range(4)):
+        for report in pool.map(lambda i: machine.upload(worst, "falcon", f"2.{i}").json(), range(4)):
             assert report["faults"] == worst_report["faults"]
 
-    checked = check_layouts(token, key)
-    check_marks(token, key)
-    server.kill()
-    server.wait()
+    checked = check_layouts(admin, machine)
+    check_marks(admin, machine)
 
-    # A new admin removes the first, and then reads everything back.
-    server = start(NEW_LOGIN)
-    first = json.loads(call("/engineers", token))["engineers"][0]
-    token = post("/login", None, NEW_LOGIN)["token"]
-    call(f"/engineers/{first['id']}", token, method="DELETE")
-    assert [it["name"] for it in json.loads(call("/engineers", token))["engineers"]] == [NEW_LOGIN["name"]]
-    for i, (path, blob, records, report) in enumerate(saved):
-        assert json.loads(call(path, token)) == report and call(f"{path}/blob", token) == blob
-        _, _, other_records, other = saved[i - 1]
-        totals = json.loads(call(f"{path}/compare/{other['build']['id']}", token))["totals"]
+# A new admin removes the first, and then reads everything back.
+with running_server(NEW_ADMIN):
+    first = admin.get("/engineers").json()["engineers"][0]
+    admin = log_in(*NEW_ADMIN)
+    admin.call("DELETE", f"/engineers/{first['id']}")
+    assert [it["name"] for it in admin.get("/engineers").json()["engineers"]] == [NEW_ADMIN[0]]
+    for i, (blob, records, report) in enumerate(saved):
+        assert admin.get(path_of(report)).json() == report and admin.get(f"{path_of(report)}/blob").body == blob
+        _, other_records, other = saved[i - 1]
+        totals = admin.compare(report, other).json()["totals"]
         assert sum(totals.values()) - totals["added"] == records
         assert sum(totals.values()) - totals["removed"] == other_records
 
     for i, (entries, report) in enumerate(checked):
-        path = f"/builds/{report['build']['id']}"
-        assert json.loads(call(f"/layouts?board=big&layout_version={i}", token))["records"] == entries
-        assert json.loads(call(path, token)) == report
-        comparison = json.loads(call(f"{path}/compare/{checked[i - 1][1]['build']['id']}", token))
-        assert comparison["before"] == report["build"]
-
-    server.terminate()
-    assert server.wait(30) == 0, "the server didn't stop cleanly"
-finally:
-    server.kill()
+        assert admin.get(f"/layouts?board=big&layout_version={i}").json()["records"] == entries
+        assert admin.get(path_of(report)).json() == report
+        assert admin.compare(report, checked[i - 1][1]).json()["before"] == report["build"]
