@@ -14,13 +14,8 @@ It listens on `HOST` (127.0.0.1) and `PORT` (8080), and keeps its data in the fo
 A start with an `ADMIN_NAME` that hasn't been used adds an admin. If you deploy it, set `HOSTS` to the
 names that it's called by.
 
-Keep backups of `DATA` (`stet doc BACKUPS`). Every download, even a resumed one, first checks the whole
-blob against its SHA-256, and gets 503 if the disk has damaged it. Sending the blob again doesn't repair
-it, so restore it from a backup.
-
 A build with the longest labels takes about 1.3 KB of memory, and a report can take several times as
-much of the disk as its blob. Once either is full, uploads get 507. Take a backup before you
-upgrade, since an earlier release may refuse the data once this one has saved a layout or a build.
+much of the disk as its blob. Once either is full, uploads get 507.
 
 In another shell, make two blobs, the second with a stale checksum. Then log in, upload them and
 compare them:
@@ -174,6 +169,29 @@ build, so use another version:
 3. Compare with the new build in place of the old one. Rebuilds keep their usual version.
 
 The new build is then the board's newest, so mind any script that fetches that one.
+
+## Backups
+
+Everything is in the folder `DATA`. Stop the server, by Ctrl-C or SIGTERM, and start it again after
+any of these commands. To take a backup, which you should keep on another machine:
+
+    (umask 077 && tar -czf backup.tar.gz data)
+
+Each download first checks the whole blob, even if it's resumed, and gets 503 if the disk has damaged
+or lost it. Uploading that blob again doesn't repair it. This does, and keeps what was saved since:
+
+    tar -xzf backup.tar.gz data/blobs
+
+To restore everything:
+
+    mv data data.old && tar -xzf backup.tar.gz
+
+That undoes all that happened after the backup, so remove again any account or key that you had
+removed. Take a backup before each upgrade too, since an earlier release may refuse the data once a
+later one has saved a layout, a build or an admin.
+
+The log warns that the server knows of no backup, and points to a guide that this kit leaves out. It
+can't see these backups, so set `BACKUP_SENT=none` to end the warning.
 
 ## Taking a server back
 
