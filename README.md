@@ -1,70 +1,240 @@
 # Firmware Table Inspector
 
-An HTTP service that checks boot configuration blobs before they're flashed. Upload a blob with its
-board name and layout version, and you get its tree of records, each with its offset, and every
-fault. If the board has a layout, you also get the records' names, and each breach of that layout.
-The service keeps each blob and its report, and compares two builds of a board record by record.
+A boot configuration blob with a bad length or a stale checksum can make a board unbootable. This HTTP
+service checks a blob before you flash it. You upload the blob, and get back its tree of records, every
+fault in it, and whether it's `ok`. The service keeps each upload as a *build*, and can compare two
+builds of a board record by record.
 
-## Running it
+## Deciding whether to flash a blob
 
-    stet build
-    ADMIN_NAME=admin ADMIN_PASSWORD='a long password' tmp/main
+Build the server and start it, with a name and a password for its first admin:
 
-It listens on `HOST` (127.0.0.1) and `PORT` (8080), and keeps its data in the folder `DATA` (data).
-A start with an `ADMIN_NAME` that hasn't been used adds an admin. If you deploy it, set `HOSTS` to the
-names that it's called by.
+```sh
+stet build
+ADMIN_NAME=admin ADMIN_PASSWORD='a long password' tmp/main
+```
 
-A build with the longest labels takes about 1.3 KB of memory, and a report can take several times as
-much of the disk as its blob. Once either is full, uploads get 507.
+Open another shell in an empty folder, and make some blobs to try. You'll need `python3` and `curl`.
 
-In another shell, make two blobs, the second with a stale checksum. Then log in, upload them and
-compare them:
+```sh
+python3 - <<'END'
+import struct, zlib
+def record(kind, tag, payload):
+    head = struct.pack("<cHI", kind, tag, len(payload))
+    return head + struct.pack("<I", zlib.crc32(head + bytes(4) + payload)) + payload
+def built_at(time):
+    return record(b"G", 1, record(b"V", 2, b"ttyS0") + record(b"V", 5, time)) + record(b"V", 9, b"ABCDEF")
+open("good.bin", "wb").write(built_at(b"0900"))
+open("stale.bin", "wb").write(built_at(b"0900").replace(b"ABCDEF", b"ABCDEX"))
+open("cut.bin", "wb").write(built_at(b"0900")[:-17])
+open("rebuild.bin", "wb").write(built_at(b"1000"))
+END
+```
 
-    python3 - <<'END'
-    import struct, zlib
-    def record(kind, tag, payload):
-        head = struct.pack("<cHI", kind, tag, len(payload))
-        return head + struct.pack("<I", zlib.crc32(head + bytes(4) + payload)) + payload
-    blob = record(b"G", 1, record(b"V", 2, b"console=ttyS0") + record(b"V", 3, b"quiet"))
-    open("good.bin", "wb").write(blob)
-    open("stale.bin", "wb").write(blob.replace(b"ttyS0", b"ttyS1"))
-    END
+Log in, and upload two of them for the board `falcon`. `get` prints one field of a saved reply.
 
-    URL=http://127.0.0.1:8080
-    get() { python3 -c "import json, sys; print(json.load(open('$1'))$2)"; }
-    curl -s $URL/login --json '{"name": "admin", "password": "a long password"}' > login.json
-    AUTH="Authorization: Bearer $(get login.json '["token"]')"
+```sh
+URL=http://127.0.0.1:8080
+get() { python3 -c "import json; print(json.load(open('$1.json'))$2)"; }
+curl -s $URL/login --json '{"name": "admin", "password": "a long password"}' > login.json
+AUTH="Authorization: Bearer $(get login '["token"]')"
 
-    for name in good stale; do
-      curl -s $URL/builds -H "$AUTH" -F board=falcon -F layout_version=1 -F blob=@$name.bin > $name.json
-    done
-    cat stale.json
-    curl -s -H "$AUTH" \
-      $URL/builds/$(get good.json '["build"]["id"]')/compare/$(get stale.json '["build"]["id"]')
+check() {
+  curl -s $URL/builds -H "$AUTH" -F board=falcon -F layout_version=1 -F blob=@$1.bin > $1.json
+  if [ "$(get $1 '["build"]["ok"]')" = True ]; then echo "Flash $1.bin."; else echo "Don't flash $1.bin."; fi
+}
 
-**A faulty blob is saved too, and gets 201.** So flash only if `build.ok` is true in the reply.
+check good
+check stale
+get stale '["faults"]'
+```
 
-## Layouts
+```text
+Flash good.bin.
+Don't flash stale.bin.
+[{'offset': 42, 'fault': 'checksum_mismatch', 'message': "The record's checksum is 0bc1a09e, but its bytes give f1ce9dfd."}]
+```
 
-A layout says what one version of a board's blobs must hold. To go on from the example above, say
-that `falcon` needs a MAC address, and upload `good.bin` again:
+**Flash only if `build.ok` is true.** Don't go by the status, since a faulty blob is saved too, and gets
+201. A build machine uploads in the same way, with a key from `POST /keys` in place of the token.
 
-    curl -s $URL/layouts -H "$AUTH" --json '{"board": "falcon", "layout_version": "1", "records": [
-      {"tag": 1, "name": "boot", "type": "group", "records": [
-        {"tag": 2, "name": "console", "type": "value", "min_length": 1, "max_length": 16},
-        {"tag": 3, "name": "flag", "type": "value", "min_count": 0, "max_count": 2}]},
-      {"tag": 9, "name": "mac", "type": "value", "min_length": 6, "max_length": 6}]}'
+### Catching a missing record
 
-    curl -s $URL/builds -H "$AUTH" -F board=falcon -F layout_version=1 -F blob=@good.bin > checked.json
-    get checked.json '["build"]["ok"]'
-    get checked.json '["breaches"][0]["message"]'
-    get checked.json '["tree"][0]["children"][0]["name"]'
+No checksum covers a blob's top level, so `cut.bin`, which has lost its whole last record, has no fault.
+To catch that, send a *layout*, which says what one version of a board's blobs must hold. Each way in
+which a blob departs from its layout is a *breach*, and a build with a breach isn't `ok`.
 
-The last three lines print:
+```sh
+curl -s $URL/layouts -H "$AUTH" > layout.json --json '{"board": "falcon", "layout_version": "1", "records": [
+  {"tag": 1, "name": "boot", "type": "group", "records": [
+    {"tag": 2, "name": "console", "type": "value", "max_length": 16},
+    {"tag": 5, "name": "time", "type": "value", "varies": true}]},
+  {"tag": 9, "name": "mac", "type": "value", "min_length": 6, "max_length": 6}]}'
 
-    False
-    There are too few of mac: 0 found, but its min_count is 1.
-    console
+check cut
+get cut '["breaches"][0]["message"]'
+```
+
+```text
+Don't flash cut.bin.
+There are too few of mac: 0 found, but its min_count is 1.
+```
+
+**A board with no layouts is unchecked,** and its builds' `layout_revision` is null. A mistyped board is
+one of those, so a script that flashes should look at that field too.
+
+### Comparing a rebuild with a release
+
+A timestamp differs in every build, so the layout above *marks* `time` with `"varies": true`. Upload a
+rebuild, and compare the release with it:
+
+```sh
+check rebuild
+curl -s -H "$AUTH" $URL/builds/$(get good '["build"]["id"]')/compare/$(get rebuild '["build"]["id"]') > both.json
+get both '["change"]'
+```
+
+```text
+Flash rebuild.bin.
+varied
+```
+
+`change` is `same` if the blobs are identical, `varied` if they differ on account of marked values
+alone, and otherwise `changed`. The marks are those of the second build, so upload the rebuild after
+you've sent the layout.
+
+**Accept a rebuild only if `change` is `same` or `varied`, and `after.ok` is true.** A timestamp with a
+stale checksum is `varied` too. Don't go by `totals`, which can't show other padding or another order at
+the top level.
+
+## What's proved, and what's only tested
+
+A proof holds for every input, while a test tries some. The proofs trust Stet's libraries for CRC-32,
+SHA-256, JSON, forms and storage. They also stop short of the network, so it's only tested that a route
+acts on the builds that you name, in that order, that it saves what you sent, and that its reply reaches
+you.
+
+**Inspecting a blob.** All of this is proved:
+- A child whose length runs past its parent's end is rejected, and nothing from there to that end is
+  read as a record. A record is rejected only for a defect that it has.
+- A record's checksum and SHA-256 cover exactly its own bytes, and the hash of a group's or a blob's
+  gaps covers exactly theirs.
+- Every mismatch and every rejected record is reported once, by offset, and no fault is made up.
+- Every byte belongs to exactly one record or gap.
+- A blob has no faults if, and only if, it's well formed and has a record.
+- The walk over its records always ends, and never panics.
+
+The compiler checks that an inspection reads nothing but the blob, so the same blob always gives the same
+tree and faults.
+
+**Checking a layout.** It's proved that breaches are counted exactly, whatever is marked, and that as
+many are listed, up to 1,000. A saved build has none if, and only if, it's unchecked or its tree follows
+its layout. It's only tested which breaches are listed and in what order, which layouts are refused, and
+when a layout is a repeat.
+
+**Comparing builds.** These are proved, for faulty blobs too:
+- Each record of either blob is in exactly one entry, and none is made up. Records are paired and listed
+  as the reference below says.
+- A pair is `changed` or `varied` if, and only if, its records have different SHA-256s. Otherwise it's
+  `same` or `moved`, by their offsets.
+- A value, a group or a blob that differs is `varied` if, and only if, it meets the reference's rule for
+  that. So nothing is `varied` if nothing is marked, and nor is a blob whose top-level gaps differ.
+
+It's only tested that nothing but marked values can differ in a `varied` group or blob.
+
+**Replies.** It's proved that a report's JSON has every fault and node, unaltered, and that a saved
+report's also has its breaches and its own revision's names. A comparison's JSON is proved to be that of
+the two saved builds, with every entry, its names, its totals and its `change`. In both, `ok` is true if,
+and only if, the build counts no faults and no breaches.
+
+In an upload's reply, `ok` is proved to catch every fault of the file that was sent. That rests on a
+check of every reply, which gives 500 if its build and its report disagree on the count. **It's only
+tested that `ok` in that reply catches every breach,** and that its breaches, names and `layout_revision`
+are right. Downloads, replies about layouts, each `message` and the JSON's field names are only tested too.
+
+**Lists.** It's proved that a page that's made for a board has only that board's builds. It's only tested
+that this is the query's board, that bad queries are refused, and that following `next` gives each build
+once, newest first.
+
+**Saved data.** These are proved for every route, and also checked on every write:
+- A saved build, report or revision is never changed or removed.
+- A build is saved with its report, which lists as many faults as the build counts, and as many breaches
+  up to 1,000.
+- A new build has the newest revision for its board and version, and is unchecked only if its board has
+  no layouts.
+
+It's only tested that data survives crashes, power losses and a full disk, that a retry saves nothing
+twice, and that a damaged blob gets 503. So are quotas, backups and opening an earlier release's data.
+
+**Access.** It's proved that every route but `POST /login` and `GET /healthz` needs a caller who has
+signed in. It's also proved that the saved order of admins puts a new one last, whatever the clock says,
+never changes an admin's place, and never has two who each come before the other. It's only tested that
+signing in works, that each role keeps to its routes, that starts and removals follow that order, and that
+a removed admin is locked out. So is that a guest or a key can't tell that a build exists, except by
+uploading the same one.
+
+**Limits.** It's only tested that a valid upload is accepted, that a bad form is refused, and that the
+largest blobs and layouts are answered without a panic. The limit of 1,000 keys isn't tested.
+
+## Reference
+
+### Routes
+
+Send a session's token or a machine's key as `Authorization: Bearer …`. Every body but an upload's is
+JSON. An admin is also an engineer.
+
+| Route | Who | What |
+|-|-|-|
+| `POST /builds` | engineer, key | Takes a multipart form with `board`, `layout_version` and the file `blob`, of at most 1 MiB. Returns the report |
+| `GET /builds` | engineer | Lists builds, newest first. It takes `board`, `limit` (50, up to 200) and `from`, which is the previous page's `next`. Without `board`, it lists every board's |
+| `GET /builds/:id` | engineer | The report: `build`, `faults`, `breaches` and `tree` |
+| `GET /builds/:id/blob` | engineer | The blob, as it was sent |
+| `GET /builds/:id/compare/:later_id` | engineer | `before`, `after`, `identical`, `change`, `totals` and `records` |
+| `POST /layouts` | engineer | Takes `board`, `layout_version` and `records`, in at most 1 MiB, and returns them with their `revision`. It's 201 for a new one, or 200 if it's the newest again |
+| `GET /layouts` | engineer | Takes `board` and `layout_version`, and returns the newest revision, or the one that `revision` names |
+| `POST /login` | anyone | Takes `name` and `password`, and returns a `token` |
+| `POST /logout` | engineer | Ends the session |
+| `POST /password` | engineer | Takes `old_password` and `new_password`, and returns a new `token` |
+| `GET /engineers` | engineer | Lists ids and names |
+| `POST /engineers`, `DELETE /engineers/:id` | admin | Adds one, from `name` and `password`, or removes one. An admin can be removed only by one who was added later |
+| `POST /keys` | admin | Takes a `label` and the admin's `password`, and shows the new `key` once |
+| `GET /keys`, `DELETE /keys/:id` | admin | Lists the keys, or revokes one |
+| `GET /healthz` | anyone | Whether the server is up |
+
+`GET /builds` and `GET /layouts` give 400 for an empty `board`, or a parameter that they don't take, and
+the reply's `field` names it. So does a `from` that no page of that list could have given, though an
+empty one gives the first page. A `next` outlasts uploads and restarts, and the last page's is null.
+
+### Blobs and faults
+
+A blob is a run of records, whose numbers are little-endian. Bytes of 0x00 or 0xff before, between or
+after them are padding.
+
+| Offset | Bytes | Field |
+|-|-|-|
+| 0 | 1 | Type: `V` for a value, whose payload is opaque, or `G` for a group, whose payload is more records and padding |
+| 1 | 2 | Tag |
+| 3 | 4 | The payload's length |
+| 7 | 4 | CRC-32 (as in zlib) of the whole record, with zeros in these four bytes |
+| 11 | length | Payload |
+
+| Fault | Meaning |
+|-|-|
+| `checksum_mismatch` | The checksum isn't that of the record's bytes. Its children are still read |
+| `overrun` | The record is rejected, because its length runs past the end of its parent or of the blob |
+| `short_header` | The record is rejected, because its header runs past that end |
+| `unknown_type` | The record is rejected, because its first byte is neither a type nor padding |
+| `too_deep` | The record is rejected, because it's nested more than 32 deep |
+| `no_records` | The blob has no record that could be read |
+
+From a rejected record to the end of its parent is a gap, and the walk goes on after the parent. Layouts
+and comparisons count such a record as absent.
+
+Each node of a `tree` has an `offset` in the blob, a `size` that includes its header, and a `type`. That's
+`value`, `group`, `gap`, or `trailing` for a gap after the blob's last record. A gap's `reason` is
+`padding` or a fault. A record has a `name` if its path is in the build's layout.
+
+### Layouts and breaches
 
 | An entry's field | Meaning |
 |-|-|
@@ -75,20 +245,15 @@ The last three lines print:
 | `varies` | For a value, whether it's expected to differ from build to build. It's false if it's left out |
 | `records` | For a group, its own entries. They nest 16 deep at most |
 
-An unknown field, a field of the other type, a negative number or a minimum above its maximum gets
-400, and the reply's `field` says where it is.
+An unknown field, a field of the other type, a negative number or a minimum above its maximum gets 400,
+and the reply's `field` says where it is.
 
 Each change to a layout is a new `revision`, counting from 1 for that board and version. An upload is
-checked against the newest, and its build keeps that one as `layout_revision`. So sending a blob again
-after its layout has changed gives a new build, and the earlier one stays as it was.
+checked against the newest, which its build keeps as `layout_revision`. Once a board has a layout, an
+upload under a version that has none gets 409 `no_layout`, and isn't saved.
 
-**A board with no layouts is unchecked,** and its builds' `layout_revision` is null. A mistyped board
-is one of those, so have a script that flashes look at that too. Once a board has a layout, an upload
-under a version that has none gets 409 `no_layout`, and isn't saved.
-
-Records may come in any order, and padding is ignored. A rejected record counts as absent, but one
-with a stale checksum is still checked. A record gets the first of the first four breaches that fits,
-and its children then go unchecked.
+Records may come in any order, padding is ignored, and a record with a stale checksum is still checked. A
+record gets only the first breach in this table that fits it, and its children then go unchecked.
 
 | Breach | Meaning |
 |-|-|
@@ -96,81 +261,43 @@ and its children then go unchecked.
 | `too_many` | At least `max_count` siblings with its tag came before it |
 | `wrong_type` | It's a value where the entry has a group, or the other way round |
 | `wrong_length` | Its payload is shorter than `min_length` or longer than `max_length` |
-| `missing` | A parent has fewer than `min_count` records with the entry's tag, whatever their own breaches. The offset is the parent's, or 0 at the top level |
 
-Each of a report's `breaches` has an `offset`, its name as `breach`, a `path` of tags from the top, and
-a `message`. They go by offset, then by path, tag by tag and shorter first, and then by name. Only the
-first 1,000 are listed, but a build's `breach_count` counts them all. A build is `ok` if it has no
-faults and no breaches.
+An entry is `missing` if a parent has fewer than `min_count` records with its tag, whatever their own
+breaches. The offset of that breach is the parent's, or 0 at the top level.
 
-## Marking a timestamp
+Each breach has an `offset`, its name as `breach`, a `path` of tags from the top, and a `message`. Only
+the first 1,000 are listed, but the build's `breach_count` counts them all.
 
-A value that differs in every build, such as a timestamp, would make every rebuild compare as
-`changed`. So give its entry `"varies": true`. To go on with the same shell, mark the time in a layout
-for `owl`, and compare two builds that differ only in that:
+### Comparisons
 
-    python3 - <<'END'
-    import struct, zlib
-    def record(kind, tag, payload):
-        head = struct.pack("<cHI", kind, tag, len(payload))
-        return head + struct.pack("<I", zlib.crc32(head + bytes(4) + payload)) + payload
-    for name, time in [("release", b"0900"), ("rebuild", b"1000")]:
-        open(name + ".bin", "wb").write(record(b"G", 1, record(b"V", 2, b"ttyS0") + record(b"V", 5, time)))
-    END
+Among siblings, the nth record with a tag is paired with the nth with that tag in the other build. They're
+listed in the later build's order, and then come those that were removed, in the earlier build's. Each is
+`added`, `removed`, `changed`, `varied`, `moved` (the same bytes at another offset) or `same`, and `totals`
+counts each kind. `identical` says whether the whole blobs are equal.
 
-    curl -s $URL/layouts -H "$AUTH" --json '{"board": "owl", "layout_version": "1", "records": [
-      {"tag": 1, "name": "boot", "type": "group", "records": [
-        {"tag": 2, "name": "console", "type": "value"},
-        {"tag": 5, "name": "time", "type": "value", "varies": true}]}]}'
+What differs is `changed`, unless it's `varied` by this rule:
+- A value is `varied` if it's a value in both builds, and the later build's revision marks it.
+- A blob or a group is `varied` if a record in it has varied, and none was added, removed or changed. Its
+  tags and gaps must be in the same order, and both reports must show that its gaps have the same bytes.
+  A group's two checksums must also be equal, or both right.
 
-    for name in release rebuild; do
-      curl -s $URL/builds -H "$AUTH" -F board=owl -F layout_version=1 -F blob=@$name.bin > $name.json
-    done
-    curl -s -H "$AUTH" > compared.json \
-      $URL/builds/$(get release.json '["build"]["id"]')/compare/$(get rebuild.json '["build"]["id"]')
-    get compared.json '["change"]'
-    get compared.json '["totals"]'
+Some reports from earlier releases don't say what bytes their gaps have, so they give `changed` in place
+of `varied`. To get a new report, send the same layout under a spare version such as `1-again`, and upload
+the blob there. That copy becomes the board's newest build, so mind any script that fetches that one.
 
-`time` and `boot` have varied, and so has the whole blob, so the last two lines print:
+## Looking after a server
 
-    varied
-    {'added': 0, 'removed': 0, 'changed': 0, 'moved': 0, 'same': 1, 'varied': 2}
+The server listens on `HOST` (127.0.0.1) and `PORT` (8080), and keeps its data in the folder `DATA`
+(data). If you deploy it, set `HOSTS` to the names that it's called by.
 
-The marks that count are those of the revision that the *later* build was checked against. So upload
-the rebuild after you've marked the layout, and put it second. A marked value is still checked against
-its entry, and is still `added` or `removed` if only one build has it.
+### Memory and disk
 
-A group is `varied` only if marked values account for all that differs in it. It stays `changed` if
-another record in it has changed, or their order, or its gaps, or if its checksum differs and is stale
-in either build.
+Each build takes up to about 1.3 KB of memory, and a report can take several times as much of the disk as
+its blob. Once either is full, uploads get 507. Many of the densest 1 MiB blobs at once need 1 GB of memory
+or more. **Short memory can give 413, 500 or 503 as well as 507,** so a 413 doesn't always mean that the
+blob is too large. The limit is `STET_MEMORY`, as in `2G`, or else the container's or the machine's.
 
-**A script should go by `change` and `after.ok`.** Take a build as a rebuild of your release only if
-`change` is `same` or `varied`, and `after.ok` is true, since a timestamp with a stale checksum is
-`varied` too. Don't go by `totals`, which can't show other padding or another order at the top level.
-
-| `change` | The two blobs, as wholes |
-|-|-|
-| `same` | Are identical |
-| `varied` | Differ on account of marked values alone. A record has varied, none was added, removed or changed, the records and gaps are in the same order, and each gap has the same bytes |
-| `changed` | Differ in any other way |
-
-### Builds from an earlier release
-
-A report that was saved before the server had `change` doesn't say what bytes the gaps at its top level
-have. If there are any, its comparisons give `changed` in place of `varied`. One from before `varies`
-doesn't say that of its groups' gaps either, so a group with a gap in it stays `changed` too.
-
-Such a build needs a new report. Sending its blob again under the same revision only returns the same
-build, so use another version:
-
-1. Read the marked layout by `GET /layouts`, and send its `records` to `POST /layouts` for the same
-   board, under a `layout_version` that you don't use, such as `1-again`.
-2. Download the build's blob, and upload it for that board under that version.
-3. Compare with the new build in place of the old one. Rebuilds keep their usual version.
-
-The new build is then the board's newest, so mind any script that fetches that one.
-
-## Backups
+### Backups
 
 Everything is in the folder `DATA`. Stop the server, by Ctrl-C or SIGTERM, and start it again after
 any of these commands. To take a backup, which you should keep on another machine:
@@ -193,222 +320,17 @@ later one has saved a layout, a build or an admin.
 The log warns that the server knows of no backup, and points to a guide that this kit leaves out. It
 can't see these backups, so set `BACKUP_SENT=none` to end the warning.
 
-## Taking a server back
+### Taking a server back
 
 If an admin's account is stolen, or an admin leaves and keeps the password:
 
-1. Start the server again on the same `DATA`, with a name that nobody has had. If the name is taken
-   or the password is too weak, the log has a warning and nobody is added, so try another.
-
-       ADMIN_NAME=bob ADMIN_PASSWORD='another long password' tmp/main
-
-2. Log in as the new admin, find the earlier one's id, and remove them. Do it right away, since they
-   keep all their rights until then. With `URL` and `get` as above:
-
-       curl -s $URL/login --json '{"name": "bob", "password": "another long password"}' > login.json
-       AUTH="Authorization: Bearer $(get login.json '["token"]')"
-       curl -s -H "$AUTH" $URL/engineers
-       curl -s -H "$AUTH" -X DELETE $URL/engineers/THEIR_ID
-
-3. Look through `GET /engineers` again, since the engineers that they added stay, and each can read
-   every blob. Remove any that you don't know. A familiar name isn't enough: the old admin chose its
-   first password, and could have removed someone and added the name again. Unless that person can
-   log in with a password that they chose themselves, remove them and add them again.
-4. Look through `GET /keys`, since their keys still upload. Those have the old admin's id as
-   `creator`. Revoke any that you don't know by `DELETE /keys/:id`. They may have kept a copy of the
-   others, so give each machine a new key, and then revoke its old one.
-5. Read each layout that you use by `GET /layouts`, since they could have loosened it, or marked a
-   value with `varies`. Send the right one again if they did, and then upload again any blob that was
-   checked against theirs.
-
-Every build, blob, report and revision stays as it was, including any that they sent. Starting with
-their name again doesn't bring them back.
-
-Admins who were added by a release that couldn't remove them count as earlier than all others, and
-among themselves go by the server's clock when each was added. Such a release won't start on the data
-once this one has added an admin.
-
-## The blob format
-
-A blob is a run of records. Bytes of 0x00 or 0xff before, between or after them are padding. A
-record's numbers are little-endian.
-
-| Offset | Bytes | Field |
-|-|-|-|
-| 0 | 1 | Type: `V` for a value, whose payload is opaque, or `G` for a group, whose payload is more records and padding |
-| 1 | 2 | Tag |
-| 3 | 4 | The payload's length |
-| 7 | 4 | CRC-32 (as in zlib) of the whole record, with zeros in these four bytes |
-| 11 | length | Payload |
-
-No checksum covers the top level itself, so a whole record that's erased or cut off there isn't a
-fault. To have that caught, give the board a layout, or put everything in one group.
-
-| Fault | Meaning |
-|-|-|
-| `checksum_mismatch` | The checksum isn't that of the record's bytes. Its children are still read |
-| `overrun` | The length runs past the end of the parent, which at the top level is the blob |
-| `short_header` | The header itself runs past that end |
-| `unknown_type` | A byte is neither a record's type nor padding |
-| `too_deep` | The record is nested more than 32 deep |
-| `no_records` | The blob has no record that could be read |
-
-The middle four reject the record. The rest of its parent is then a gap, and the walk goes on after
-the parent.
-
-## Routes
-
-Send a session's token or a machine's key as `Authorization: Bearer …`. Other bodies than the
-upload are JSON. An admin is also an engineer.
-
-| Route | Who | What |
-|-|-|-|
-| `POST /builds` | engineer, key | Takes a multipart form with `board`, `layout_version` and the file `blob`, of at most 1 MiB. Returns the report |
-| `GET /builds` | engineer | Lists builds, newest first. It takes `board`, `limit` (50, up to 200) and `from`, which is the previous page's `next` |
-| `GET /builds/:id` | engineer | The report: `build`, `faults`, `breaches` and `tree` |
-| `GET /builds/:id/blob` | engineer | The blob, as it was sent |
-| `GET /builds/:id/compare/:later_id` | engineer | `before`, `after`, `identical`, `change`, `totals` and `records` |
-| `POST /layouts` | engineer | Takes `board`, `layout_version` and `records`, in at most 1 MiB, and returns them with their `revision`. It's 201 for a new one, or 200 if it's the newest again |
-| `GET /layouts` | engineer | Takes `board` and `layout_version`, and returns the newest revision, or the one that `revision` names |
-| `POST /login` | anyone | Takes `name` and `password`, and returns a `token` |
-| `POST /logout` | engineer | Ends the session |
-| `POST /password` | engineer | Takes `old_password` and `new_password`, and returns a new `token` |
-| `GET /engineers` | engineer | Lists ids and names |
-| `POST /engineers`, `DELETE /engineers/:id` | admin | Adds one, from `name` and `password`, or removes one. An admin can be removed only by one who was added later |
-| `POST /keys` | admin | Takes a `label` and the admin's `password`, and shows the new `key` once |
-| `GET /keys`, `DELETE /keys/:id` | admin | Lists the keys, or revokes one |
-| `GET /healthz` | anyone | Whether the server is up |
-
-`GET /builds` and `GET /layouts` give 400 for an empty `board`, or for any parameter that they don't
-take, and the reply's `field` names it. To list every board's builds, leave `board` out.
-
-The last page's `next` is null, so stop there. A `from` that no page of that list could have given gets
-400, with `field` `from`, and an empty one gives the first page. A `next` still works after more uploads,
-or a restart.
-
-Each node of a `tree` has an `offset` from the start of the blob, a `size` that includes its header,
-and a `type`: `value`, `group`, `gap`, or `trailing` for a gap after the blob's last record. A gap's
-`reason` is `padding` or a fault. A record has a `name` if its path is in the build's layout.
-
-In a comparison, each record is `added`, `removed`, `changed`, `varied` (different only on account of
-marked values), `moved` (the same bytes at another offset) or `same`, and `totals` has a count of each.
-Among siblings, the nth record with a tag is paired with the nth with that tag in the other build.
-`identical` says whether the whole blobs are equal, gaps and marked values and all, and the comparison's
-own `change` says how they differ. `totals` takes no notice of gaps at the top level.
-An entry's `name` is from the later build's layout, or from the earlier's if the record was removed.
-
-## What's proved, and what's tested
-
-The proofs take the word of Stet's libraries for CRC-32, SHA-256, JSON, forms and the store.
-
-They don't follow a request all the way in, or a reply all the way out. So these are only tested:
-- That a build is saved with the board, the version, the blob and the report of the upload that made
-  it, and that a revision has the entries that were sent.
-- That a route acts on the builds that you name, in the order that you name them, and that its reply
-  reaches you.
-
-**The inspection.** Proved for every blob:
-- A child whose length runs past its parent's end is rejected, and nothing from there to that end is
-  read as a record. A record is rejected only for a defect that it really has.
-- Each record's checksum and SHA-256 cover exactly its own bytes. A group also keeps a hash of its
-  gaps, which covers exactly their bytes, and so does the top level.
-- Every mismatch and every rejected record is reported with its offset, and no fault is made up.
-  Each is listed once, and they come by offset.
-- Every byte belongs to exactly one record or gap. A group's payload counts as its children's.
-- A blob has no faults if, and only if, it's well formed and has a record.
-- The walk always ends, and never panics.
-
-The compiler checks that the inspection can read nothing but the blob, so the same blob always gives
-the same tree and faults. Names are added to the tree as it's sent.
-
-**Layouts.** Proved for every tree and every layout:
-- The check finds no breach if, and only if, every record has an entry with its type and length, and
-  every entry has as many records as it allows, at every level.
-- It counts the breaches exactly, and lists that many, up to 1,000.
-
-The count takes no notice of `varies`, so a mark never changes whether a build is `ok`. These are only
-tested:
-- Which breaches are listed, their names, offsets, paths and order, and that a mark changes none of that.
-- Which layouts are refused, and when one is a repeat.
-
-**Comparisons.** Proved for every two blobs, faulty ones too, and every layout:
-- Each record of either blob, at any depth, is in exactly one entry, and none is made up. A rejected
-  record counts as absent.
-- Siblings are paired as described above. They're listed in the later build's order, and then come
-  those that were removed, in the earlier build's.
-- A pair is `changed` or `varied` if, and only if, the two records' bytes have different SHA-256s.
-  Otherwise it's `same` or `moved`, by their offsets.
-- Two values that differ are `varied` if, and only if, their entry is marked. A value and a group
-  never are.
-- Two groups that differ are `varied` if, and only if, all of this is true:
-  - A child has varied, and none was added, removed or changed.
-  - Their tags and gaps are in the same order, and the gaps have the same sizes and hash.
-  - Their checksums are equal, or both right.
-- Two blobs that differ are `varied` if, and only if, the first two of those are true of their top
-  levels, and neither has a gap there whose hash wasn't saved. So their gaps there always have the same
-  SHA-256, however old the reports are.
-- If the layout marks nothing, nothing is `varied`.
-
-It's only tested that nothing else can differ in a `varied` group or blob. The tests empty the marked
-values, and compare the bytes that are left.
-
-**Replies.** Proved of the JSON, whenever one of these is sent:
-- An upload's reply shows the tree and the faults of the file that was sent. `build.ok` is true if, and
-  only if, that file is well formed and has a record, and the reply's `breach_count` is 0. This rests
-  on a check of every report that's sent, which gives 500 if its count of faults isn't its build's.
-- A report that's read back is the saved one, with its breaches, and its own revision's names.
-- Either way, no fault or node is left out or altered as it's sent. A gap is `trailing` if, and only if,
-  it's at the top level and no record follows it.
-- A comparison is of the two saved trees, by the marks of the later build's revision. It has every
-  entry, named as described above, and its `totals` count them. `identical` says whether the blobs'
-  saved SHA-256s match. `change` is `same` if they do, and otherwise `varied` or `changed` as above.
-- A report that's read back, and a comparison, show each build's saved `layout_revision` and counts of
-  faults and breaches. `ok` is true if, and only if, both counts are 0.
-
-**That an upload's reply has the right `breach_count` is only tested,** and so are its breaches, names and
-`layout_revision`. So in that reply, `ok` is proved to catch every fault, but not every breach.
-
-Downloads, the replies about layouts, each `message` and the JSON's field names are only tested too.
-
-**Lists.** It's proved that a page that's made for a board has only that board's builds. These are only
-tested:
-- That the board is the one in the query, and which queries and which `from`s are refused.
-- That following `next` gives each of the list's builds once, newest first.
-
-**Saved builds.** Proved for every route, and also checked on every write:
-- A saved build, report or revision is never changed or removed.
-- A build is saved with its report, and has that report's count of faults. The report lists as many
-  breaches as the build counts, up to 1,000.
-- A new build has the newest revision for its board and version, and is unchecked only if its board
-  has no layouts.
-
-It's also proved that a saved build has no breaches if, and only if, it's unchecked or its saved tree
-follows its revision. An upload that repeats a build is checked again, and gets 500 if the count differs.
-
-**Access.** It's proved that every route but `POST /login` and `GET /healthz` needs a caller who has
-signed in. Signing in, and which routes an engineer, an admin and a key may use, are only tested. So
-is that a guest or a key can't tell that a build exists, except by uploading the same one.
-
-**Admins.** It's proved that the saved order puts a new admin after everyone else, whatever the clock
-says, and never changes a place that it has given. No admin comes before themselves, or both before and
-after another. The proofs about saved builds and reports also cover replacing an admin. These are only
-tested:
-- That a start adds its admin to that order, and that a removal goes by it, so the newest admin stays.
-  The tests include crashes, admins who act at once, and admins from before there was an order.
-- That a removed admin's sessions, password and unfinished requests stop working, and that the blobs,
-  engineers and keys stay.
-
-**Also only tested:**
-- That a valid upload is accepted, and that a form that's cut short or repeats a field is refused.
-- That an accepted build or revision survives crashes, power losses and a full disk, and that a retry
-  doesn't save it twice.
-- That a damaged blob's download gets 503, wherever the damage is and wherever it resumes.
-- That checks, comparisons and replies finish without a panic, even for the largest blobs and layouts,
-  which test/largest.py sends through the built server. It allows each check 10 seconds.
-- That builds from the release before layouts open as unchecked, by test/before_layouts.py.
-- That layouts and builds from the release before `varies` open and compare, by test/before_marks.py.
-- That builds from the release before `change` compare as described above, that the way around that
-  works, and that its `next` still does, by test/before_change.py.
-- That a key is refused at its quota, which the test makes small, and that other keys aren't.
-
-The limit of 1,000 keys is left to Stet's libraries, and isn't tested here.
+1. Start the server again on the same `DATA`, with an `ADMIN_NAME` that nobody has had and a new
+   `ADMIN_PASSWORD`. If the name is taken or the password is too weak, the log warns that nobody was added.
+2. Log in as the new admin, find the earlier one's id by `GET /engineers`, and remove them by
+   `DELETE /engineers/:id`. Do it right away, since they keep all their rights until then.
+3. The engineers that they added stay, and they could have added someone again under a familiar name. So
+   remove each engineer who can't log in with a password of their own choosing, and add back those you know.
+4. Their keys still upload, and `GET /keys` shows their id as the `creator`. They may have copies of other
+   keys too, so give each machine a new key, and then revoke all the old ones.
+5. They could have loosened a layout, or marked a value, so read each one by `GET /layouts`. If they did,
+   send the right one again, and then upload again any blob that was checked against theirs.
