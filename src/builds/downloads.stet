@@ -15,8 +15,7 @@ fn download(caller: SignedIn<Text>, edit out: http.Stream, request: Request, id:
   refuse_if_removed(caller.id)
   build = database.read(request, state => error.found(state.builds.get(id)))
 
-  // `attachments.send` only finds damage when it gets there, which may be after it has sent
-  // its 200.
+  // `attachments.send` only finds damage when it gets there, which may be after it has sent 200.
   refuse_if_damaged(build.blob)
   name = "{build.board}-{id}.bin"
   attachments.send(
